@@ -1,0 +1,3 @@
+// Reads unified diffs into files, hunks and numbered lines.
+
+pub module
