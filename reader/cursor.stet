@@ -1,0 +1,39 @@
+// A position in a patch's text, which moves a line at a time. To look ahead, move a copy.
+
+import ./errors { Error, Problem }
+
+pub type Cursor { pub readonly text: [u8], pub readonly at: Size } where at <= text.size
+
+pub fn Cursor.new(text: [u8]) -> Cursor { Cursor { text, at: 0 } }
+
+pub fn Cursor.is_done(self) -> Bool { @at == @text.size }
+
+pub fn Cursor.starts_with(self, prefix: [u8]) -> Bool { @text[@at..].starts_with(prefix) }
+
+// Returns the next line without its LF or CR LF, and doesn't move.
+pub fn Cursor.peek(self) -> [u8] {
+  (line, _) = @text[@at..].cut('\n')
+  line.strip_suffix("\r") else line
+}
+
+// Moves past the next line, and returns it without its LF. A CR stays, as it may be content.
+pub fn Cursor.next_line(edit self) -> [u8] {
+  start = @at
+  end = start + @text[start..].find_or_end('\n')
+  @at = min(end + 1, @text.size)  // The text's last line may have no LF.
+  @text[start..end]
+}
+
+pub fn Cursor.skip_line(edit self) { _ = @next_line() }
+
+// The text from an earlier position up to this one.
+pub fn Cursor.since(self, start: Size) -> [u8] {
+  require start <= @at
+
+  @text[start..@at]
+}
+
+// An error on the line that comes next.
+pub fn Cursor.error(self, problem: Problem) -> Error {
+  Error { line_number: @text[..@at].count(byte => byte == '\n') + 1, problem }
+}

@@ -1,0 +1,25 @@
+// Why a patch was refused.
+
+// line_number counts the lines of the whole text, commentary included, from 1.
+pub data Error { line_number: Int, problem: Problem }
+
+pub type Problem =
+  | bad_hunk_header
+  // The hunk whose header is on this line lacks this many of the lines that it declares.
+  | too_few_lines(old_missing: Int, new_missing: Int)
+  // This line is one more than its hunk declares.
+  | too_many_lines
+
+Error is Shown {
+  fn text(self) -> Text { "line {@line_number}: {describe(@problem)}" }
+}
+
+fn describe(problem: Problem) -> Text {
+  match problem {
+    :bad_hunk_header => "expected a hunk header, such as @@ -1,3 +1,4 @@"
+    :too_few_lines(old_missing, new_missing) => {
+      "the hunk lacks {old_missing} old and {new_missing} new of the lines that it declares"
+    }
+    :too_many_lines => "the hunk has more lines than it declares"
+  }
+}

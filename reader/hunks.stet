@@ -1,0 +1,112 @@
+// A hunk and its lines.
+
+import ./cursor { Cursor }
+import ./errors { Error }
+import ./ranges { Range, parse_hunk_header }
+
+// What the patch does with a line, and the line's number in each version of the file that has it.
+pub type Change =
+  | kept(old_number: Int, new_number: Int)
+  | removed(old_number: Int)
+  | added(new_number: Int)
+
+pub type Line {
+  pub readonly change: Change,
+  // The line without its mark or its LF. A CR before the LF stays.
+  pub readonly text: [u8],
+  // Editors and mailers strip the space that marks an empty kept line.
+  has_mark: Bool,
+  // All that the patch has between this line's text and the next line.
+  ending: [u8],
+}
+
+pub type Hunk {
+  pub readonly old_range: Range,
+  pub readonly new_range: Range,
+  // What follows the header's second @@, which is usually the enclosing function.
+  pub readonly heading: [u8],
+  pub readonly lines: List<Line>,
+  // The header as it was written, since "-3" and "-3,1" are the same range.
+  header: [u8],
+}
+
+// The line's number in the old file, or none if it's added.
+pub fn Line.old_number(self) -> Int? {
+  match @change {
+    :kept(number, _) | :removed(number) => number
+    :added(_) => none
+  }
+}
+
+// The line's number in the new file, or none if it's removed.
+pub fn Line.new_number(self) -> Int? {
+  match @change {
+    :kept(_, number) | :added(number) => number
+    :removed(_) => none
+  }
+}
+
+// Reads a header, and then just as many lines as it declares, whatever they look like.
+pub fn read_hunk(edit input: Cursor) -> Hunk fails Error {
+  start = input
+  parsed = parse_hunk_header(input.peek()) else fail input.error(:bad_hunk_header)
+  input.skip_line()
+  header = input.since(start.at)
+
+  old_end = parsed.old_range.end()
+  new_end = parsed.new_range.end()
+  var old_number = parsed.old_range.first(), new_number = parsed.new_range.first()
+  var lines = List<Line>()
+  while old_number < old_end or new_number < new_end {
+    line_start = input
+    line = read_line(edit input, old_number, new_number)
+      else fail start.error(:too_few_lines(old_end - old_number, new_end - new_number))
+
+    if line.old_number() is not none { old_number += 1 }
+    if line.new_number() is not none { new_number += 1 }
+    if old_number > old_end or new_number > new_end { fail line_start.error(:too_many_lines) }
+    lines.push(line)
+  }
+
+  Hunk {
+    old_range: parsed.old_range,
+    new_range: parsed.new_range,
+    heading: parsed.heading,
+    lines,
+    header,
+  }
+}
+
+// Returns none if what comes next can't be a line of a hunk.
+fn read_line(edit input: Cursor, old_number: Int, new_number: Int) -> Line? {
+  start = input.at
+  (change, has_mark): (Change, Bool) = match try input.text.get(start) {
+    ' ' => (:kept(old_number, new_number), true)
+    '-' => (:removed(old_number), true)
+    '+' => (:added(new_number), true)
+    else => if input.peek().is_empty() {
+      (:kept(old_number, new_number), false)
+    } else {
+      return none
+    }
+  }
+
+  line = input.next_line()
+  text = if has_mark { line[1..] } else { line }
+  Line { change, text, has_mark, ending: input.since(start + line.size) }
+}
+
+table mark(change: Change) -> u8 {
+  :kept(_, _) => ' '
+  :removed(_) => '-'
+  :added(_)   => '+'
+}
+
+pub fn write_hunk(edit out: List<u8>, hunk: Hunk) {
+  out.extend(hunk.header)
+  for line in hunk.lines {
+    if line.has_mark { out.push(mark(line.change)) }
+    out.extend(line.text)
+    out.extend(line.ending)
+  }
+}
