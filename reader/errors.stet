@@ -9,6 +9,8 @@ pub type Problem =
   | too_few_lines(old_missing: Int, new_missing: Int)
   // This line is one more than its hunk declares.
   | too_many_lines
+  // "No newline at end of file" is said of no line, or of one that isn't its file's last.
+  | misplaced_no_newline
 
 Error is Shown {
   fn text(self) -> Text { "line {@line_number}: {describe(@problem)}" }
@@ -21,5 +23,6 @@ fn describe(problem: Problem) -> Text {
       "the hunk lacks {old_missing} old and {new_missing} new of the lines that it declares"
     }
     :too_many_lines => "the hunk has more lines than it declares"
+    :misplaced_no_newline => "only a file's last line can be marked as having no newline"
   }
 }

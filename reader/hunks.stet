@@ -10,10 +10,15 @@ pub type Change =
   | removed(old_number: Int)
   | added(new_number: Int)
 
+// The words after this depend on the language that diff was run in.
+pub const no_newline_mark = "\\ "
+
 pub type Line {
   pub readonly change: Change,
   // The line without its mark or its LF. A CR before the LF stays.
   pub readonly text: [u8],
+  // False if the patch marks this line "No newline at end of file".
+  pub readonly has_newline: Bool,
   // Editors and mailers strip the space that marks an empty kept line.
   has_mark: Bool,
   // All that the patch has between this line's text and the next line.
@@ -46,6 +51,10 @@ pub fn Line.new_number(self) -> Int? {
   }
 }
 
+fn Line.is_old(self) -> Bool { @change is not :added(_) }
+
+fn Line.is_new(self) -> Bool { @change is not :removed(_) }
+
 // Reads a header, and then just as many lines as it declares, whatever they look like.
 pub fn read_hunk(edit input: Cursor) -> Hunk fails Error {
   start = input
@@ -58,13 +67,19 @@ pub fn read_hunk(edit input: Cursor) -> Hunk fails Error {
   var old_number = parsed.old_range.first(), new_number = parsed.new_range.first()
   var lines = List<Line>()
   while old_number < old_end or new_number < new_end {
+    if input.starts_with(no_newline_mark) { fail input.error(:misplaced_no_newline) }
     line_start = input
     line = read_line(edit input, old_number, new_number)
       else fail start.error(:too_few_lines(old_end - old_number, new_end - new_number))
 
-    if line.old_number() is not none { old_number += 1 }
-    if line.new_number() is not none { new_number += 1 }
+    if line.is_old() { old_number += 1 }
+    if line.is_new() { new_number += 1 }
     if old_number > old_end or new_number > new_end { fail line_start.error(:too_many_lines) }
+
+    // Only a file's last line can lack a newline.
+    is_followed =
+      (line.is_old() and old_number < old_end) or (line.is_new() and new_number < new_end)
+    if is_followed and not line.has_newline { fail line_start.error(:misplaced_no_newline) }
     lines.push(line)
   }
 
@@ -93,7 +108,9 @@ fn read_line(edit input: Cursor, old_number: Int, new_number: Int) -> Line? {
 
   line = input.next_line()
   text = if has_mark { line[1..] } else { line }
-  Line { change, text, has_mark, ending: input.since(start + line.size) }
+  has_newline = not input.starts_with(no_newline_mark)
+  if not has_newline { input.skip_line() }
+  Line { change, text, has_newline, has_mark, ending: input.since(start + line.size) }
 }
 
 table mark(change: Change) -> u8 {

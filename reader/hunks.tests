@@ -7,7 +7,14 @@ fn hunk_of(text: Str) -> Hunk {
   hunk
 }
 
+fn error_of(text: Str) -> Error? {
+  _ = hunk_of(text) catch e { return e }
+  none
+}
+
 fn texts(hunk: Hunk) -> List<Text> { hunk.lines.map(line => line.text.utf8_lossy()) }
+
+fn newlines(text: Str) -> List<Bool> { hunk_of(text).lines.map(line => line.has_newline) }
 
 test "each line is numbered in the versions that have it" {
   hunk = hunk_of("@@ -10,3 +20,4 @@ main\n a\n-b\n+c\n+d\n e\n")
@@ -70,10 +77,31 @@ test "a line that one of the counts has no room for is reported" {
 }
 
 test "an error says where and why" {
-  _ = hunk_of("@@ -1,3 +1,2 @@\n a\n") catch e {
-    expect "{e}" == "line 1: the hunk lacks 2 old and 1 new of the lines that it declares"
-    return
-  }
+  error = try error_of("@@ -1,3 +1,2 @@\n a\n")
+  expect "{error}" == "line 1: the hunk lacks 2 old and 1 new of the lines that it declares"
+}
 
-  expect false
+test "either version may end without a newline" {
+  mark = each("\\ No newline at end of file\n", "\\ Kein Zeilenumbruch am Dateiende.\r\n")
+  expect newlines("@@ -1 +1 @@\n-a\n{mark}+a\n") == [false, true]
+  expect newlines("@@ -1 +1 @@\n-a\n+a\n{mark}") == [true, false]
+  expect newlines("@@ -1 +1,2 @@\n-a\n{mark}+b\n+c\n{mark}") == [false, true, false]
+  expect newlines("@@ -1,2 +1 @@\n-a\n b\n{mark}") == [true, false]
+}
+
+test "trimming the patch's own last LF takes no newline from the file" {
+  expect newlines("@@ -0,0 +1 @@\n+a") == [true]
+}
+
+test "only a file's last line can lack a newline" {
+  mark = "\\ No newline at end of file\n"
+  (text, line_number) = each(
+    ("@@ -1 +1 @@\n{mark}-a\n+b\n", 2),
+    ("@@ -1,2 +0,0 @@\n-a\n{mark}-b\n", 2),
+    ("@@ -0,0 +1,2 @@\n+a\n{mark}+b\n", 2),
+    ("@@ -1 +1,2 @@\n a\n{mark}+b\n", 2),
+    ("@@ -1 +1 @@\n-a\n{mark}{mark}+b\n", 4),
+  )
+
+  expect error_of(text) == Error { line_number, problem: :misplaced_no_newline }
 }
