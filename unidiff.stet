@@ -1,3 +1,48 @@
 // Reads unified diffs into files, hunks and numbered lines.
+//
+//     patch = unidiff.parse(text)
+//     for file in patch.files { … }
+//
+// Text is taken as bytes, since one patch can mix files in several encodings. A Patch borrows the
+// text that it was read from.
 
 pub module
+
+import ./reader/cursor { Cursor }
+import ./reader/errors
+import ./reader/files { read_commentary, read_file, write_file }
+import ./reader/hunks
+import ./reader/ranges
+
+pub type File = files.File
+pub type Hunk = hunks.Hunk
+pub type Range = ranges.Range
+pub type Line = hunks.Line
+pub type Change = hunks.Change
+pub type Error = errors.Error
+pub type Problem = errors.Problem
+
+pub type Patch {
+  pub readonly files: List<File>,
+  // The commentary after the last file, or the whole text if it has no files.
+  pub readonly trailer: [u8],
+}
+
+// Reads every file in the text, and keeps whatever surrounds them as commentary. Fails at the first
+// thing that's wrong.
+pub fn parse(text: [u8]) -> Patch fails Error {
+  var input = Cursor.new(text), found = List<File>()
+  loop {
+    commentary = read_commentary(edit input)
+    if input.is_done() { return Patch { files: found, trailer: commentary } }
+    found.push(read_file(edit input, commentary))
+  }
+}
+
+// Returns exactly the text that the patch was read from.
+pub fn Patch.print(self) -> List<u8> {
+  var out = List<u8>()
+  for file in @files { write_file(edit out, file) }
+  out.extend(@trailer)
+  out
+}

@@ -1,0 +1,36 @@
+// The lines that name a file and say what happens to it.
+
+import ./cursor { Cursor }
+
+pub data FileHeader { old_path: List<u8>, new_path: List<u8> }
+
+// Whether a file's header comes next. Prose can begin a line with "--- " too, so the lines after it
+// have to fit. A text that stops right after the names is a patch that was cut short.
+pub fn starts_file(input: Cursor) -> Bool {
+  if not starts_names(input) { return false }
+  var ahead = input
+  ahead.skip_line()
+  ahead.skip_line()
+  ahead.starts_with("@@") or ahead.is_done()
+}
+
+fn starts_names(input: Cursor) -> Bool {
+  if not input.starts_with("--- ") { return false }
+  var ahead = input
+  ahead.skip_line()
+  ahead.starts_with("+++ ")
+}
+
+// Reads the header that starts_file found, up to the file's first hunk.
+pub fn read_header(edit input: Cursor) -> FileHeader {
+  old_path = read_name(edit input)
+  FileHeader { old_path, new_path: read_name(edit input) }
+}
+
+// Reads a "--- " or "+++ " line. A tab ends the name.
+fn read_name(edit input: Cursor) -> List<u8> {
+  (_, label) = input.peek().cut(' ')
+  (name, _) = (label else "").cut('\t')
+  input.skip_line()
+  copy name
+}

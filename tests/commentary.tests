@@ -1,0 +1,47 @@
+import unidiff { Error }
+import ./helpers { accepted, error_of }
+
+const one_file = "--- x\n+++ x\n@@ -1 +1 @@\n-a\n+b\n"
+
+test "files are found among prose" {
+  patch = accepted(
+    "Hello,\n\n{one_file}And then:\n--- y\t1\n+++ z\t2\n@@ -1 +0,0 @@\n-a\n@@ -5 +3,0 @@\n-e\nBye"
+  )
+  [first, second] = patch.files else panic("expected two files")
+  expect first.commentary == "Hello,\n\n" and first.header == "--- x\n+++ x\n"
+  expect second.commentary == "And then:\n" and second.hunks.size == 2
+  expect second.old_path == "y" and second.new_path == "z"
+  expect patch.trailer == "Bye"
+}
+
+test "a text with no diff has no files" {
+  text = each("", "\n", "- a list\n+ of things\n", "--- Ann wrote:\nhi\n", "--- a\n+++ b\nprose\n")
+  patch = accepted(text)
+  expect patch.files.is_empty() and patch.trailer == text
+}
+
+test "a removed line that resembles a file header stays content" {
+  patch = accepted("--- x\n+++ x\n@@ -1 +1 @@\n--- y\n+++ y\n@@ -5 +5 @@\n-a\n+b\n")
+  [file] = patch.files else panic("expected one file")
+  expect file.hunks.size == 2 and file.hunks[0].lines[0].text == "-- y"
+}
+
+test "a file may come straight after another, even the same one" {
+  expect accepted(one_file.repeat(3)).files.size == 3
+}
+
+test "a patch may have CR LF line endings" {
+  expect accepted(one_file.replace("\n", "\r\n")).files[0].new_path == "x"
+}
+
+test "a patch needn't be UTF-8" {
+  text = concat(["--- x\n+++ x\n@@ -0,0 +1 @@\n+caf", [0xe9], "\n"])
+  patch = unidiff.parse(text)
+  expect patch.files[0].hunks[0].lines[0].text == ['c', 'a', 'f', 0xe9]
+  expect patch.print() == text
+}
+
+test "a file's names have to be followed by a sound hunk header" {
+  rest = each("", "@@ ... @@\n-a\n")
+  expect error_of("Hi\n--- x\n+++ x\n{rest}") == Error { line_number: 4, problem: :bad_hunk_header }
+}
