@@ -11,6 +11,12 @@ pub type Problem =
   | too_many_lines
   // "No newline at end of file" is said of no line, or of one that isn't its file's last.
   | misplaced_no_newline
+  // In the old file or the new one, this hunk overlaps the one before it.
+  | overlapping_hunks
+  // In the old file or the new one, this hunk lies above the one before it.
+  | hunks_out_of_order
+  // The hunk before this one has a line with no newline, so the file ended there.
+  | hunk_after_end_of_file
 
 Error is Shown {
   fn text(self) -> Text { "line {@line_number}: {describe(@problem)}" }
@@ -24,5 +30,8 @@ fn describe(problem: Problem) -> Text {
     }
     :too_many_lines => "the hunk has more lines than it declares"
     :misplaced_no_newline => "only a file's last line can be marked as having no newline"
+    :overlapping_hunks => "the hunk overlaps the one before it"
+    :hunks_out_of_order => "the hunk belongs above the one before it"
+    :hunk_after_end_of_file => "the hunk comes after a line that ends the file"
   }
 }

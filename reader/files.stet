@@ -1,7 +1,7 @@
 // One file's part of a patch: the commentary before it, its header and its hunks.
 
 import ./cursor { Cursor }
-import ./errors { Error }
+import ./errors { Error, Problem }
 import ./headers { read_header, starts_file }
 import ./hunks { Hunk, read_hunk, write_hunk }
 
@@ -35,9 +35,27 @@ pub fn read_file(edit input: Cursor, commentary: [u8]) -> File fails Error {
 fn read_hunks(edit input: Cursor) -> List<Hunk> fails Error {
   var hunks = List<Hunk>()
   loop {
-    hunks.push(read_hunk(edit input))
+    start = input
+    hunk = read_hunk(edit input)
+    if hunks.last() is some(previous) and order_problem(previous, hunk) is some(problem) {
+      fail start.error(problem)
+    }
+
+    hunks.push(hunk)
     if not input.starts_with("@@") { return hunks }
   }
+}
+
+// Why one hunk can't come after another in the same file, or none if it can.
+fn order_problem(previous: Hunk, next: Hunk) -> Problem? {
+  if previous.old_range.overlaps(next.old_range) or previous.new_range.overlaps(next.new_range) {
+    return :overlapping_hunks
+  }
+
+  if not previous.old_range.precedes(next.old_range) { return :hunks_out_of_order }
+  if not previous.new_range.precedes(next.new_range) { return :hunks_out_of_order }
+  if previous.lines.any(line => not line.has_newline) { return :hunk_after_end_of_file }
+  none
 }
 
 pub fn write_file(edit out: List<u8>, file: File) {

@@ -17,6 +17,14 @@ pub fn Range.first(self) -> Int {
 // The number of the first line after the range.
 pub fn Range.end(self) -> Int { @first() + @count }
 
+// Whether this range is over by the time that the other begins.
+pub fn Range.precedes(self, other: Range) -> Bool { @end() <= other.first() }
+
+// Whether the ranges share a line, or one is a gap between two lines of the other.
+pub fn Range.overlaps(self, other: Range) -> Bool {
+  not @precedes(other) and not other.precedes(self)
+}
+
 pub data HunkHeader { old_range: Range, new_range: Range, heading: [u8] }
 
 // Reads a header, given without its line ending. Returns none if the line isn't one.
