@@ -8,9 +8,10 @@
 
 pub module
 
+import ./reader/commentary { read_commentary }
 import ./reader/cursor { Cursor }
 import ./reader/errors
-import ./reader/files { read_commentary, read_file, write_file }
+import ./reader/files { read_file, write_file }
 import ./reader/hunks
 import ./reader/ranges
 

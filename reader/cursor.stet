@@ -26,6 +26,15 @@ pub fn Cursor.next_line(edit self) -> [u8] {
 
 pub fn Cursor.skip_line(edit self) { _ = @next_line() }
 
+// Moves past a prefix if it comes next, even though that's only part of a line.
+pub fn Cursor.skip_prefix(edit self, prefix: [u8]) {
+  if @starts_with(prefix) { @at += prefix.size }
+}
+
+pub fn Cursor.skip_empty_lines(edit self) {
+  while not @is_done() and @peek().is_empty() { @skip_line() }
+}
+
 // The text from an earlier position up to this one.
 pub fn Cursor.since(self, start: Size) -> [u8] {
   require start <= @at

@@ -5,6 +5,10 @@ pub data Error { line_number: Int, problem: Problem }
 
 pub type Problem =
   | bad_hunk_header
+  // A hunk begins in commentary, so nothing says which file it changes.
+  | hunk_without_file
+  // A merge's diff against several parents, which has more than one old file.
+  | combined_diff
   // The hunk whose header is on this line lacks this many of the lines that it declares.
   | too_few_lines(old_missing: Int, new_missing: Int)
   // This line is one more than its hunk declares.
@@ -25,6 +29,8 @@ Error is Shown {
 fn describe(problem: Problem) -> Text {
   match problem {
     :bad_hunk_header => "expected a hunk header, such as @@ -1,3 +1,4 @@"
+    :hunk_without_file => "the hunk doesn't follow a file's header or another hunk"
+    :combined_diff => "a merge's combined diff isn't a unified diff"
     :too_few_lines(old_missing, new_missing) => {
       "the hunk lacks {old_missing} old and {new_missing} new of the lines that it declares"
     }

@@ -1,9 +1,10 @@
 // One file's part of a patch: the commentary before it, its header and its hunks.
 
+import ./commentary { check_after_hunk }
 import ./cursor { Cursor }
 import ./errors { Error, Problem }
-import ./headers { read_header, starts_file }
-import ./hunks { Hunk, read_hunk, write_hunk }
+import ./headers { read_header }
+import ./hunks { Hunk, read_hunk, starts_hunk, write_hunk }
 
 pub type File {
   // The text between the previous file and this one, such as a commit message.
@@ -13,13 +14,6 @@ pub type File {
   pub readonly old_path: List<u8>,
   pub readonly new_path: List<u8>,
   pub readonly hunks: List<Hunk>,
-}
-
-// Reads up to the next file's header, or to the end of the text.
-pub fn read_commentary(edit input: Cursor) -> [u8] {
-  start = input.at
-  while not input.is_done() and not starts_file(input) { input.skip_line() }
-  input.since(start)
 }
 
 // Reads the file whose header comes next.
@@ -35,14 +29,18 @@ pub fn read_file(edit input: Cursor, commentary: [u8]) -> File fails Error {
 fn read_hunks(edit input: Cursor) -> List<Hunk> fails Error {
   var hunks = List<Hunk>()
   loop {
-    start = input
+    var start = copy input
+    start.skip_empty_lines()
     hunk = read_hunk(edit input)
     if hunks.last() is some(previous) and order_problem(previous, hunk) is some(problem) {
       fail start.error(problem)
     }
 
     hunks.push(hunk)
-    if not input.starts_with("@@") { return hunks }
+    if not starts_hunk(input) {
+      check_after_hunk(input)
+      return hunks
+    }
   }
 }
 

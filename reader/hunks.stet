@@ -31,7 +31,8 @@ pub type Hunk {
   // What follows the header's second @@, which is usually the enclosing function.
   pub readonly heading: [u8],
   pub readonly lines: List<Line>,
-  // The header as it was written, since "-3" and "-3,1" are the same range.
+  // The header as it was written, since "-3" and "-3,1" are the same range. It includes any empty
+  // lines before it.
   header: [u8],
 }
 
@@ -55,12 +56,22 @@ fn Line.is_old(self) -> Bool { @change is not :added(_) }
 
 fn Line.is_new(self) -> Bool { @change is not :removed(_) }
 
+// Whether a hunk comes next, perhaps after some empty lines.
+pub fn starts_hunk(input: Cursor) -> Bool {
+  var ahead = input
+  ahead.skip_empty_lines()
+  ahead.starts_with("@@")
+}
+
 // Reads a header, and then just as many lines as it declares, whatever they look like.
 pub fn read_hunk(edit input: Cursor) -> Hunk fails Error {
-  start = input
+  start = input.at
+  input.skip_empty_lines()
+  header_start = input
+  if input.starts_with("@@@ -") { fail input.error(:combined_diff) }
   parsed = parse_hunk_header(input.peek()) else fail input.error(:bad_hunk_header)
   input.skip_line()
-  header = input.since(start.at)
+  header = input.since(start)
 
   old_end = parsed.old_range.end()
   new_end = parsed.new_range.end()
@@ -70,7 +81,7 @@ pub fn read_hunk(edit input: Cursor) -> Hunk fails Error {
     if input.starts_with(no_newline_mark) { fail input.error(:misplaced_no_newline) }
     line_start = input
     line = read_line(edit input, old_number, new_number)
-      else fail start.error(:too_few_lines(old_end - old_number, new_end - new_number))
+      else fail header_start.error(:too_few_lines(old_end - old_number, new_end - new_number))
 
     if line.is_old() { old_number += 1 }
     if line.is_new() { new_number += 1 }

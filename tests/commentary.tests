@@ -45,3 +45,46 @@ test "a file's names have to be followed by a sound hunk header" {
   rest = each("", "@@ ... @@\n-a\n")
   expect error_of("Hi\n--- x\n+++ x\n{rest}") == Error { line_number: 4, problem: :bad_hunk_header }
 }
+
+test "a line left over after a hunk's counts is reported" {
+  extra = each("+c\n", "-c\n", " c\n", "--- c\n", "---\n", "-- \n", "-- \n+c\n", "-- \n{one_file}")
+  expect error_of(one_file + extra) == Error { line_number: 6, problem: :too_many_lines }
+}
+
+test "a second mark for a missing newline is reported" {
+  text = one_file + "\\ No newline at end of file\n".repeat(2)
+  expect error_of(text) == Error { line_number: 7, problem: :misplaced_no_newline }
+}
+
+test "a signature isn't a removed line, and nor is a list after an empty line" {
+  trailer =
+    each("-- \n2.39.5\n\n", "--\nAnn\n", "-- \r\nAnn\r\n", "\n- thanks\n", "\\end\n", "```\n")
+  expect accepted(one_file + trailer).trailer == trailer
+}
+
+test "empty lines may separate a file's hunks" {
+  expect accepted(one_file + "\n\n@@ -5 +5 @@\n-c\n+d\n").files[0].hunks.size == 2
+  expect error_of(one_file + "\n@@ -1 +1 @@\n-c\n+d\n")
+    == Error { line_number: 7, problem: :overlapping_hunks }
+  expect error_of(one_file + "\n@@ ... @@\n-c\n")
+    == Error { line_number: 7, problem: :bad_hunk_header }
+}
+
+test "a hunk is never taken for commentary" {
+  hunk = "@@ -5 +5 @@\n-c\n+d\n"
+  expect error_of(hunk) == Error { line_number: 1, problem: :hunk_without_file }
+  expect error_of("+++ x\n" + hunk) == Error { line_number: 2, problem: :hunk_without_file }
+  expect error_of(one_file + "Also:\n" + hunk)
+    == Error { line_number: 7, problem: :hunk_without_file }
+}
+
+test "a merge's combined diff is reported" {
+  hunk = "@@@ -1,1 -1,1 +1,1 @@@\n- a\n -b\n++c\n"
+  expect error_of("diff --cc x\n--- a/x\n+++ b/x\n" + hunk)
+    == Error { line_number: 4, problem: :combined_diff }
+  expect error_of(hunk) == Error { line_number: 1, problem: :combined_diff }
+}
+
+test "a byte order mark doesn't hide the first file" {
+  expect accepted("\u{feff}" + one_file).files[0].commentary == "\u{feff}"
+}

@@ -1,0 +1,44 @@
+// The text around a patch's files. It can say anything, as long as it isn't a piece of a hunk that
+// the caller would otherwise never hear of.
+
+import ./cursor { Cursor }
+import ./errors { Error }
+import ./headers { starts_file }
+import ./hunks { no_newline_mark }
+
+const byte_order_mark = "\u{feff}"
+
+// Reads up to the next file's header, or to the end of the text.
+pub fn read_commentary(edit input: Cursor) -> [u8] fails Error {
+  start = input.at
+  while not input.is_done() {
+    input.skip_prefix(byte_order_mark)
+    if starts_file(input) { break }
+    if input.starts_with("@@ -") { fail input.error(:hunk_without_file) }
+    if input.starts_with("@@@ -") { fail input.error(:combined_diff) }
+    input.skip_line()
+  }
+
+  input.since(start)
+}
+
+// Fails if the line after a file's last hunk looks like more of that hunk.
+pub fn check_after_hunk(input: Cursor) fails Error {
+  if input.starts_with(no_newline_mark) { fail input.error(:misplaced_no_newline) }
+  if starts_with_mark(input) and not starts_file(input) and not starts_signature(input) {
+    fail input.error(:too_many_lines)
+  }
+}
+
+fn starts_with_mark(input: Cursor) -> Bool {
+  input.starts_with(" ") or input.starts_with("-") or input.starts_with("+")
+}
+
+// A mail's signature begins with "-- ", which is also how a patch removes the line "- ". It counts
+// as a signature if prose follows it. Editors often strip its space.
+fn starts_signature(input: Cursor) -> Bool {
+  if input.peek() != "-- " and input.peek() != "--" { return false }
+  var ahead = input
+  ahead.skip_line()
+  not ahead.is_done() and not starts_with_mark(ahead) and not starts_file(ahead)
+}
