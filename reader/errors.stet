@@ -4,6 +4,8 @@
 pub data Error { line_number: Int, problem: Problem }
 
 pub type Problem =
+  // A name's quoting is malformed.
+  | bad_file_name
   | bad_hunk_header
   // A hunk begins in commentary, so nothing says which file it changes.
   | hunk_without_file
@@ -28,6 +30,7 @@ Error is Shown {
 
 fn describe(problem: Problem) -> Text {
   match problem {
+    :bad_file_name => "the file's name can't be read"
     :bad_hunk_header => "expected a hunk header, such as @@ -1,3 +1,4 @@"
     :hunk_without_file => "the hunk doesn't follow a file's header or another hunk"
     :combined_diff => "a merge's combined diff isn't a unified diff"

@@ -1,6 +1,8 @@
 // The lines that name a file and say what happens to it.
 
 import ./cursor { Cursor }
+import ./errors { Error }
+import ./names { Label, parse_label }
 
 pub data FileHeader { old_path: List<u8>, new_path: List<u8> }
 
@@ -22,15 +24,15 @@ fn starts_names(input: Cursor) -> Bool {
 }
 
 // Reads the header that starts_file found, up to the file's first hunk.
-pub fn read_header(edit input: Cursor) -> FileHeader {
-  old_path = read_name(edit input)
-  FileHeader { old_path, new_path: read_name(edit input) }
+pub fn read_header(edit input: Cursor) -> FileHeader fails Error {
+  old_label = read_label(edit input, "--- ")
+  new_label = read_label(edit input, "+++ ")
+  FileHeader { old_path: old_label.name, new_path: new_label.name }
 }
 
-// Reads a "--- " or "+++ " line. A tab ends the name.
-fn read_name(edit input: Cursor) -> List<u8> {
-  (_, label) = input.peek().cut(' ')
-  (name, _) = (label else "").cut('\t')
+fn read_label(edit input: Cursor, mark: [u8]) -> Label fails Error {
+  input.skip_prefix(mark)
+  label = parse_label(input.peek()) else fail input.error(:bad_file_name)
   input.skip_line()
-  copy name
+  label
 }
