@@ -12,14 +12,16 @@ import ./reader/commentary { read_commentary }
 import ./reader/cursor { Cursor }
 import ./reader/errors
 import ./reader/files { read_file, write_file }
+import ./reader/headers
 import ./reader/hunks
 import ./reader/ranges
 
 pub type File = files.File
+pub type FileChange = headers.FileChange
 pub type Hunk = hunks.Hunk
 pub type Range = ranges.Range
 pub type Line = hunks.Line
-pub type Change = hunks.Change
+pub type LineChange = hunks.LineChange
 pub type Error = errors.Error
 pub type Problem = errors.Problem
 

@@ -6,6 +6,10 @@ pub data Error { line_number: Int, problem: Problem }
 pub type Problem =
   // A name's quoting is malformed.
   | bad_file_name
+  // The header that begins on this line contradicts itself, as by creating and deleting its file.
+  | conflicting_header
+  // This hunk has old lines in a file that's created, or new lines in one that's deleted.
+  | lines_in_absent_file
   | bad_hunk_header
   // A hunk begins in commentary, so nothing says which file it changes.
   | hunk_without_file
@@ -31,6 +35,8 @@ Error is Shown {
 fn describe(problem: Problem) -> Text {
   match problem {
     :bad_file_name => "the file's name can't be read"
+    :conflicting_header => "the file's header contradicts itself"
+    :lines_in_absent_file => "the hunk has lines in a version of the file that doesn't exist"
     :bad_hunk_header => "expected a hunk header, such as @@ -1,3 +1,4 @@"
     :hunk_without_file => "the hunk doesn't follow a file's header or another hunk"
     :combined_diff => "a merge's combined diff isn't a unified diff"

@@ -3,7 +3,7 @@
 import ./commentary { check_after_hunk }
 import ./cursor { Cursor }
 import ./errors { Error, Problem }
-import ./headers { read_header }
+import ./headers { FileChange, read_header }
 import ./hunks { Hunk, read_hunk, starts_hunk, write_hunk }
 
 pub type File {
@@ -11,9 +11,31 @@ pub type File {
   pub readonly commentary: [u8],
   // The lines before the first hunk, as they were written.
   pub readonly header: [u8],
-  pub readonly old_path: List<u8>,
-  pub readonly new_path: List<u8>,
+  pub readonly change: FileChange,
   pub readonly hunks: List<Hunk>,
+}
+
+// The file's path before the patch, or none if it's created.
+pub fn File.old_path(self) -> [u8]? {
+  match @change {
+    :created(_) => none
+    :deleted(path) | :modified(path, _) => path
+  }
+}
+
+// The file's path after the patch, or none if it's deleted.
+pub fn File.new_path(self) -> [u8]? {
+  match @change {
+    :deleted(_) => none
+    :created(path) | :modified(_, path) => path
+  }
+}
+
+// The path to show for the file, which is the new one unless it's deleted.
+pub fn File.path(self) -> [u8] {
+  match @change {
+    :created(path) | :deleted(path) | :modified(_, path) => path
+  }
 }
 
 // Reads the file whose header comes next.
@@ -21,17 +43,20 @@ pub fn read_file(edit input: Cursor, commentary: [u8]) -> File fails Error {
   start = input.at
   parsed = read_header(edit input)
   header = input.since(start)
-  hunks = read_hunks(edit input)
-  File { commentary, header, old_path: parsed.old_path, new_path: parsed.new_path, hunks }
+  hunks = read_hunks(edit input, parsed.change)
+  File { commentary, header, change: parsed.change, hunks }
 }
 
 // Reads one hunk or more.
-fn read_hunks(edit input: Cursor) -> List<Hunk> fails Error {
+fn read_hunks(edit input: Cursor, change: FileChange) -> List<Hunk> fails Error {
+  from input
+
   var hunks = List<Hunk>()
   loop {
     var start = copy input
     start.skip_empty_lines()
     hunk = read_hunk(edit input)
+    if not can_have(change, hunk) { fail start.error(:lines_in_absent_file) }
     if hunks.last() is some(previous) and order_problem(previous, hunk) is some(problem) {
       fail start.error(problem)
     }
@@ -41,6 +66,14 @@ fn read_hunks(edit input: Cursor) -> List<Hunk> fails Error {
       check_after_hunk(input)
       return hunks
     }
+  }
+}
+
+fn can_have(change: FileChange, hunk: Hunk) -> Bool {
+  match change {
+    :created(_) => hunk.old_range.count == 0
+    :deleted(_) => hunk.new_range.count == 0
+    :modified(_, _) => true
   }
 }
 

@@ -5,7 +5,7 @@ import ./errors { Error }
 import ./ranges { Range, parse_hunk_header }
 
 // What the patch does with a line, and the line's number in each version of the file that has it.
-pub type Change =
+pub type LineChange =
   | kept(old_number: Int, new_number: Int)
   | removed(old_number: Int)
   | added(new_number: Int)
@@ -14,7 +14,7 @@ pub type Change =
 pub const no_newline_mark = "\\ "
 
 pub type Line {
-  pub readonly change: Change,
+  pub readonly change: LineChange,
   // The line without its mark or its LF. A CR before the LF stays.
   pub readonly text: [u8],
   // False if the patch marks this line "No newline at end of file".
@@ -106,7 +106,7 @@ pub fn read_hunk(edit input: Cursor) -> Hunk fails Error {
 // Returns none if what comes next can't be a line of a hunk.
 fn read_line(edit input: Cursor, old_number: Int, new_number: Int) -> Line? {
   start = input.at
-  (change, has_mark): (Change, Bool) = match try input.text.get(start) {
+  (change, has_mark): (LineChange, Bool) = match try input.text.get(start) {
     ' ' => (:kept(old_number, new_number), true)
     '-' => (:removed(old_number), true)
     '+' => (:added(new_number), true)
@@ -124,7 +124,7 @@ fn read_line(edit input: Cursor, old_number: Int, new_number: Int) -> Line? {
   Line { change, text, has_newline, has_mark, ending: input.since(start + line.size) }
 }
 
-table mark(change: Change) -> u8 {
+table mark(change: LineChange) -> u8 {
   :kept(_, _) => ' '
   :removed(_) => '-'
   :added(_)   => '+'

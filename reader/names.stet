@@ -45,6 +45,13 @@ table escaped_byte(letter: u8) -> u8? {
 // What a "--- " or "+++ " line says. The note is usually a time or a revision.
 pub data Label { name: List<u8>, note: [u8] }
 
+const null_device = "/dev/null"
+
+// Subversion keeps the name of a missing file, and says so in the note.
+pub fn Label.names_no_file(self) -> Bool { @name == null_device or @note == "(nonexistent)" }
+
+pub fn Label.is_at_epoch(self) -> Bool { parse_time(@note) == Moment.epoch() }
+
 // Takes what follows the "--- " or "+++ ". Returns none if its quoting is malformed.
 pub fn parse_label(text: [u8]) -> Label? {
   if text.starts_with("\"") {
@@ -70,4 +77,11 @@ fn parse_time(text: [u8]) -> Moment? {
   [date, clock, zone] = text.words().list() else return none
   if zone.size != 5 { return none }
   time.parse(concat([date, "T", clock, zone[..3], ":", zone[3..]]))
+}
+
+// Removes a/ and b/, unless one of the names shows that the patch doesn't use them as prefixes.
+pub fn without_usual_prefixes(old_name: [u8], new_name: [u8]) -> ([u8], [u8]) {
+  old_path = if old_name == null_device { old_name } else { old_name.strip_prefix("a/") }
+  new_path = if new_name == null_device { new_name } else { new_name.strip_prefix("b/") }
+  if (old_path, new_path) is (some(a), some(b)) { (a, b) } else { (old_name, new_name) }
 }

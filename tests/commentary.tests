@@ -10,7 +10,7 @@ test "files are found among prose" {
   [first, second] = patch.files else panic("expected two files")
   expect first.commentary == "Hello,\n\n" and first.header == "--- x\n+++ x\n"
   expect second.commentary == "And then:\n" and second.hunks.size == 2
-  expect second.old_path == "y" and second.new_path == "z"
+  expect second.old_path() == "y" and second.new_path() == "z"
   expect patch.trailer == "Bye"
 }
 
@@ -31,7 +31,7 @@ test "a file may come straight after another, even the same one" {
 }
 
 test "a patch may have CR LF line endings" {
-  expect accepted(one_file.replace("\n", "\r\n")).files[0].new_path == "x"
+  expect accepted(one_file.replace("\n", "\r\n")).files[0].new_path() == "x"
 }
 
 test "a patch needn't be UTF-8" {

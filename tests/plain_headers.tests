@@ -1,13 +1,65 @@
-import unidiff { Error }
+import unidiff { Error, FileChange }
 import ./helpers { accepted, error_of }
 
 const changing = "@@ -1 +1 @@\n-a\n+b\n"
 
+const adding = "@@ -0,0 +1 @@\n+a\n"
+const removing = "@@ -1 +0,0 @@\n-a\n"
+const today = "2027-01-07 09:30:00.000000000 +0100"
+
+fn change_of(old_label: Str, new_label: Str, hunk: Str) -> FileChange {
+  accepted("--- {old_label}\n+++ {new_label}\n{hunk}").files[0].change
+}
+
 test "quoted names are decoded" {
   file = accepted("--- \"caf\\303\\251\"\t1\n+++ \"a\\tb\"\t2\n{changing}").files[0]
-  expect file.old_path == "café" and file.new_path == "a\tb"
+  expect file.old_path() == "café" and file.new_path() == "a\tb"
 }
 
 test "a malformed name is reported" {
   expect error_of("--- x\n+++ \"x\n{changing}") == Error { line_number: 2, problem: :bad_file_name }
+}
+
+test "a/ and b/ are dropped only as a pair" {
+  expect change_of("a/x", "b/x", changing) == :modified("x", "x")
+  expect change_of("a/a/x", "b/a/x", changing) == :modified("a/x", "a/x")
+  expect change_of("a/x", "a/x", changing) == :modified("a/x", "a/x")
+  expect change_of("old/x", "b/x", changing) == :modified("old/x", "b/x")
+}
+
+test "a file that one version lacks is created or deleted" {
+  (old_label, new_label) = each(
+    ("/dev/null", "/dev/null\t{today}"),
+    ("a/x\t(nonexistent)", "b/x\t(nonexistent)"),
+    ("a/x\t1970-01-01 00:00:00.000000000 +0000", "b/x\t1969-12-31 19:00:00 -0500"),
+  )
+
+  expect change_of(old_label, "b/x\t{today}", adding) == :created("x")
+  expect change_of("a/x\t{today}", new_label, removing) == :deleted("x")
+}
+
+test "a file that's only empty or only old still exists" {
+  epoch = "x\t1970-01-01 00:00:00 +0000"
+  expect change_of("x", "x", each(adding, removing)) == :modified("x", "x")
+  expect change_of(epoch, "x\t{today}", changing) == :modified("x", "x")
+  expect change_of(epoch, epoch, adding) == :modified("x", "x")
+  expect change_of("x\t1970-01-01 00:00:00 +0100", "x", adding) == :modified("x", "x")
+}
+
+test "a file has a path in each version that has the file" {
+  text = "--- /dev/null\n+++ c\n{adding}--- d\n+++ /dev/null\n{removing}--- e\n+++ f\n{changing}"
+  [created, deleted, modified] = accepted(text).files else panic("expected three files")
+  expect created.old_path() is none and created.new_path() == "c" and created.path() == "c"
+  expect deleted.old_path() == "d" and deleted.new_path() is none and deleted.path() == "d"
+  expect modified.old_path() == "e" and modified.new_path() == "f" and modified.path() == "f"
+}
+
+test "a version that doesn't exist has no lines" {
+  names = each("--- /dev/null\n+++ x\n", "--- x\n+++ /dev/null\n")
+  expect error_of(names + changing) == Error { line_number: 3, problem: :lines_in_absent_file }
+}
+
+test "one version has to exist" {
+  expect error_of("--- /dev/null\n+++ /dev/null\n{adding}")
+    == Error { line_number: 1, problem: :conflicting_header }
 }
