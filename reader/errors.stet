@@ -4,8 +4,9 @@
 pub data Error { line_number: Int, problem: Problem }
 
 pub type Problem =
-  // A name's quoting is malformed.
+  // A name's quoting is malformed, or the only names are on a "diff --git" line that's ambiguous.
   | bad_file_name
+  | bad_file_mode
   // The header that begins on this line contradicts itself, as by creating and deleting its file.
   | conflicting_header
   // This hunk has old lines in a file that's created, or new lines in one that's deleted.
@@ -35,6 +36,7 @@ Error is Shown {
 fn describe(problem: Problem) -> Text {
   match problem {
     :bad_file_name => "the file's name can't be read"
+    :bad_file_mode => "the file's mode isn't an octal number"
     :conflicting_header => "the file's header contradicts itself"
     :lines_in_absent_file => "the hunk has lines in a version of the file that doesn't exist"
     :bad_hunk_header => "expected a hunk header, such as @@ -1,3 +1,4 @@"

@@ -12,6 +12,10 @@ pub type File {
   // The lines before the first hunk, as they were written.
   pub readonly header: [u8],
   pub readonly change: FileChange,
+  // Git's modes, such as 0o100644, if the header gives them.
+  pub readonly old_mode: Int?,
+  pub readonly new_mode: Int?,
+  // This is empty if no line changes, as when only the mode does.
   pub readonly hunks: List<Hunk>,
 }
 
@@ -43,8 +47,15 @@ pub fn read_file(edit input: Cursor, commentary: [u8]) -> File fails Error {
   start = input.at
   parsed = read_header(edit input)
   header = input.since(start)
-  hunks = read_hunks(edit input, parsed.change)
-  File { commentary, header, change: parsed.change, hunks }
+  hunks = if parsed.has_hunks { read_hunks(edit input, parsed.change) } else { [] }
+  File {
+    commentary,
+    header,
+    change: parsed.change,
+    old_mode: parsed.old_mode,
+    new_mode: parsed.new_mode,
+    hunks,
+  }
 }
 
 // Reads one hunk or more.

@@ -1,8 +1,11 @@
 // The lines that name a file and say what happens to it.
 
 import ./cursor { Cursor }
-import ./errors { Error }
-import ./names { Label, parse_label, without_usual_prefixes }
+import ./errors { Error, Problem }
+import ./git { GitHeader, git_mark, read_git_header, starts_git_field }
+import ./names {
+  Label, Paths, parse_label, split_git_names, without_git_prefixes, without_usual_prefixes,
+}
 import ./ranges { HunkHeader, Range, parse_hunk_header }
 
 // What the patch does with a file. Paths are unquoted, and have lost prefixes such as a/ and b/.
@@ -13,19 +16,32 @@ pub type FileChange =
   // The paths differ if the patch compares two names, such as x.orig and x.
   | modified(old_path: List<u8>, new_path: List<u8>)
 
-pub data FileHeader { change: FileChange }
+pub data FileHeader {
+  change: FileChange,
+  // Git leaves out the "--- " and "+++ " lines, and the hunks, if no line changes.
+  has_hunks: Bool = true,
+  old_mode: Int? = none,
+  new_mode: Int? = none,
+}
 
-// Whether a file's header comes next. Prose can begin a line with "--- " too, so the lines after it
-// have to fit. A text that stops right after the names is a patch that was cut short.
+data Labels { old_label: Label, new_label: Label }
+
+// Whether a file's header comes next. Prose can begin like one, so the lines after the first have
+// to fit too. A text that stops right after the names is a patch that was cut short.
 pub fn starts_file(input: Cursor) -> Bool {
-  if not starts_names(input) { return false }
   var ahead = input
+  if input.starts_with(git_mark) {
+    ahead.skip_line()
+    return starts_git_field(ahead) or starts_labels(ahead)
+  }
+
+  if not starts_labels(input) { return false }
   ahead.skip_line()
   ahead.skip_line()
   ahead.starts_with("@@") or ahead.is_done()
 }
 
-fn starts_names(input: Cursor) -> Bool {
+fn starts_labels(input: Cursor) -> Bool {
   if not input.starts_with("--- ") { return false }
   var ahead = input
   ahead.skip_line()
@@ -35,26 +51,52 @@ fn starts_names(input: Cursor) -> Bool {
 // Reads the header that starts_file found, up to the file's first hunk.
 pub fn read_header(edit input: Cursor) -> FileHeader fails Error {
   start = input
-  old_label = read_label(edit input, "--- ")
-  new_label = read_label(edit input, "+++ ")
-  change = plain_change(old_label, new_label, parse_hunk_header(input.peek()))
-    else fail start.error(:conflicting_header)
+  if not input.starts_with(git_mark) {
+    labels = read_labels(edit input)
+    change = plain_change(labels, parse_hunk_header(input.peek()))
+    return FileHeader { change: change else fail start.error(:conflicting_header) }
+  }
 
-  FileHeader { change }
+  git = read_git_header(edit input)
+  labels = if starts_labels(input) { read_labels(edit input) } else { none }
+  FileHeader {
+    change: git_change(git, labels) catch problem { fail start.error(problem) },
+    has_hunks: labels is not none,
+    old_mode: git.old_mode,
+    new_mode: git.new_mode,
+  }
+}
+
+fn read_labels(edit input: Cursor) -> Labels fails Error {
+  old_label = read_label(edit input, "--- ")
+  Labels { old_label, new_label: read_label(edit input, "+++ ") }
+}
+
+fn read_label(edit input: Cursor, mark: [u8]) -> Label fails Error {
+  input.skip_prefix(mark)
+  label = parse_label(input.peek()) else fail input.error(:bad_file_name)
+  input.skip_line()
+  label
 }
 
 // Returns none if neither version of the file exists.
-fn plain_change(old_label: Label, new_label: Label, first_hunk: HunkHeader?) -> FileChange? {
-  nothing = Range { start: 0, count: 0 }
-  is_created = is_absent(old_label, new_label, is_empty: first_hunk?.old_range == nothing)
-  is_deleted = is_absent(new_label, old_label, is_empty: first_hunk?.new_range == nothing)
-  (old_path, new_path) = without_usual_prefixes(old_label.name, new_label.name)
+fn change_of(take paths: Paths, is_created: Bool, is_deleted: Bool) -> FileChange? {
   match (is_created, is_deleted) {
     (true, true) => none
-    (true, false) => :created(new_path)
-    (false, true) => :deleted(old_path)
-    (false, false) => :modified(old_path, new_path)
+    (true, false) => :created(paths.new_path)
+    (false, true) => :deleted(paths.old_path)
+    (false, false) => :modified(paths.old_path, paths.new_path)
   }
+}
+
+fn plain_change(labels: Labels, first_hunk: HunkHeader?) -> FileChange? {
+  Labels { old_label, new_label } = labels
+  nothing = Range { start: 0, count: 0 }
+  change_of(
+    without_usual_prefixes(old_label.name, new_label.name),
+    is_created: is_absent(old_label, new_label, is_empty: first_hunk?.old_range == nothing),
+    is_deleted: is_absent(new_label, old_label, is_empty: first_hunk?.new_range == nothing),
+  )
 }
 
 // `diff -N` dates a missing file at the epoch. A real file can have that date too, so it only
@@ -63,9 +105,25 @@ fn is_absent(label: Label, other: Label, is_empty: Bool) -> Bool {
   label.names_no_file() or (is_empty and label.is_at_epoch() and not other.is_at_epoch())
 }
 
-fn read_label(edit input: Cursor, mark: [u8]) -> Label fails Error {
-  input.skip_prefix(mark)
-  label = parse_label(input.peek()) else fail input.error(:bad_file_name)
-  input.skip_line()
-  label
+fn git_change(git: GitHeader, labels: Labels?) -> FileChange fails Problem {
+  is_created = git.is_created or labels?.old_label.names_no_file() == true
+  is_deleted = git.is_deleted or labels?.new_label.names_no_file() == true
+  paths = git_paths(git, labels) else fail Problem.bad_file_name
+  change_of(paths, is_created, is_deleted) else fail Problem.conflicting_header
+}
+
+// The labels decide, as they do when a patch is applied. But if one is /dev/null, only the
+// "diff --git" line has the two names that show what the prefixes are.
+fn git_paths(git: GitHeader, labels: Labels?) -> Paths? {
+  listed = split_git_names(git.names)
+  Labels { old_label, new_label } = labels
+    else return listed.map(((old_name, new_name)) => without_git_prefixes(old_name, new_name))
+
+  if listed is some((old_name, new_name))
+      and old_label.fits(old_name)
+      and new_label.fits(new_name) {
+    return without_git_prefixes(old_name, new_name)
+  }
+
+  without_git_prefixes(old_label.name, new_label.name)
 }

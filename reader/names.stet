@@ -2,9 +2,16 @@
 
 import time
 
+// Reads a name that takes up the whole text, and may be quoted.
+pub fn parse_name(text: [u8]) -> List<u8>? {
+  if not text.starts_with("\"") { return copy text }
+  (name, rest) = try cut_quoted(text)
+  if rest.is_empty() { name } else { none }
+}
+
 // Returns the name at the start of the text, and what follows it. The name has to begin with a
 // double quote, and has C's escapes. Returns none if it's malformed.
-pub fn cut_quoted(text: [u8]) -> (List<u8>, [u8])? {
+fn cut_quoted(text: [u8]) -> (List<u8>, [u8])? {
   var rest = try text.strip_prefix("\""), name = List<u8>()
   loop {
     match try rest.first() {
@@ -50,6 +57,9 @@ const null_device = "/dev/null"
 // Subversion keeps the name of a missing file, and says so in the note.
 pub fn Label.names_no_file(self) -> Bool { @name == null_device or @note == "(nonexistent)" }
 
+// Whether the label is consistent with the file's having this name.
+pub fn Label.fits(self, name: [u8]) -> Bool { @names_no_file() or @name == name }
+
 pub fn Label.is_at_epoch(self) -> Bool { parse_time(@note) == Moment.epoch() }
 
 // Takes what follows the "--- " or "+++ ". Returns none if its quoting is malformed.
@@ -79,9 +89,55 @@ fn parse_time(text: [u8]) -> Moment? {
   time.parse(concat([date, "T", clock, zone[..3], ":", zone[3..]]))
 }
 
+// Separates the two names on a "diff --git" line. Git doesn't quote a name for having spaces, so
+// this returns none if they could be split in several ways.
+pub fn split_git_names(text: [u8]) -> (List<u8>, List<u8>)? {
+  if text.starts_with("\"") {
+    (old_name, rest) = try cut_quoted(text)
+    return (old_name, try parse_name(try rest.strip_prefix(" ")))
+  }
+
+  space = try (text.find_bytes(" \"")
+    else middle_space(text)
+    else find_only(text, " b/")
+    else find_only(text, " "))
+  (copy text[..space], try parse_name(text[space + 1..]))
+}
+
+// The position of the space in the middle of the text, if the same path is on both sides of it.
+fn middle_space(text: [u8]) -> Int? {
+  middle = text.size / 2
+  if text.get(middle) != ' ' { return none }
+  if shared_path(text[..middle], text[middle + 1..]) is none { none } else { middle }
+}
+
+fn find_only(text: [u8], part: [u8]) -> Int? {
+  at = try text.find_bytes(part)
+  if text.find_last_bytes(part) == at { at } else { none }
+}
+
+// The path that two names have in common, if they differ in no more than their first folder.
+fn shared_path(old_name: [u8], new_name: [u8]) -> [u8]? {
+  if old_name == new_name { return old_name }
+  path = try old_name.cut('/').1
+  if new_name.cut('/').1 == path { path } else { none }
+}
+
+pub data Paths { old_path: List<u8>, new_path: List<u8> }
+
+// Git can be set to write other prefixes than a/ and b/, or none.
+pub fn without_git_prefixes(old_name: [u8], new_name: [u8]) -> Paths {
+  path = shared_path(old_name, new_name) else return without_usual_prefixes(old_name, new_name)
+  Paths { old_path: path, new_path: path }
+}
+
 // Removes a/ and b/, unless one of the names shows that the patch doesn't use them as prefixes.
-pub fn without_usual_prefixes(old_name: [u8], new_name: [u8]) -> ([u8], [u8]) {
-  old_path = if old_name == null_device { old_name } else { old_name.strip_prefix("a/") }
-  new_path = if new_name == null_device { new_name } else { new_name.strip_prefix("b/") }
-  if (old_path, new_path) is (some(a), some(b)) { (a, b) } else { (old_name, new_name) }
+pub fn without_usual_prefixes(old_name: [u8], new_name: [u8]) -> Paths {
+  old_rest = if old_name == null_device { old_name } else { old_name.strip_prefix("a/") }
+  new_rest = if new_name == null_device { new_name } else { new_name.strip_prefix("b/") }
+  if old_rest is some(old_path) and new_rest is some(new_path) {
+    return Paths { old_path, new_path }
+  }
+
+  Paths { old_path: old_name, new_path: new_name }
 }

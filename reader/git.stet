@@ -1,0 +1,72 @@
+// The lines that git puts above a file's names. For some changes they're all that there is.
+
+import ./cursor { Cursor }
+import ./errors { Error }
+
+pub data GitHeader {
+  // The two names on the "diff --git" line, which can't always be told apart.
+  names: [u8],
+  old_mode: Int? = none,
+  new_mode: Int? = none,
+  is_created: Bool = false,
+  is_deleted: Bool = false,
+}
+
+pub const git_mark = "diff --git "
+
+table Field     | prefix: Str {
+  old_mode      | "old mode "
+  new_mode      | "new mode "
+  created       | "new file mode "
+  deleted       | "deleted file mode "
+  index         | "index "
+  dissimilarity | "dissimilarity index "
+}
+
+fn next_field(input: Cursor) -> Field? {
+  Field.all.first_where(field => input.starts_with(field.prefix))
+}
+
+pub fn starts_git_field(input: Cursor) -> Bool { next_field(input) is not none }
+
+// Reads a "diff --git" line and the fields below it.
+pub fn read_git_header(edit input: Cursor) -> GitHeader fails Error {
+  input.skip_prefix(git_mark)
+  var header = GitHeader { names: input.peek() }
+  input.skip_line()
+  while next_field(input) is some(field) {
+    input.skip_prefix(field.prefix)
+    header.set_field(field, input)
+    input.skip_line()
+  }
+
+  header
+}
+
+// The field's value is the rest of the line.
+fn GitHeader.set_field(edit self, field: Field, value: Cursor) fails Error {
+  match field {
+    :old_mode => @old_mode = mode_at(value)
+    :new_mode => @new_mode = mode_at(value)
+    :created => {
+      @is_created = true
+      @new_mode = mode_at(value)
+    }
+    :deleted => {
+      @is_deleted = true
+      @old_mode = mode_at(value)
+    }
+    // A mode that doesn't change follows the two hashes.
+    :index => if value.peek().trim_end().cut(' ') is (_, some(digits)) {
+      @old_mode = parse_mode(digits) else fail value.error(:bad_file_mode)
+      @new_mode = @old_mode
+    }
+    :dissimilarity => {}
+  }
+}
+
+fn mode_at(value: Cursor) -> Int fails Error {
+  parse_mode(value.peek()) else fail value.error(:bad_file_mode)
+}
+
+fn parse_mode(text: [u8]) -> Int? { text.trim().parse_digits(8) }

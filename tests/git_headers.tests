@@ -1,0 +1,91 @@
+import unidiff { Error, File }
+import ./helpers { accepted, error_of }
+
+const changing = "@@ -1 +1 @@\n-a\n+b\n"
+const adding = "@@ -0,0 +1 @@\n+a\n"
+const new_modes = "old mode 100644\nnew mode 100755\n"
+
+// Reads a patch that has one file and no commentary.
+fn file_of(text: Str) -> File {
+  patch = accepted(text)
+  expect patch.files.size == 1 and patch.files[0].commentary.is_empty() and patch.trailer.is_empty()
+  patch.files[0]
+}
+
+test "git's lines belong to the file's header" {
+  header = "diff --git a/x b/x\nindex 78981ab..61780cd 100644\n--- a/x\n+++ b/x\n"
+  text = header + changing
+  file = file_of(text)
+  expect file.header == header and file.change == :modified("x", "x") and file.hunks.size == 1
+  expect file.old_mode == 0o100644 and file.new_mode == 0o100644
+}
+
+test "a change of mode has no hunks" {
+  file = file_of("diff --git a/x b/x\nold mode 100644\nnew mode 100755\n")
+  expect file.old_mode == 0o100644 and file.new_mode == 0o100755 and file.hunks.is_empty()
+}
+
+test "an empty file can be created or deleted" {
+  created = file_of("diff --git a/x b/x\nnew file mode 100644\nindex 0000000..e69de29\n")
+  expect created.change == :created("x")
+    and created.old_mode is none
+    and created.new_mode == 0o100644
+  deleted = file_of("diff --git a/x b/x\ndeleted file mode 120000\nindex e69de29..0000000\n")
+  expect deleted.change == :deleted("x")
+    and deleted.old_mode == 0o120000
+    and deleted.new_mode is none
+}
+
+test "the names on the first line are told apart, whatever their prefixes" {
+  (names, old_path, new_path) = each(
+    ("a/x y b/x y", "x y", "x y"),
+    ("a/x b/y b/x b/y", "x b/y", "x b/y"),
+    ("a/x y a/x y", "a/x y", "a/x y"),
+    ("i/x y w/x y", "x y", "x y"),
+    ("old/x newer/x", "x", "x"),
+    ("a/x y b/z", "x y", "z"),
+    (`"a/\303\251" "b/\303\251"`, "é", "é"),
+    (`a/x y "b/\t"`, "x y", "\t"),
+    (`"a/\t" b/x y`, "\t", "x y"),
+  )
+
+  expect file_of("diff --git {names}\n{new_modes}").change
+    == :modified(old_path.bytes, new_path.bytes)
+}
+
+test "names that can't be told apart are reported" {
+  names = each("a/x b/y b/z", "x", `"a/x"`, `a/x "b/x" y`)
+  expect error_of("diff --git {names}\n{new_modes}")
+    == Error { line_number: 1, problem: :bad_file_name }
+}
+
+test "the labels decide between names" {
+  text = "diff --git {each("a/x b/y b/z", "a/stale b/stale")}\n--- a/x b/y\t\n+++ b/z\n{changing}"
+  expect file_of(text).change == :modified("x b/y", "z")
+}
+
+test "a created file loses its prefix, and nothing else" {
+  (names, label) = each(("a/b/x b/b/x", "b/b/x"), ("b/x b/x", "b/x"), ("c/b/x i/b/x", "i/b/x"))
+  text =
+    "diff --git {names}\n{each("", "new file mode 100644\n")}--- /dev/null\n+++ {label}\n{adding}"
+  expect file_of(text).change == :created("b/x")
+}
+
+test "prose that mentions a git header is commentary" {
+  expect accepted("diff --git a/x b/x\nis how it begins.\n").files.is_empty()
+}
+
+test "a broken git header is reported" {
+  (rest, error) = each(
+    ("old mode 9\n", Error { line_number: 2, problem: :bad_file_mode }),
+    ("index 1..2 rw\n", Error { line_number: 2, problem: :bad_file_mode }),
+    (
+      "new file mode 1\ndeleted file mode 1\n",
+      Error { line_number: 1, problem: :conflicting_header },
+    ),
+    ("--- a/x\n+++ b/x\nprose\n", Error { line_number: 4, problem: :bad_hunk_header }),
+    ("index 1..2\n{changing}", Error { line_number: 3, problem: :hunk_without_file }),
+  )
+
+  expect error_of("diff --git a/x b/x\n{rest}") == error
+}
