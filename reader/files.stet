@@ -23,7 +23,7 @@ pub type File {
 pub fn File.old_path(self) -> [u8]? {
   match @change {
     :created(_) => none
-    :deleted(path) | :modified(path, _) => path
+    :deleted(path) | :modified(path, _) | :renamed(path, _) | :copied(path, _) => path
   }
 }
 
@@ -31,14 +31,15 @@ pub fn File.old_path(self) -> [u8]? {
 pub fn File.new_path(self) -> [u8]? {
   match @change {
     :deleted(_) => none
-    :created(path) | :modified(_, path) => path
+    :created(path) | :modified(_, path) | :renamed(_, path) | :copied(_, path) => path
   }
 }
 
 // The path to show for the file, which is the new one unless it's deleted.
 pub fn File.path(self) -> [u8] {
   match @change {
-    :created(path) | :deleted(path) | :modified(_, path) => path
+    :created(path) | :deleted(path) | :modified(_, path) | :renamed(_, path) | :copied(_, path) =>
+      path
   }
 }
 
@@ -84,7 +85,7 @@ fn can_have(change: FileChange, hunk: Hunk) -> Bool {
   match change {
     :created(_) => hunk.old_range.count == 0
     :deleted(_) => hunk.new_range.count == 0
-    :modified(_, _) => true
+    :modified(_, _) | :renamed(_, _) | :copied(_, _) => true
   }
 }
 

@@ -2,6 +2,7 @@
 
 import ./cursor { Cursor }
 import ./errors { Error }
+import ./names { parse_name }
 
 pub data GitHeader {
   // The two names on the "diff --git" line, which can't always be told apart.
@@ -10,6 +11,11 @@ pub data GitHeader {
   new_mode: Int? = none,
   is_created: Bool = false,
   is_deleted: Bool = false,
+  is_renamed: Bool = false,
+  is_copied: Bool = false,
+  // The paths of a rename or a copy, which have no prefixes.
+  source: List<u8>? = none,
+  target: List<u8>? = none,
 }
 
 pub const git_mark = "diff --git "
@@ -19,8 +25,13 @@ table Field     | prefix: Str {
   new_mode      | "new mode "
   created       | "new file mode "
   deleted       | "deleted file mode "
+  rename_from   | "rename from "
+  rename_to     | "rename to "
+  copy_from     | "copy from "
+  copy_to       | "copy to "
   index         | "index "
   dissimilarity | "dissimilarity index "
+  similarity    | "similarity index "
 }
 
 fn next_field(input: Cursor) -> Field? {
@@ -56,13 +67,21 @@ fn GitHeader.set_field(edit self, field: Field, value: Cursor) fails Error {
       @is_deleted = true
       @old_mode = mode_at(value)
     }
+    :rename_from => (@is_renamed, @source) = (true, name_at(value))
+    :rename_to => (@is_renamed, @target) = (true, name_at(value))
+    :copy_from => (@is_copied, @source) = (true, name_at(value))
+    :copy_to => (@is_copied, @target) = (true, name_at(value))
     // A mode that doesn't change follows the two hashes.
     :index => if value.peek().trim_end().cut(' ') is (_, some(digits)) {
       @old_mode = parse_mode(digits) else fail value.error(:bad_file_mode)
       @new_mode = @old_mode
     }
-    :dissimilarity => {}
+    :dissimilarity | :similarity => {}
   }
+}
+
+fn name_at(value: Cursor) -> List<u8> fails Error {
+  parse_name(value.peek()) else fail value.error(:bad_file_name)
 }
 
 fn mode_at(value: Cursor) -> Int fails Error {

@@ -15,6 +15,9 @@ pub type FileChange =
   | deleted(path: List<u8>)
   // The paths differ if the patch compares two names, such as x.orig and x.
   | modified(old_path: List<u8>, new_path: List<u8>)
+  // A file that's renamed or copied may have hunks too.
+  | renamed(old_path: List<u8>, new_path: List<u8>)
+  | copied(old_path: List<u8>, new_path: List<u8>)
 
 pub data FileHeader {
   change: FileChange,
@@ -108,8 +111,26 @@ fn is_absent(label: Label, other: Label, is_empty: Bool) -> Bool {
 fn git_change(git: GitHeader, labels: Labels?) -> FileChange fails Problem {
   is_created = git.is_created or labels?.old_label.names_no_file() == true
   is_deleted = git.is_deleted or labels?.new_label.names_no_file() == true
+  if git.is_renamed or git.is_copied {
+    if is_created or is_deleted { fail Problem.conflicting_header }
+    return rename_or_copy(git, labels) else fail Problem.conflicting_header
+  }
+
   paths = git_paths(git, labels) else fail Problem.bad_file_name
   change_of(paths, is_created, is_deleted) else fail Problem.conflicting_header
+}
+
+// Returns none if a path is missing, or if the header says two things. A reviewer could otherwise
+// be shown one file while another is changed.
+fn rename_or_copy(git: GitHeader, labels: Labels?) -> FileChange? {
+  source = try git.source
+  target = try git.target
+  if git.is_renamed and git.is_copied { return none }
+  if labels is some(Labels { old_label, new_label }) {
+    if not old_label.has_path(source) or not new_label.has_path(target) { return none }
+  }
+
+  if git.is_renamed { :renamed(source, target) } else { :copied(source, target) }
 }
 
 // The labels decide, as they do when a patch is applied. But if one is /dev/null, only the

@@ -60,6 +60,11 @@ pub fn Label.names_no_file(self) -> Bool { @name == null_device or @note == "(no
 // Whether the label is consistent with the file's having this name.
 pub fn Label.fits(self, name: [u8]) -> Bool { @names_no_file() or @name == name }
 
+// Whether the name is this path, perhaps with some folders in front of it as a prefix.
+pub fn Label.has_path(self, path: [u8]) -> Bool {
+  @name.strip_suffix(path) is some(prefix) and (prefix.is_empty() or prefix.ends_with("/"))
+}
+
 pub fn Label.is_at_epoch(self) -> Bool { parse_time(@note) == Moment.epoch() }
 
 // Takes what follows the "--- " or "+++ ". Returns none if its quoting is malformed.

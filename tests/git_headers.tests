@@ -89,3 +89,31 @@ test "a broken git header is reported" {
 
   expect error_of("diff --git a/x b/x\n{rest}") == error
 }
+
+test "a rename needs no hunks, and its own lines give its paths" {
+  text = "diff --git a/x b/y b/z\nsimilarity index 100%\nrename from x b/y\nrename to \"\\tz\"\n"
+  file = file_of(text)
+  expect file.change == :renamed("x b/y", "\tz") and file.hunks.is_empty()
+  expect file.old_path() == "x b/y" and file.new_path() == "\tz" and file.path() == "\tz"
+}
+
+test "a copy may change lines too" {
+  text = "diff --git a/x b/y\ncopy from x\ncopy to y\n--- a/x\n+++ b/y\n{changing}"
+  file = file_of(text)
+  expect file.change == :copied("x", "y") and file.hunks.size == 1
+  expect file.old_path() == "x" and file.new_path() == "y" and file.path() == "y"
+}
+
+test "a rename that contradicts itself is reported" {
+  rest = each(
+    "rename from x\n",
+    "rename to y\n",
+    "rename from x\ncopy to y\n",
+    "rename from x\nrename to y\nnew file mode 100644\n",
+    "rename from x\nrename to y\n--- a/x\n+++ b/key\n{changing}",
+    "rename from x\nrename to y\n--- a/z\n+++ b/y\n{changing}",
+  )
+
+  expect error_of("diff --git a/x b/y\n{rest}")
+    == Error { line_number: 1, problem: :conflicting_header }
+}
