@@ -15,6 +15,8 @@ pub type File {
   // Git's modes, such as 0o100644, if the header gives them.
   pub readonly old_mode: Int?,
   pub readonly new_mode: Int?,
+  // A binary file has no hunks. Any data that git wrote for it is in the header, still encoded.
+  pub readonly is_binary: Bool,
   // This is empty if no line changes, as when only the mode does.
   pub readonly hunks: List<Hunk>,
 }
@@ -55,6 +57,7 @@ pub fn read_file(edit input: Cursor, commentary: [u8]) -> File fails Error {
     change: parsed.change,
     old_mode: parsed.old_mode,
     new_mode: parsed.new_mode,
+    is_binary: parsed.is_binary,
     hunks,
   }
 }

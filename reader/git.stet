@@ -13,6 +13,7 @@ pub data GitHeader {
   is_deleted: Bool = false,
   is_renamed: Bool = false,
   is_copied: Bool = false,
+  is_binary: Bool = false,
   // The paths of a rename or a copy, which have no prefixes.
   source: List<u8>? = none,
   target: List<u8>? = none,
@@ -32,6 +33,8 @@ table Field     | prefix: Str {
   index         | "index "
   dissimilarity | "dissimilarity index "
   similarity    | "similarity index "
+  binary_note   | "Binary file"
+  binary_patch  | "GIT binary patch"
 }
 
 fn next_field(input: Cursor) -> Field? {
@@ -49,9 +52,21 @@ pub fn read_git_header(edit input: Cursor) -> GitHeader fails Error {
     input.skip_prefix(field.prefix)
     header.set_field(field, input)
     input.skip_line()
+    if field == :binary_patch { skip_binary_data(edit input) }
+    if header.is_binary { break }
   }
 
   header
+}
+
+// The data is a block for each direction. A block ends at an empty line, and the lines below its
+// first have no spaces.
+fn skip_binary_data(edit input: Cursor) {
+  while input.starts_with("literal ") or input.starts_with("delta ") {
+    input.skip_line()
+    while not input.peek().is_empty() and not input.peek().has(' ') { input.skip_line() }
+    if input.peek().is_empty() { input.skip_line() }
+  }
 }
 
 // The field's value is the rest of the line.
@@ -76,6 +91,7 @@ fn GitHeader.set_field(edit self, field: Field, value: Cursor) fails Error {
       @old_mode = parse_mode(digits) else fail value.error(:bad_file_mode)
       @new_mode = @old_mode
     }
+    :binary_note | :binary_patch => @is_binary = true
     :dissimilarity | :similarity => {}
   }
 }

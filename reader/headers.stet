@@ -25,6 +25,7 @@ pub data FileHeader {
   has_hunks: Bool = true,
   old_mode: Int? = none,
   new_mode: Int? = none,
+  is_binary: Bool = false,
 }
 
 data Labels { old_label: Label, new_label: Label }
@@ -61,12 +62,13 @@ pub fn read_header(edit input: Cursor) -> FileHeader fails Error {
   }
 
   git = read_git_header(edit input)
-  labels = if starts_labels(input) { read_labels(edit input) } else { none }
+  labels = if not git.is_binary and starts_labels(input) { read_labels(edit input) } else { none }
   FileHeader {
     change: git_change(git, labels) catch problem { fail start.error(problem) },
     has_hunks: labels is not none,
     old_mode: git.old_mode,
     new_mode: git.new_mode,
+    is_binary: git.is_binary,
   }
 }
 

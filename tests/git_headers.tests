@@ -117,3 +117,22 @@ test "a rename that contradicts itself is reported" {
   expect error_of("diff --git a/x b/y\n{rest}")
     == Error { line_number: 1, problem: :conflicting_header }
 }
+
+test "a binary file has no hunks, and its data isn't commentary" {
+  rest = each(
+    "Binary files a/x and b/x differ\n",
+    "Binary file x has changed\n",
+    "GIT binary patch\nliteral 2\nJcmZQz0ssI600RI3\n\ndelta 1\nIcmZPo000310RR91\n\n",
+  )
+
+  text = "diff --git a/x b/x\nindex f76dd23..bdc955b 100644\n{rest}"
+  file = file_of(text)
+  expect file.is_binary and file.hunks.is_empty() and file.change == :modified("x", "x")
+}
+
+test "a binary file doesn't swallow the next one" {
+  rest =
+    each("Binary files a/x and b/x differ\n", "GIT binary patch\nliteral 2\nJcmZQz0ssI600RI3\n")
+  text = "diff --git a/x b/x\n{rest}--- y\n+++ y\n{changing}"
+  expect accepted(text).files.map(file => file.is_binary) == [true, false]
+}
