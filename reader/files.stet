@@ -45,6 +45,30 @@ pub fn File.path(self) -> [u8] {
   }
 }
 
+// The new file's numbers for the lines that the patch adds, in rising order.
+pub fn File.added_lines(self) -> List<Int> {
+  var numbers = List<Int>()
+  for hunk in @hunks {
+    for line in hunk.lines {
+      if line.change is :added(number) { numbers.push(number) }
+    }
+  }
+
+  numbers
+}
+
+// The old file's numbers for the lines that the patch removes, in rising order.
+pub fn File.removed_lines(self) -> List<Int> {
+  var numbers = List<Int>()
+  for hunk in @hunks {
+    for line in hunk.lines {
+      if line.change is :removed(number) { numbers.push(number) }
+    }
+  }
+
+  numbers
+}
+
 // Reads the file whose header comes next.
 pub fn read_file(edit input: Cursor, commentary: [u8]) -> File fails Error {
   start = input.at
