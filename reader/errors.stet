@@ -30,10 +30,10 @@ pub type Problem =
   | hunk_after_end_of_file
 
 Error is Shown {
-  fn text(self) -> Text { "line {@line_number}: {describe(@problem)}" }
+  fn text(self) -> LogLine { "line {@line_number}: {describe(@problem)}" }
 }
 
-fn describe(problem: Problem) -> Text {
+fn describe(problem: Problem) -> LogLine {
   match problem {
     :bad_file_name => "the file's name can't be read"
     :bad_file_mode => "the file's mode isn't an octal number"
