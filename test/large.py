@@ -1,0 +1,36 @@
+#!/usr/bin/env python3
+# Runs the demo on patches of some tens of megabytes, each stretched in a different direction. One
+# that took quadratic time would run for hours.
+import subprocess
+import tempfile
+import time
+from pathlib import Path
+
+MANY = 1_000_000
+LONG = 30 * MANY
+NAMES = "--- x\n+++ x\n"
+HUNK = "@@ -1 +1 @@\n-a\n+b\n"
+
+
+# Each case has a title, a patch, an exit code and the number of lines that the demo prints.
+def cases():
+    yield "lines", f"{NAMES}@@ -0,0 +1,{MANY} @@\n" + "+a line of ordinary length\n" * MANY, 0, MANY + 1
+    hunks = "".join(f"@@ -{n} +{n} @@\n-a\n+b\n" for n in range(1, MANY + 1))
+    yield "hunks", NAMES + hunks, 0, 2 * MANY + 1
+    yield "a late error", NAMES + hunks + HUNK, 1, 0
+    yield "files", f"diff --git a/x b/x\nindex 1..2\n{NAMES}{HUNK}" * MANY, 0, 3 * MANY
+    yield "prose like headers", "--- x\n+++ x\ndiff --git a b\nno\n" * MANY, 0, 0
+    yield "empty lines", NAMES + HUNK + "\n" * LONG, 0, 3
+    yield "one line", f"{NAMES}@@ -0,0 +1 @@\n+" + "a" * LONG, 0, 2
+    yield "spaces in a name", "diff --git " + "a b/" * (LONG // 4) + "\nold mode 1\n", 1, 0
+    yield "escapes in a name", '--- x\n+++ "' + "\\101" * (LONG // 4) + f'"\n{HUNK}', 0, 3
+
+
+with tempfile.TemporaryDirectory() as scratch:
+    demo = Path(scratch, "demo")
+    subprocess.run(["stet", "build", "demo/main.stet", "-o", demo], check=True)
+    for title, patch, code, lines in cases():
+        start = time.monotonic()
+        run = subprocess.run([demo], input=patch.encode(), capture_output=True, timeout=60)
+        print(f"{title}: {len(patch) // MANY} MB in {time.monotonic() - start:.2f} s")
+        assert (run.returncode, run.stdout.count(b"\n")) == (code, lines), run.stderr

@@ -1,0 +1,136 @@
+#!/usr/bin/env python3
+# Has git and diff compare random folders. The changes that the demo reads from their output have to
+# turn the old folder into the new one.
+import os
+import random
+import re
+import shutil
+import subprocess
+import sys
+import tempfile
+from pathlib import Path
+
+NAMES = ["x", "a/x", "b/x", "two words", "x b/y", "café", 'quo"te', "tab\there", "back\\slash"]
+LINES = ["", " ", "a", "a\r", "-- a/x", "++ b/x", "- ", "@@ -1 +1 @@", "\\ x", "diff --git a/x b/x"]
+GIT_COMMANDS = [
+    "diff HEAD~",
+    "diff HEAD~ -U0 --no-renames",
+    "diff HEAD~ -U1 --no-prefix",
+    "diff HEAD~ --src-prefix=i/ --dst-prefix=w/ -C --find-copies-harder",
+    "-c core.quotePath=false -c diff.suppressBlankEmpty=true show --stat --patch",
+    "format-patch -1 --stdout",
+    "format-patch -1 --stdout --attach",
+]
+ENV = {"PATH": os.environ["PATH"], "GIT_CONFIG_NOSYSTEM": "1", "TZ": "EST5"}
+
+
+def git(folder, command):
+    identity = ["-c", "user.name=Ann", "-c", "user.email=ann@example.com"]
+    return subprocess.check_output(["git", *identity, *command.split()], cwd=folder, env=ENV)
+
+
+def random_line(rng):
+    return rng.choice(LINES) if rng.random() < 0.5 else f"line {rng.randrange(1000)}"
+
+
+def edited(rng, text):
+    lines = text.split("\n")
+    for _ in range(rng.randrange(5)):
+        at = rng.randrange(len(lines) + 1)
+        lines[at : at + rng.randrange(3)] = [random_line(rng) for _ in range(rng.randrange(3))]
+    return "\n".join(lines)
+
+
+def random_trees(rng):
+    before = {}
+    for name in rng.sample(NAMES, 6):
+        lines = [random_line(rng) for _ in range(rng.choice([0, 1, 5, 40]))]
+        before[name] = "\n".join(lines) + rng.choice(["", "\n"])
+    after = {name: edited(rng, text) for name, text in before.items() if rng.random() < 0.7}
+    for name in NAMES:
+        if name not in before and rng.random() < 0.7:
+            after[name] = edited(rng, rng.choice(["", *before.values()]))
+    return before, after
+
+
+def write_tree(folder, tree):
+    folder.mkdir(exist_ok=True)
+    for name in NAMES:
+        (folder / name).unlink(missing_ok=True)
+    for name, text in tree.items():
+        (folder / name).parent.mkdir(exist_ok=True)
+        (folder / name).write_bytes(text.encode())
+
+
+def lines_of(text):
+    return re.findall(r"[^\n]*\n|[^\n]+", text)
+
+
+def apply_lines(text, listing):
+    pattern = r"^  ([-+])(\d+) (.*)\n(  \(no newline\)\n)?"
+    changes = [
+        (mark, int(number), line + ("" if no_newline else "\n"))
+        for mark, number, line, no_newline in re.findall(pattern, listing, re.M)
+    ]
+    lines = lines_of(text)
+    for mark, number, line in reversed(changes):
+        if mark == "-":
+            assert lines.pop(number - 1) == line
+    for mark, number, line in changes:
+        if mark == "+":
+            assert number - 1 <= len(lines)
+            lines.insert(number - 1, line)
+    return "".join(lines)
+
+
+def apply(demo, patch, before):
+    listing = subprocess.check_output([demo], input=patch).decode()
+    tree = dict(before)
+    for kind, paths, lines in re.findall(r"^(\w+) (.*)\n((?:  .*\n)*)", listing, re.M):
+        source, target = paths.split(" -> ")[0], paths.split(" -> ")[-1]
+        assert (target in before) == (kind in ("modified", "deleted"))
+        text = apply_lines("" if kind == "created" else before[source], lines)
+        if kind in ("deleted", "renamed"):
+            del tree[source]
+        if kind == "deleted":
+            assert text == ""
+        else:
+            tree[target] = text
+    return tree
+
+
+def check_git(demo, folder, before, after):
+    git(folder, "init -q")
+    for tree in before, after:
+        write_tree(folder, tree)
+        git(folder, "add -A")
+        git(folder, "commit -q --allow-empty -m Change")
+    for command in GIT_COMMANDS:
+        assert apply(demo, git(folder, command), before) == after, command
+
+
+def check_diff(demo, folder, before, after):
+    write_tree(folder / "a", before)
+    write_tree(folder / "b", after)
+    for options in "-ruN", "-rN -U0", "-rupN --suppress-blank-empty":
+        command = ["diff", *options.split(), "a", "b"]
+        patch = subprocess.run(command, cwd=folder, env=ENV, stdout=subprocess.PIPE).stdout
+        found = apply(demo, patch, before)
+        # diff -N writes nothing for an empty file that's created or deleted.
+        for name in NAMES:
+            assert found.get(name, "") == after.get(name, ""), (options, name)
+
+
+def main(rounds):
+    with tempfile.TemporaryDirectory() as scratch:
+        demo, folder = Path(scratch, "demo"), Path(scratch, "work")
+        subprocess.run(["stet", "build", "demo/main.stet", "-o", demo], check=True)
+        for seed in range(rounds):
+            print("seed", seed, flush=True)
+            for check in check_git, check_diff:
+                folder.mkdir()
+                check(demo, folder, *random_trees(random.Random(seed)))
+                shutil.rmtree(folder)
+
+
+main(int(sys.argv[1]) if len(sys.argv) > 1 else 60)
