@@ -35,9 +35,14 @@ pub type Hunk {
   // lines before it.
   header: [u8],
 }
+  // It has just the lines that it declares.
+  claim old_count(@lines) == @old_range.count and new_count(@lines) == @new_range.count
+  claim are_numbered(@lines, @old_range.start, @new_range.start)
 
 // The line's number in the old file, or none if it's added.
 pub fn Line.old_number(self) -> Int? {
+  claim (result is none) == (@change is :added(_))
+
   match @change {
     :kept(number, _) | :removed(number) => number
     :added(_) => none
@@ -46,6 +51,8 @@ pub fn Line.old_number(self) -> Int? {
 
 // The line's number in the new file, or none if it's removed.
 pub fn Line.new_number(self) -> Int? {
+  claim (result is none) == (@change is :removed(_))
+
   match @change {
     :kept(_, number) | :added(number) => number
     :removed(_) => none
@@ -78,6 +85,10 @@ pub fn read_hunk(edit input: Cursor) -> Hunk fails Error {
   var old_number = parsed.old_range.first(), new_number = parsed.new_range.first()
   var lines = List<Line>()
   while old_number < old_end or new_number < new_end {
+    invariant old_number == parsed.old_range.first() + old_count(lines) and old_number <= old_end
+    invariant new_number == parsed.new_range.first() + new_count(lines) and new_number <= new_end
+    invariant are_numbered(lines, parsed.old_range.start, parsed.new_range.start)
+
     if input.starts_with(no_newline_mark) { fail input.error(:misplaced_no_newline) }
     line_start = input
     line = read_line(edit input, old_number, new_number)
@@ -136,5 +147,19 @@ pub fn write_hunk(edit out: List<u8>, hunk: Hunk) {
     if line.has_mark { out.push(mark(line.change)) }
     out.extend(line.text)
     out.extend(line.ending)
+  }
+}
+
+// The claims above are written in terms of these definitions.
+
+spec fn old_count(lines: [Line]) -> Int { lines.count(line => line.change is not :added(_)) }
+
+spec fn new_count(lines: [Line]) -> Int { lines.count(line => line.change is not :removed(_)) }
+
+// In each version, a line's number is the start plus the count of that version's lines above it.
+spec fn are_numbered(lines: [Line], old_start: Int, new_start: Int) -> Bool {
+  every i, line in lines {
+    (if line.old_number() is some(number) { number == old_start + old_count(lines[..i]) })
+      and (if line.new_number() is some(number) { number == new_start + new_count(lines[..i]) })
   }
 }
