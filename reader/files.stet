@@ -20,6 +20,7 @@ pub type File {
   // This is empty if no line changes, as when only the mode does.
   pub readonly hunks: List<Hunk>,
 }
+  claim are_in_order(@hunks)
 
 // The file's path before the patch, or none if it's created.
 pub fn File.old_path(self) -> [u8]? {
@@ -89,9 +90,12 @@ pub fn read_file(edit input: Cursor, commentary: [u8]) -> File fails Error {
 // Reads one hunk or more.
 fn read_hunks(edit input: Cursor, change: FileChange) -> List<Hunk> fails Error {
   from input
+  claim if succeeds { are_in_order(result) }
 
   var hunks = List<Hunk>()
   loop {
+    invariant are_in_order(hunks)
+
     var start = copy input
     start.skip_empty_lines()
     hunk = read_hunk(edit input)
@@ -132,4 +136,14 @@ pub fn write_file(edit out: List<u8>, file: File) {
   out.extend(file.commentary)
   out.extend(file.header)
   for hunk in file.hunks { write_hunk(edit out, hunk) }
+}
+
+// The claims above are written in terms of these definitions.
+
+spec fn are_in_order(hunks: [Hunk]) -> Bool {
+  every j, later in hunks {
+    every i in 0..j {
+      hunks[i].old_range.precedes(later.old_range) and hunks[i].new_range.precedes(later.new_range)
+    }
+  }
 }

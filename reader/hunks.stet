@@ -163,3 +163,26 @@ spec fn are_numbered(lines: [Line], old_start: Int, new_start: Int) -> Bool {
       and (if line.new_number() is some(number) { number == new_start + new_count(lines[..i]) })
   }
 }
+
+// A line's numbers lie in its hunk's ranges.
+pub proof fn line_is_in_ranges(hunk: Hunk, i: Size) {
+  require i < hunk.lines.size
+
+  claim if hunk.lines[i].old_number() is some(number) {
+    1 <= hunk.old_range.first() <= number < hunk.old_range.end()
+  }
+
+  claim if hunk.lines[i].new_number() is some(number) {
+    1 <= hunk.new_range.first() <= number < hunk.new_range.end()
+  }
+
+  counts_grow(hunk.lines, i, hunk.lines.size)
+}
+
+// A line adds to the count of each version that has it.
+pub proof fn counts_grow(lines: [Line], i: Size, j: Size) {
+  require i < j <= lines.size
+
+  claim if lines[i].change is not :added(_) { old_count(lines[..i]) < old_count(lines[..j]) }
+  claim if lines[i].change is not :removed(_) { new_count(lines[..i]) < new_count(lines[..j]) }
+}
