@@ -11,7 +11,7 @@ pub module
 import ./reader/commentary { read_commentary }
 import ./reader/cursor { Cursor }
 import ./reader/errors
-import ./reader/files { read_file, write_file }
+import ./reader/files { file_bytes, read_file, write_file }
 import ./reader/headers
 import ./reader/hunks
 import ./reader/ranges
@@ -34,8 +34,12 @@ pub type Patch {
 // Reads every file in the text, and keeps whatever surrounds them as commentary. Fails at the first
 // thing that's wrong.
 pub fn parse(text: [u8]) -> Patch fails Error {
+  claim if succeeds { result.print() == text }
+
   var input = Cursor.new(text), found = List<File>()
   loop {
+    invariant input.text == text and found.flat_map(file_bytes) == text[..input.at]
+
     commentary = read_commentary(edit input)
     if input.is_done() { return Patch { files: found, trailer: commentary } }
     found.push(read_file(edit input, commentary))
@@ -44,8 +48,15 @@ pub fn parse(text: [u8]) -> Patch fails Error {
 
 // Returns exactly the text that the patch was read from.
 pub fn Patch.print(self) -> List<u8> {
+  claim result == @files.flat_map(file_bytes) + @trailer
+
   var out = List<u8>()
-  for file in @files { write_file(edit out, file) }
+  for i, file in @files {
+    invariant out == @files[..i].flat_map(file_bytes)
+
+    write_file(edit out, file)
+  }
+
   out.extend(@trailer)
   out
 }

@@ -10,6 +10,8 @@ const byte_order_mark = "\u{feff}"
 
 // Reads up to the next file's header, or to the end of the text.
 pub fn read_commentary(edit input: Cursor) -> [u8] fails Error {
+  claim if succeeds { input.has_read(old input, result) }
+
   start = input.at
   while not input.is_done() {
     input.skip_prefix(byte_order_mark)

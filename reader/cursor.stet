@@ -42,6 +42,15 @@ pub fn Cursor.since(self, start: Size) -> [u8] {
   @text[start..@at]
 }
 
+// Whether this is the earlier cursor after it has read exactly these bytes.
+pub spec fn Cursor.has_read(self, earlier: Cursor, bytes: [u8]) -> Bool {
+  @follows(earlier) and @text[earlier.at..@at] == bytes
+}
+
+pub spec fn Cursor.follows(self, earlier: Cursor) -> Bool {
+  @text == earlier.text and @at >= earlier.at
+}
+
 // An error on the line that comes next.
 pub fn Cursor.error(self, problem: Problem) -> Error {
   Error { line_number: @text[..@at].count(byte => byte == '\n') + 1, problem }

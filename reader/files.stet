@@ -4,7 +4,7 @@ import ./commentary { check_after_hunk }
 import ./cursor { Cursor }
 import ./errors { Error, Problem }
 import ./headers { FileChange, read_header }
-import ./hunks { Hunk, read_hunk, starts_hunk, write_hunk }
+import ./hunks { Hunk, hunk_bytes, read_hunk, starts_hunk, write_hunk }
 
 pub type File {
   // The text between the previous file and this one, such as a commit message.
@@ -72,6 +72,11 @@ pub fn File.removed_lines(self) -> List<Int> {
 
 // Reads the file whose header comes next.
 pub fn read_file(edit input: Cursor, commentary: [u8]) -> File fails Error {
+  claim if succeeds {
+    input.follows(old input)
+      and file_bytes(result) == commentary + input.text[old input.at..input.at]
+  }
+
   start = input.at
   parsed = read_header(edit input)
   header = input.since(start)
@@ -91,10 +96,12 @@ pub fn read_file(edit input: Cursor, commentary: [u8]) -> File fails Error {
 fn read_hunks(edit input: Cursor, change: FileChange) -> List<Hunk> fails Error {
   from input
   claim if succeeds { are_in_order(result) }
+  claim if succeeds { input.has_read(old input, result.flat_map(hunk_bytes)) }
 
   var hunks = List<Hunk>()
   loop {
     invariant are_in_order(hunks)
+    invariant input.has_read(old input, hunks.flat_map(hunk_bytes))
 
     var start = copy input
     start.skip_empty_lines()
@@ -133,12 +140,22 @@ fn order_problem(previous: Hunk, next: Hunk) -> Problem? {
 }
 
 pub fn write_file(edit out: List<u8>, file: File) {
+  claim out == old out + file_bytes(file)
+
   out.extend(file.commentary)
   out.extend(file.header)
-  for hunk in file.hunks { write_hunk(edit out, hunk) }
+  for i, hunk in file.hunks {
+    invariant out == old out + file.commentary + file.header + file.hunks[..i].flat_map(hunk_bytes)
+
+    write_hunk(edit out, hunk)
+  }
 }
 
 // The claims above are written in terms of these definitions.
+
+pub spec fn file_bytes(file: File) -> List<u8> {
+  file.commentary + file.header + file.hunks.flat_map(hunk_bytes)
+}
 
 spec fn are_in_order(hunks: [Hunk]) -> Bool {
   every j, later in hunks {

@@ -45,6 +45,8 @@ pub fn starts_git_field(input: Cursor) -> Bool { next_field(input) is not none }
 
 // Reads a "diff --git" line and the fields below it.
 pub fn read_git_header(edit input: Cursor) -> GitHeader fails Error {
+  claim input.follows(old input)
+
   input.skip_prefix(git_mark)
   var header = GitHeader { names: input.peek() }
   input.skip_line()

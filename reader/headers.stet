@@ -54,6 +54,8 @@ fn starts_labels(input: Cursor) -> Bool {
 
 // Reads the header that starts_file found, up to the file's first hunk.
 pub fn read_header(edit input: Cursor) -> FileHeader fails Error {
+  claim input.follows(old input)
+
   start = input
   if not input.starts_with(git_mark) {
     labels = read_labels(edit input)

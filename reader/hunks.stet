@@ -24,6 +24,9 @@ pub type Line {
   // All that the patch has between this line's text and the next line.
   ending: [u8],
 }
+  // The text is one whole line of the patch, and it only lacks a newline if a further line says so.
+  claim not @text.has('\n') and (@ending.is_empty() or @ending[0] == '\n')
+  claim @has_newline == (@ending.size <= 1)
 
 pub type Hunk {
   pub readonly old_range: Range,
@@ -72,6 +75,8 @@ pub fn starts_hunk(input: Cursor) -> Bool {
 
 // Reads a header, and then just as many lines as it declares, whatever they look like.
 pub fn read_hunk(edit input: Cursor) -> Hunk fails Error {
+  claim if succeeds { input.has_read(old input, hunk_bytes(result)) }
+
   start = input.at
   input.skip_empty_lines()
   header_start = input
@@ -87,6 +92,7 @@ pub fn read_hunk(edit input: Cursor) -> Hunk fails Error {
   while old_number < old_end or new_number < new_end {
     invariant old_number == parsed.old_range.first() + old_count(lines) and old_number <= old_end
     invariant new_number == parsed.new_range.first() + new_count(lines) and new_number <= new_end
+    invariant input.has_read(old input, header + lines.flat_map(line_bytes))
     invariant are_numbered(lines, parsed.old_range.start, parsed.new_range.start)
 
     if input.starts_with(no_newline_mark) { fail input.error(:misplaced_no_newline) }
@@ -116,6 +122,8 @@ pub fn read_hunk(edit input: Cursor) -> Hunk fails Error {
 
 // Returns none if what comes next can't be a line of a hunk.
 fn read_line(edit input: Cursor, old_number: Int, new_number: Int) -> Line? {
+  claim if result is some(line) { input.has_read(old input, line_bytes(line)) }
+
   start = input.at
   (change, has_mark): (LineChange, Bool) = match try input.text.get(start) {
     ' ' => (:kept(old_number, new_number), true)
@@ -142,8 +150,12 @@ table mark(change: LineChange) -> u8 {
 }
 
 pub fn write_hunk(edit out: List<u8>, hunk: Hunk) {
+  claim out == old out + hunk_bytes(hunk)
+
   out.extend(hunk.header)
-  for line in hunk.lines {
+  for i, line in hunk.lines {
+    invariant out == old out + hunk.header + hunk.lines[..i].flat_map(line_bytes)
+
     if line.has_mark { out.push(mark(line.change)) }
     out.extend(line.text)
     out.extend(line.ending)
@@ -151,6 +163,16 @@ pub fn write_hunk(edit out: List<u8>, hunk: Hunk) {
 }
 
 // The claims above are written in terms of these definitions.
+
+spec fn line_bytes(line: Line) -> List<u8> {
+  if line.has_mark {
+    [mark(line.change)] + line.text + line.ending
+  } else {
+    line.text + line.ending
+  }
+}
+
+pub spec fn hunk_bytes(hunk: Hunk) -> List<u8> { hunk.header + hunk.lines.flat_map(line_bytes) }
 
 spec fn old_count(lines: [Line]) -> Int { lines.count(line => line.change is not :added(_)) }
 
