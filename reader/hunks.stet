@@ -100,9 +100,11 @@ pub fn read_hunk(edit input: Cursor) -> Hunk fails Error {
     line = read_line(edit input, old_number, new_number)
       else fail header_start.error(:too_few_lines(old_end - old_number, new_end - new_number))
 
+    is_surplus =
+      (line.is_old() and old_number == old_end) or (line.is_new() and new_number == new_end)
+    if is_surplus { fail line_start.error(:too_many_lines) }
     if line.is_old() { old_number += 1 }
     if line.is_new() { new_number += 1 }
-    if old_number > old_end or new_number > new_end { fail line_start.error(:too_many_lines) }
 
     // Only a file's last line can lack a newline.
     is_followed =

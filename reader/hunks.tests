@@ -105,3 +105,8 @@ test "only a file's last line can lack a newline" {
 
   expect error_of(text) == Error { line_number, problem: :misplaced_no_newline }
 }
+
+test "a surplus line is reported even if its number wouldn't fit in an Int" {
+  text = each("@@ -9223372036854775806,0 +1 @@\n-a\n", "@@ -1 +9223372036854775806,0 @@\n+a\n")
+  expect error_of(text) == Error { line_number: 2, problem: :too_many_lines }
+}
