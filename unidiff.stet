@@ -35,10 +35,13 @@ pub type Patch {
 // thing that's wrong.
 pub fn parse(text: [u8]) -> Patch fails Error {
   claim if succeeds { result.print() == text }
+  claim never panics
+  claim terminates
 
   var input = Cursor.new(text), found = List<File>()
   loop {
     invariant input.text == text and found.flat_map(file_bytes) == text[..input.at]
+    decreases text.size - input.at
 
     commentary = read_commentary(edit input)
     if input.is_done() { return Patch { files: found, trailer: commentary } }

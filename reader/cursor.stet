@@ -24,7 +24,11 @@ pub fn Cursor.next_line(edit self) -> [u8] {
   @text[start..end]
 }
 
-pub fn Cursor.skip_line(edit self) { _ = @next_line() }
+pub fn Cursor.skip_line(edit self) {
+  claim @follows(old self) and (@at > old @at or @is_done())
+
+  _ = @next_line()
+}
 
 // Moves past a prefix if it comes next, even though that's only part of a line.
 pub fn Cursor.skip_prefix(edit self, prefix: [u8]) {
@@ -32,6 +36,8 @@ pub fn Cursor.skip_prefix(edit self, prefix: [u8]) {
 }
 
 pub fn Cursor.skip_empty_lines(edit self) {
+  claim @follows(old self)
+
   while not @is_done() and @peek().is_empty() { @skip_line() }
 }
 

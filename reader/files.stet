@@ -77,6 +77,8 @@ pub fn read_file(edit input: Cursor, commentary: [u8]) -> File fails Error {
       and file_bytes(result) == commentary + input.text[old input.at..input.at]
   }
 
+  claim if succeeds and not (old input).is_done() { input.at > old input.at }
+
   start = input.at
   parsed = read_header(edit input)
   header = input.since(start)

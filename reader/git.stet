@@ -46,6 +46,7 @@ pub fn starts_git_field(input: Cursor) -> Bool { next_field(input) is not none }
 // Reads a "diff --git" line and the fields below it.
 pub fn read_git_header(edit input: Cursor) -> GitHeader fails Error {
   claim input.follows(old input)
+  claim if not (old input).is_done() { input.at > old input.at }
 
   input.skip_prefix(git_mark)
   var header = GitHeader { names: input.peek() }
@@ -64,6 +65,8 @@ pub fn read_git_header(edit input: Cursor) -> GitHeader fails Error {
 // The data is a block for each direction. A block ends at an empty line, and the lines below its
 // first have no spaces.
 fn skip_binary_data(edit input: Cursor) {
+  claim input.follows(old input)
+
   while input.starts_with("literal ") or input.starts_with("delta ") {
     input.skip_line()
     while not input.peek().is_empty() and not input.peek().has(' ') { input.skip_line() }

@@ -55,6 +55,7 @@ fn starts_labels(input: Cursor) -> Bool {
 // Reads the header that starts_file found, up to the file's first hunk.
 pub fn read_header(edit input: Cursor) -> FileHeader fails Error {
   claim input.follows(old input)
+  claim if succeeds and not (old input).is_done() { input.at > old input.at }
 
   start = input
   if not input.starts_with(git_mark) {

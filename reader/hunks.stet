@@ -75,7 +75,9 @@ pub fn starts_hunk(input: Cursor) -> Bool {
 
 // Reads a header, and then just as many lines as it declares, whatever they look like.
 pub fn read_hunk(edit input: Cursor) -> Hunk fails Error {
-  claim if succeeds { input.has_read(old input, hunk_bytes(result)) }
+  claim if succeeds {
+    input.has_read(old input, hunk_bytes(result)) and input.at > old input.at
+  }
 
   start = input.at
   input.skip_empty_lines()
