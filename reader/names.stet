@@ -62,7 +62,8 @@ pub fn Label.fits(self, name: [u8]) -> Bool { @names_no_file() or @name == name 
 
 // Whether the name is this path, perhaps with some folders in front of it as a prefix.
 pub fn Label.has_path(self, path: [u8]) -> Bool {
-  @name.strip_suffix(path) is some(prefix) and (prefix.is_empty() or prefix.ends_with("/"))
+  prefix = @name.strip_suffix(path) else return false
+  prefix.is_empty() or prefix.ends_with("/") or path.starts_with("/")
 }
 
 pub fn Label.is_at_epoch(self) -> Bool { parse_time(@note) == Moment.epoch() }
@@ -102,9 +103,10 @@ pub fn split_git_names(text: [u8]) -> (List<u8>, List<u8>)? {
     return (old_name, try parse_name(try rest.strip_prefix(" ")))
   }
 
+  new_prefix = if text.starts_with("b/") { " a/" } else { " b/" }
   space = try (text.find_bytes(" \"")
     else middle_space(text)
-    else find_only(text, " b/")
+    else find_only(text, new_prefix)
     else find_only(text, " "))
   (copy text[..space], try parse_name(text[space + 1..]))
 }
@@ -130,10 +132,18 @@ fn shared_path(old_name: [u8], new_name: [u8]) -> [u8]? {
 
 pub data Paths { old_path: List<u8>, new_path: List<u8> }
 
-// Git can be set to write other prefixes than a/ and b/, or none.
+// Git can be set to write other prefixes than a/ and b/, or none. A reversed diff swaps them.
 pub fn without_git_prefixes(old_name: [u8], new_name: [u8]) -> Paths {
-  path = shared_path(old_name, new_name) else return without_usual_prefixes(old_name, new_name)
-  Paths { old_path: path, new_path: path }
+  if shared_path(old_name, new_name) is some(path) {
+    return Paths { old_path: path, new_path: path }
+  }
+
+  if old_name.strip_prefix("b/") is some(old_path)
+      and new_name.strip_prefix("a/") is some(new_path) {
+    return Paths { old_path, new_path }
+  }
+
+  without_usual_prefixes(old_name, new_name)
 }
 
 // Removes a/ and b/, unless one of the names shows that the patch doesn't use them as prefixes.

@@ -44,6 +44,7 @@ test "the names on the first line are told apart, whatever their prefixes" {
     ("i/x y w/x y", "x y", "x y"),
     ("old/x newer/x", "x", "x"),
     ("a/x y b/z", "x y", "z"),
+    ("b/x y a/z", "x y", "z"),
     (`"a/\303\251" "b/\303\251"`, "é", "é"),
     (`a/x y "b/\t"`, "x y", "\t"),
     (`"a/\t" b/x y`, "\t", "x y"),
@@ -95,6 +96,12 @@ test "a rename needs no hunks, and its own lines give its paths" {
   file = file_of(text)
   expect file.change == :renamed("x b/y", "\tz") and file.hunks.is_empty()
   expect file.old_path() == "x b/y" and file.new_path() == "\tz" and file.path() == "\tz"
+}
+
+test "a rename outside a repository may have absolute paths" {
+  text =
+    "diff --git a/p/x b/q/y\nrename from /p/x\nrename to /q/y\n--- a/p/x\n+++ b/q/y\n{changing}"
+  expect file_of(text).change == :renamed("/p/x", "/q/y")
 }
 
 test "a copy may change lines too" {
