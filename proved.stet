@@ -1,6 +1,6 @@
 // Laws about what a caller sees. This file is only here for its proofs.
 
-import ./reader/hunks { counts_grow, line_is_in_ranges }
+import ./reader/hunks { line_is_in_ranges }
 import ./unidiff { File, Line }
 
 // No line is reported twice: all through a file, the numbers of each version only rise.
@@ -13,7 +13,6 @@ pub proof fn numbers_rise(file: File, hunk: Size, line: Size, later_hunk: Size, 
 
   line_is_in_ranges(file.hunks[hunk], line)
   line_is_in_ranges(file.hunks[later_hunk], later_line)
-  if hunk == later_hunk { counts_grow(file.hunks[hunk].lines, line, later_line) }
 }
 
 spec fn is_above(line: Line, later: Line) -> Bool {

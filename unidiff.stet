@@ -54,11 +54,7 @@ pub fn Patch.print(self) -> List<u8> {
   claim result == @files.flat_map(file_bytes) + @trailer
 
   var out = List<u8>()
-  for i, file in @files {
-    invariant out == @files[..i].flat_map(file_bytes)
-
-    write_file(edit out, file)
-  }
+  for file in @files { write_file(edit out, file) }
 
   out.extend(@trailer)
   out

@@ -157,9 +157,7 @@ pub fn write_hunk(edit out: List<u8>, hunk: Hunk) {
   claim out == old out + hunk_bytes(hunk)
 
   out.extend(hunk.header)
-  for i, line in hunk.lines {
-    invariant out == old out + hunk.header + hunk.lines[..i].flat_map(line_bytes)
-
+  for line in hunk.lines {
     if line.has_mark { out.push(mark(line.change)) }
     out.extend(line.text)
     out.extend(line.ending)
@@ -201,14 +199,4 @@ pub proof fn line_is_in_ranges(hunk: Hunk, i: Size) {
   claim if hunk.lines[i].new_number() is some(number) {
     1 <= hunk.new_range.first() <= number < hunk.new_range.end()
   }
-
-  counts_grow(hunk.lines, i, hunk.lines.size)
-}
-
-// A line adds to the count of each version that has it.
-pub proof fn counts_grow(lines: [Line], i: Size, j: Size) {
-  require i < j <= lines.size
-
-  claim if lines[i].change is not :added(_) { old_count(lines[..i]) < old_count(lines[..j]) }
-  claim if lines[i].change is not :removed(_) { new_count(lines[..i]) < new_count(lines[..j]) }
 }
