@@ -43,6 +43,7 @@ test "the names on the first line are told apart, whatever their prefixes" {
     ("a/x y a/x y", "a/x y", "a/x y"),
     ("i/x y w/x y", "x y", "x y"),
     ("old/x newer/x", "x", "x"),
+    ("a/x b/y a bcd e", "x", "y a bcd e"),
     ("a/x y b/z", "x y", "z"),
     ("b/x y a/z", "x y", "z"),
     (`"a/\303\251" "b/\303\251"`, "é", "é"),
@@ -79,6 +80,7 @@ test "prose that mentions a git header is commentary" {
 test "a broken git header is reported" {
   (rest, error) = each(
     ("old mode 9\n", Error { line_number: 2, problem: :bad_file_mode }),
+    ("rename from \"x\n", Error { line_number: 2, problem: :bad_file_name }),
     ("index 1..2 rw\n", Error { line_number: 2, problem: :bad_file_mode }),
     (
       "new file mode 1\ndeleted file mode 1\n",
