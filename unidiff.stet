@@ -8,6 +8,9 @@
 
 pub module
 
+// Patches come from strangers.
+must not panic
+
 import ./reader/commentary { read_commentary }
 import ./reader/cursor { Cursor }
 import ./reader/errors

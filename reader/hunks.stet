@@ -27,6 +27,7 @@ pub type Line {
   // The text is one whole line of the patch, and it only lacks a newline if a further line says so.
   claim not @text.has('\n') and (@ending.is_empty() or @ending[0] == '\n')
   claim @has_newline == (@ending.size <= 1)
+  claim @has_mark or (@change is :kept(_, _) and (@text.is_empty() or @text == "\r"))
 
 pub type Hunk {
   pub readonly old_range: Range,
@@ -45,6 +46,7 @@ pub type Hunk {
 // The line's number in the old file, or none if it's added.
 pub fn Line.old_number(self) -> Int? {
   claim (result is none) == (@change is :added(_))
+  claim if @change is :kept(number, _) | :removed(number) { result == number }
 
   match @change {
     :kept(number, _) | :removed(number) => number
@@ -55,6 +57,7 @@ pub fn Line.old_number(self) -> Int? {
 // The line's number in the new file, or none if it's removed.
 pub fn Line.new_number(self) -> Int? {
   claim (result is none) == (@change is :removed(_))
+  claim if @change is :kept(_, number) | :added(number) { result == number }
 
   match @change {
     :kept(_, number) | :added(number) => number
