@@ -1,10 +1,45 @@
 # Notes
 
+## Open questions
+- **Is prose allowed between two hunks of one file?** It's taken that it isn't, apart from empty
+  lines, since the prose could be another file's mangled header. The second hunk is reported as
+  having no file.
+- **When is a line after a hunk a surplus, and when is it prose?** One that comes straight after and
+  begins with a space, `+` or `-` is reported, unless it begins a file's header or a mail signature.
+  After an empty line it's prose, since it may be a list. So counts that stop short just before an
+  empty kept line that has lost its space go unnoticed in a file's last hunk.
+- **Should a hunk's new start have to agree with the hunks before it?** It's taken that it needn't,
+  since patches that had a hunk cut out by hand still apply. Lines are numbered as the header says.
+
 ## Rules that must always hold
 1. Printing a patch that was accepted gives back its text, byte for byte.
 2. An accepted hunk has exactly the old and new lines that its header declares.
 3. Every line has its true number in the old file, the new file or both.
 4. Only the counts end a hunk, so content is never mistaken for a file header.
 5. A file's hunks never overlap, so no line is reported twice.
-6. A change is never passed off as commentary. A broken hunk is reported, with its line.
+6. A hunk is never passed off as commentary. A broken one is reported, with its line.
 7. No input crashes or hangs the reader.
+
+## Other rules
+- A diff has to start in the first column. One that's indented, quoted with `>` or colored is
+  commentary, as are context diffs and plain diff's `Only in` and `Binary files` lines.
+- A merge's combined diff (`@@@`) is refused.
+- A line of prose that begins with `@@ -` is refused, as a hunk without a file.
+- `---` and `+++` lines with no `diff --git` above them are prose, unless a hunk follows or the text
+  ends there, which is refused.
+- A mail signature is `-- ` or `--`, followed by a line that doesn't begin with a space, `+` or `-`
+  and doesn't begin a file's header.
+- An empty line inside a hunk is a kept line.
+- A CR before an LF is ignored in headers, and is part of the text in a hunk's lines.
+- The patch's own last LF may be missing. Only a line that begins with `\ ` says that a file's is,
+  and it's refused unless it follows the last line of a version of the file.
+- Hunks that are out of order are refused, even if they don't overlap.
+- A file that appears twice, as in a series of commits, is two files, whose hunks aren't compared.
+- A file is created or deleted if git's header says so, or if one side is `/dev/null`, is marked
+  `(nonexistent)`, or is empty and alone in being dated at the epoch. It's refused if that side has
+  lines.
+- A plain diff's names lose `a/` and `b/` only as a pair, in which `/dev/null` can stand for either.
+  Git's names also lose any first folder that's all they differ in.
+- The `---` and `+++` names win over those on the `diff --git` line. If they disagree with a rename's
+  or a copy's paths, the patch is refused.
+- A hunk's header is refused if its line numbers don't fit in an Int.
