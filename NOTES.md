@@ -36,8 +36,8 @@
 - Hunks that are out of order are refused, even if they don't overlap.
 - A file that appears twice, as in a series of commits, is two files, whose hunks aren't compared.
 - A file is created or deleted if git's header says so, or if one side is `/dev/null`, is marked
-  `(nonexistent)`, or is empty and alone in being dated at the epoch. It's refused if that side has
-  lines.
+  `(nonexistent)`, or is empty in the file's only hunk and alone in being dated at the epoch. It's
+  refused if that side has lines.
 - A plain diff's names lose `a/` and `b/` only as a pair, in which `/dev/null` can stand for either.
   Git's names also lose any first folder that's all they differ in.
 - The `---` and `+++` names win over those on the `diff --git` line. If they disagree with a rename's

@@ -3,7 +3,7 @@
 import ./commentary { check_after_hunk }
 import ./cursor { Cursor }
 import ./errors { Error, Problem }
-import ./headers { FileChange, read_header }
+import ./headers { FileChange, FileHeader, read_header }
 import ./hunks { Hunk, hunk_bytes, read_hunk, starts_hunk, write_hunk }
 
 pub type File {
@@ -80,9 +80,9 @@ pub fn read_file(edit input: Cursor, commentary: [u8]) -> File fails Error {
   claim if succeeds and not (old input).is_done() { input.at > old input.at }
 
   start = input.at
-  parsed = read_header(edit input)
+  var parsed = read_header(edit input)
   header = input.since(start)
-  hunks = if parsed.has_hunks { read_hunks(edit input, parsed.change) } else { [] }
+  hunks = if parsed.has_hunks { read_hunks(edit input, edit parsed) } else { [] }
   File {
     commentary,
     header,
@@ -95,7 +95,7 @@ pub fn read_file(edit input: Cursor, commentary: [u8]) -> File fails Error {
 }
 
 // Reads one hunk or more.
-fn read_hunks(edit input: Cursor, change: FileChange) -> List<Hunk> fails Error {
+fn read_hunks(edit input: Cursor, edit header: FileHeader) -> List<Hunk> fails Error {
   from input
   claim if succeeds { are_in_order(result) }
   claim if succeeds { input.has_read(old input, result.flat_map(hunk_bytes)) }
@@ -108,7 +108,7 @@ fn read_hunks(edit input: Cursor, change: FileChange) -> List<Hunk> fails Error 
     var start = copy input
     start.skip_empty_lines()
     hunk = read_hunk(edit input)
-    if not can_have(change, hunk) { fail start.error(:lines_in_absent_file) }
+    if not can_have(header.change, hunk) { fail start.error(:lines_in_absent_file) }
     if hunks.last() is some(previous) and order_problem(previous, hunk) is some(problem) {
       fail start.error(problem)
     }
@@ -118,6 +118,8 @@ fn read_hunks(edit input: Cursor, change: FileChange) -> List<Hunk> fails Error 
       check_after_hunk(input)
       return hunks
     }
+
+    header.note_another_hunk()
   }
 }
 

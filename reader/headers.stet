@@ -26,6 +26,13 @@ pub data FileHeader {
   old_mode: Int? = none,
   new_mode: Int? = none,
   is_binary: Bool = false,
+  // The file's paths, if only a date says that it's created or deleted.
+  paths_if_guessed: Paths? = none,
+}
+
+// `diff -N` writes a missing file as one hunk, so a second shows that the date was a real file's.
+pub fn FileHeader.note_another_hunk(edit self) {
+  if @paths_if_guessed.take() is some(paths) { @change = :modified(paths.old_path, paths.new_path) }
 }
 
 data Labels { old_label: Label, new_label: Label }
@@ -60,8 +67,8 @@ pub fn read_header(edit input: Cursor) -> FileHeader fails Error {
   start = input
   if not input.starts_with(git_mark) {
     labels = read_labels(edit input)
-    change = plain_change(labels, parse_hunk_header(input.peek()))
-    return FileHeader { change: change else fail start.error(:conflicting_header) }
+    return plain_header(labels, parse_hunk_header(input.peek()))
+      else fail start.error(:conflicting_header)
   }
 
   git = read_git_header(edit input)
@@ -97,14 +104,16 @@ fn change_of(take paths: Paths, is_created: Bool, is_deleted: Bool) -> FileChang
   }
 }
 
-fn plain_change(labels: Labels, first_hunk: HunkHeader?) -> FileChange? {
+fn plain_header(labels: Labels, first_hunk: HunkHeader?) -> FileHeader? {
   Labels { old_label, new_label } = labels
   nothing = Range { start: 0, count: 0 }
-  change_of(
-    without_usual_prefixes(old_label.name, new_label.name),
-    is_created: is_absent(old_label, new_label, is_empty: first_hunk?.old_range == nothing),
-    is_deleted: is_absent(new_label, old_label, is_empty: first_hunk?.new_range == nothing),
-  )
+  is_created = is_absent(old_label, new_label, is_empty: first_hunk?.old_range == nothing)
+  is_deleted = is_absent(new_label, old_label, is_empty: first_hunk?.new_range == nothing)
+  is_guessed =
+    (is_created and not old_label.names_no_file()) or (is_deleted and not new_label.names_no_file())
+  paths = without_usual_prefixes(old_label.name, new_label.name)
+  paths_if_guessed: Paths? = if is_guessed { paths } else { none }
+  FileHeader { change: try change_of(paths, is_created, is_deleted), paths_if_guessed }
 }
 
 // `diff -N` dates a missing file at the epoch. A real file can have that date too, so it only

@@ -46,6 +46,13 @@ test "a file that's only empty or only old still exists" {
   expect change_of("x\t1970-01-01 00:00:00 +0100", "x", adding) == :modified("x", "x")
 }
 
+test "an old file exists if the patch has a second hunk for it" {
+  epoch = "x\t1970-01-01 00:00:00 +0000"
+  second = each("@@ -5,0 +7 @@\n+b\n", "@@ -9 +9,0 @@\n-b\n")
+  expect change_of(epoch, "x\t{today}", adding + second) == :modified("x", "x")
+  expect change_of("x\t{today}", epoch, removing + "@@ -7 +5,0 @@\n-b\n") == :modified("x", "x")
+}
+
 test "a file has a path in each version that has the file" {
   text = "--- /dev/null\n+++ c\n{adding}--- d\n+++ /dev/null\n{removing}--- e\n+++ f\n{changing}"
   [created, deleted, modified] = accepted(text).files else panic("expected three files")
