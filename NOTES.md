@@ -9,7 +9,11 @@
   After an empty line it's prose, since it may be a list. So counts that stop short just before an
   empty kept line that has lost its space go unnoticed in a file's last hunk.
 - **Should a hunk's new start have to agree with the hunks before it?** It's taken that it needn't,
-  since patches that had a hunk cut out by hand still apply. Lines are numbered as the header says.
+  since patches that had a hunk cut out by hand still apply. Lines are numbered as the header says,
+  so a new number is true of the file that was compared, which applying such a patch won't give.
+- **May a created or deleted file be given in part?** It's taken that it may not, since nothing tells
+  `@@ -0,0 +7 @@` from a false number. But `git log -L` writes just that for the commit that creates
+  a file, unless its range starts at line 1, so such a log is refused.
 
 ## Rules that must always hold
 1. Printing a patch that was accepted gives back its text, byte for byte.
@@ -37,7 +41,7 @@
 - A file that appears twice, as in a series of commits, is two files, whose hunks aren't compared.
 - A file is created or deleted if git's header says so, or if one side is `/dev/null`, is marked
   `(nonexistent)`, or is empty in the file's only hunk and alone in being dated at the epoch. It's
-  refused if that side has lines.
+  refused if that side has lines, or if the other side's hunks don't run on from line 1 without a gap.
 - A plain diff's names lose `a/` and `b/` only as a pair, in which `/dev/null` can stand for either.
   Git's names also lose any first folder that's all they differ in.
 - The `---` and `+++` names win over those on the `diff --git` line. If they disagree with a rename's

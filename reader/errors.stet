@@ -11,6 +11,8 @@ pub type Problem =
   | conflicting_header
   // This hunk has old lines in a file that's created, or new lines in one that's deleted.
   | lines_in_absent_file
+  // A file that's created or deleted has to be given whole, but this hunk skips some of its lines.
+  | gap_in_whole_file
   | bad_hunk_header
   // A hunk begins in commentary, so nothing says which file it changes.
   | hunk_without_file
@@ -39,6 +41,7 @@ fn describe(problem: Problem) -> LogLine {
     :bad_file_mode => "the file's mode isn't an octal number"
     :conflicting_header => "the file's header contradicts itself"
     :lines_in_absent_file => "the hunk has lines in a version of the file that doesn't exist"
+    :gap_in_whole_file => "the hunk skips lines of a file that's created or deleted"
     :bad_hunk_header => "expected a hunk header, such as @@ -1,3 +1,4 @@"
     :hunk_without_file => "the hunk doesn't follow a file's header or another hunk"
     :combined_diff => "a merge's combined diff isn't a unified diff"

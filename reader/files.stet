@@ -21,6 +21,7 @@ pub type File {
   pub readonly hunks: List<Hunk>,
 }
   claim are_in_order(@hunks)
+  claim is_whole_if_needed(@change, @hunks)
 
 // The file's path before the patch, or none if it's created.
 pub fn File.old_path(self) -> [u8]? {
@@ -97,13 +98,17 @@ pub fn read_file(edit input: Cursor, commentary: [u8]) -> File fails Error {
 // Reads one hunk or more.
 fn read_hunks(edit input: Cursor, edit header: FileHeader) -> List<Hunk> fails Error {
   from input
-  claim if succeeds { are_in_order(result) }
+  claim if succeeds {
+    are_in_order(result) and is_whole_if_needed(header.change, result)
+  }
+
   claim if succeeds { input.has_read(old input, result.flat_map(hunk_bytes)) }
 
   var hunks = List<Hunk>()
   loop {
     // Each hunk is only compared with the last, which is enough since the others precede that one.
     invariant are_in_order(hunks)
+    invariant is_whole_if_needed(header.change, hunks)
 
     var start = copy input
     start.skip_empty_lines()
@@ -113,6 +118,7 @@ fn read_hunks(edit input: Cursor, edit header: FileHeader) -> List<Hunk> fails E
       fail start.error(problem)
     }
 
+    if leaves_gap(header.change, hunks, hunk) { fail start.error(:gap_in_whole_file) }
     hunks.push(hunk)
     if not starts_hunk(input) {
       check_after_hunk(input)
@@ -128,6 +134,16 @@ fn can_have(change: FileChange, hunk: Hunk) -> Bool {
     :created(_) => hunk.old_range.count == 0
     :deleted(_) => hunk.new_range.count == 0
     :modified(_, _) | :renamed(_, _) | :copied(_, _) => true
+  }
+}
+
+// A file that's created or deleted has no lines but those in its hunks, so the numbers after a gap
+// would be false. The start on the missing side numbers no line, and tools differ on it.
+fn leaves_gap(change: FileChange, earlier: [Hunk], hunk: Hunk) -> Bool {
+  match change {
+    :created(_) => hunk.new_range.first() != (earlier.last()?.new_range.end() else 1)
+    :deleted(_) => hunk.old_range.first() != (earlier.last()?.old_range.end() else 1)
+    :modified(_, _) | :renamed(_, _) | :copied(_, _) => false
   }
 }
 
@@ -161,6 +177,19 @@ spec fn are_in_order(hunks: [Hunk]) -> Bool {
   every j, later in hunks {
     every i in 0..j {
       hunks[i].old_range.precedes(later.old_range) and hunks[i].new_range.precedes(later.new_range)
+    }
+  }
+}
+
+// The hunks of a file that's created or deleted are all one way, and run on from its first line.
+spec fn is_whole_if_needed(change: FileChange, hunks: [Hunk]) -> Bool {
+  every i, hunk in hunks {
+    match change {
+      :created(_) => hunk.old_range.count == 0
+        and hunk.new_range.first() == if i == 0 { 1 } else { hunks[i - 1].new_range.end() }
+      :deleted(_) => hunk.new_range.count == 0
+        and hunk.old_range.first() == if i == 0 { 1 } else { hunks[i - 1].old_range.end() }
+      else => true
     }
   }
 }

@@ -87,6 +87,10 @@ test "a broken git header is reported" {
       Error { line_number: 1, problem: :conflicting_header },
     ),
     ("--- a/x\n+++ b/x\nprose\n", Error { line_number: 4, problem: :bad_hunk_header }),
+    (
+      "new file mode 1\n--- a/x\n+++ b/x\n@@ -0,0 +7 @@\n+a\n",
+      Error { line_number: 5, problem: :gap_in_whole_file },
+    ),
     ("index 1..2\n{changing}", Error { line_number: 3, problem: :hunk_without_file }),
   )
 

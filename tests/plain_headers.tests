@@ -66,6 +66,35 @@ test "a version that doesn't exist has no lines" {
   expect error_of(names + changing) == Error { line_number: 3, problem: :lines_in_absent_file }
 }
 
+test "a created file's hunks can't skip a line" {
+  names = each(
+    "--- /dev/null\n+++ x\n",
+    "--- x\t(nonexistent)\n+++ x\n",
+    "--- x\t1970-01-01 00:00:00 +0000\n+++ x\n",
+  )
+
+  expect error_of("{names}@@ -0,0 +{each(2, 7)} @@\n+a\n")
+    == Error { line_number: 3, problem: :gap_in_whole_file }
+  expect error_of("--- /dev/null\n+++ x\n{adding}@@ -0,0 +3 @@\n+b\n")
+    == Error { line_number: 5, problem: :gap_in_whole_file }
+}
+
+test "a deleted file's hunks can't skip a line" {
+  names = "--- x\n+++ /dev/null\n"
+  expect error_of("{names}@@ -{each(2, 7)} +0,0 @@\n-a\n")
+    == Error { line_number: 3, problem: :gap_in_whole_file }
+  expect error_of("{names}{removing}@@ -3 +0,0 @@\n-b\n")
+    == Error { line_number: 5, problem: :gap_in_whole_file }
+}
+
+test "a whole file may come in pieces, and its missing side may start at 1" {
+  nothing = each("0,0", "1,0")
+  created = "--- /dev/null\n+++ x\n@@ -{nothing} +1 @@\n+a\n@@ -{nothing} +2 @@\n+b\n"
+  expect accepted(created).files[0].added_lines() == [1, 2]
+  deleted = "--- x\n+++ /dev/null\n@@ -1 +{nothing} @@\n-a\n@@ -2 +{nothing} @@\n-b\n"
+  expect accepted(deleted).files[0].removed_lines() == [1, 2]
+}
+
 test "one version has to exist" {
   expect error_of("--- /dev/null\n+++ /dev/null\n{adding}")
     == Error { line_number: 1, problem: :conflicting_header }
