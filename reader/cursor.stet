@@ -26,6 +26,7 @@ pub fn Cursor.next_line(edit self) -> [u8] {
 
 pub fn Cursor.skip_line(edit self) {
   claim @follows(old self) and (@at > old @at or @is_done())
+  claim @at == line_after(@text, old @at)
 
   _ = @next_line()
 }
@@ -37,8 +38,13 @@ pub fn Cursor.skip_prefix(edit self, prefix: [u8]) {
 
 pub fn Cursor.skip_empty_lines(edit self) {
   claim @follows(old self)
+  claim every at in old @at..@at { @text[at] is '\r' | '\n' }
 
-  while not @is_done() and @peek().is_empty() { @skip_line() }
+  while not @is_done() and @peek().is_empty() {
+    invariant every at in old @at..@at { @text[at] is '\r' | '\n' }
+
+    @skip_line()
+  }
 }
 
 // The text from an earlier position up to this one.
@@ -55,6 +61,17 @@ pub spec fn Cursor.has_read(self, earlier: Cursor, bytes: [u8]) -> Bool {
 
 pub spec fn Cursor.follows(self, earlier: Cursor) -> Bool {
   @text == earlier.text and @at >= earlier.at
+}
+
+// Where the line after this position begins, or the text's size if there's none.
+pub spec fn line_after(text: [u8], at: Int) -> Int {
+  require 0 <= at <= text.size
+
+  claim at <= result <= text.size and (result > at or at == text.size)
+  claim result == text.size or text[result - 1] == '\n'
+  claim every inside in at..result - 1 { text[inside] != '\n' }
+
+  min(at + text[at..].find_or_end('\n') + 1, text.size)
 }
 
 // An error on the line that comes next.

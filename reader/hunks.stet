@@ -2,7 +2,7 @@
 
 import ./cursor { Cursor }
 import ./errors { Error }
-import ./ranges { Range, parse_hunk_header }
+import ./ranges { Range, declares, parse_hunk_header, still_declares }
 
 // What the patch does with a line, and the line's number in each version of the file that has it.
 pub type LineChange =
@@ -39,7 +39,8 @@ pub type Hunk {
   // lines before it.
   header: [u8],
 }
-  // It has just the lines that it declares.
+  // Its ranges are the ones in its header, and it has just the lines that they declare.
+  claim is_header_for(@header, @old_range, @new_range)
   claim old_count(@lines) == @old_range.count and new_count(@lines) == @new_range.count
   claim are_numbered(@lines, @old_range.start, @new_range.start)
 
@@ -89,6 +90,13 @@ pub fn read_hunk(edit input: Cursor) -> Hunk fails Error {
   parsed = parse_hunk_header(input.peek()) else fail input.error(:bad_hunk_header)
   input.skip_line()
   header = input.since(start)
+  spec header_line = input.text[header_start.at..input.at]
+  prove header_line.starts_with(header_start.peek())
+  proof still_declares(header_start.peek(), header_line, parsed.old_range, parsed.new_range)
+  prove header[header_start.at - start] == '@'
+  prove header.find_or_end('@') == header_start.at - start
+  prove header[header_start.at - start..] == header_line
+  prove is_header_for(header, parsed.old_range, parsed.new_range)
 
   old_end = parsed.old_range.end()
   new_end = parsed.new_range.end()
@@ -178,6 +186,15 @@ spec fn line_bytes(line: Line) -> List<u8> {
 }
 
 pub spec fn hunk_bytes(hunk: Hunk) -> List<u8> { hunk.header + hunk.lines.flat_map(line_bytes) }
+
+// A header is any empty lines, and then one line that declares the ranges.
+spec fn is_header_for(header: [u8], old_range: Range, new_range: Range) -> Bool {
+  opaque
+  line_start = header.find_or_end('@')
+  (every at in 0..line_start { header[at] is '\r' | '\n' })
+    and declares(header[line_start..], old_range, new_range)
+    and every at in line_start..header.size - 1 { header[at] != '\n' }
+}
 
 spec fn old_count(lines: [Line]) -> Int { lines.count(line => line.change is not :added(_)) }
 
