@@ -22,6 +22,7 @@ pub type File {
 }
   claim are_in_order(@hunks)
   claim is_whole_if_needed(@change, @hunks)
+  claim only_last_ends_file(@hunks)
 
 // The file's path before the patch, or none if it's created.
 pub fn File.old_path(self) -> [u8]? {
@@ -98,10 +99,9 @@ pub fn read_file(edit input: Cursor, commentary: [u8]) -> File fails Error {
 // Reads one hunk or more.
 fn read_hunks(edit input: Cursor, edit header: FileHeader) -> List<Hunk> fails Error {
   from input
-  claim if succeeds {
-    are_in_order(result) and is_whole_if_needed(header.change, result)
-  }
-
+  claim if succeeds { are_in_order(result) }
+  claim if succeeds { is_whole_if_needed(header.change, result) }
+  claim if succeeds { only_last_ends_file(result) }
   claim if succeeds { input.has_read(old input, result.flat_map(hunk_bytes)) }
 
   var hunks = List<Hunk>()
@@ -109,6 +109,7 @@ fn read_hunks(edit input: Cursor, edit header: FileHeader) -> List<Hunk> fails E
     // Each hunk is only compared with the last, which is enough since the others precede that one.
     invariant are_in_order(hunks)
     invariant is_whole_if_needed(header.change, hunks)
+    invariant only_last_ends_file(hunks)
 
     var start = copy input
     start.skip_empty_lines()
@@ -178,6 +179,12 @@ spec fn are_in_order(hunks: [Hunk]) -> Bool {
     every i in 0..j {
       hunks[i].old_range.precedes(later.old_range) and hunks[i].new_range.precedes(later.new_range)
     }
+  }
+}
+
+spec fn only_last_ends_file(hunks: [Hunk]) -> Bool {
+  every i in 0..hunks.size - 1 {
+    every line in hunks[i].lines { line.has_newline }
   }
 }
 

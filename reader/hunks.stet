@@ -27,6 +27,8 @@ pub type Line {
   // The text is one whole line of the patch, and it only lacks a newline if a further line says so.
   claim not @text.has('\n') and (@ending.is_empty() or @ending[0] == '\n')
   claim @has_newline == (@ending.size <= 1)
+  claim @has_newline or @ending[1..].starts_with("\\ ")
+  claim every at in 1..@ending.size - 1 { @ending[at] != '\n' }
   claim @has_mark or (@change is :kept(_, _) and (@text.is_empty() or @text == "\r"))
 
 pub type Hunk {
@@ -43,6 +45,9 @@ pub type Hunk {
   claim is_header_for(@header, @old_range, @new_range)
   claim old_count(@lines) == @old_range.count and new_count(@lines) == @new_range.count
   claim are_numbered(@lines, @old_range.start, @new_range.start)
+  // No line of the patch is read as two.
+  claim every i in 0..@lines.size - 1 { @lines[i].ending.last() == '\n' }
+  claim only_last_lack_newlines(@lines)
 
 // The line's number in the old file, or none if it's added.
 pub fn Line.old_number(self) -> Int? {
@@ -107,6 +112,16 @@ pub fn read_hunk(edit input: Cursor) -> Hunk fails Error {
     invariant new_number == parsed.new_range.first() + new_count(lines) and new_number <= new_end
     invariant input.has_read(old input, header + lines.flat_map(line_bytes))
     invariant are_numbered(lines, parsed.old_range.start, parsed.new_range.start)
+    invariant every i, line in lines {
+      line.ending.last() == '\n' or (i == lines.size - 1 and input.is_done())
+    }
+
+    invariant only_last_lack_newlines(lines)
+    invariant every line in lines {
+      line.has_newline
+        or not ((line.is_old() and old_number < old_end)
+          or (line.is_new() and new_number < new_end))
+    }
 
     if input.starts_with(no_newline_mark) { fail input.error(:misplaced_no_newline) }
     line_start = input
@@ -138,6 +153,12 @@ pub fn read_hunk(edit input: Cursor) -> Hunk fails Error {
 // Returns none if what comes next can't be a line of a hunk.
 fn read_line(edit input: Cursor, old_number: Int, new_number: Int) -> Line? {
   claim if result is some(line) { input.has_read(old input, line_bytes(line)) }
+  claim if result is some(line) { line.ending.last() == '\n' or input.is_done() }
+  claim if result is some(line) { not (line.has_newline and input.starts_with("\\ ")) }
+
+  // A line that has a mark is always taken, whatever else it looks like.
+  claim if (old input).text.get(old input.at) is some(' ' | '-' | '+') { result is not none }
+  claim if (old input).is_done() { result is none }
 
   start = input.at
   (change, has_mark): (LineChange, Bool) = match try input.text.get(start) {
@@ -199,6 +220,16 @@ spec fn is_header_for(header: [u8], old_range: Range, new_range: Range) -> Bool 
 spec fn old_count(lines: [Line]) -> Int { lines.count(line => line.change is not :added(_)) }
 
 spec fn new_count(lines: [Line]) -> Int { lines.count(line => line.change is not :removed(_)) }
+
+// A line with no newline has no line below it in the same version.
+spec fn only_last_lack_newlines(lines: [Line]) -> Bool {
+  every j, later in lines {
+    every i in 0..j {
+      lines[i].has_newline
+        or (lines[i].change, later.change) is (:removed(_), :added(_)) | (:added(_), :removed(_))
+    }
+  }
+}
 
 // In each version, a line's number is the start plus the count of that version's lines above it.
 spec fn are_numbered(lines: [Line], old_start: Int, new_start: Int) -> Bool {
