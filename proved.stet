@@ -1,7 +1,7 @@
 // Laws about what a caller sees. This file is only here for its proofs.
 
 import ./reader/hunks { line_is_in_ranges }
-import ./unidiff { File, Line }
+import ./unidiff { File, Hunk, Line }
 
 // No line is reported twice: all through a file, the numbers of each version only rise.
 pub proof fn numbers_rise(file: File, hunk: Size, line: Size, later_hunk: Size, later_line: Size) {
@@ -13,6 +13,22 @@ pub proof fn numbers_rise(file: File, hunk: Size, line: Size, later_hunk: Size, 
 
   line_is_in_ranges(file.hunks[hunk], line)
   line_is_in_ranges(file.hunks[later_hunk], later_line)
+
+  // This case split keeps the search short.
+  if hunk < later_hunk {
+    prove file.hunks[hunk].old_range.end() <= file.hunks[later_hunk].old_range.first()
+    prove file.hunks[hunk].new_range.end() <= file.hunks[later_hunk].new_range.first()
+  } else {
+    numbers_rise_in_hunk(file.hunks[hunk], line, later_line)
+  }
+}
+
+proof fn numbers_rise_in_hunk(hunk: Hunk, line: Size, later_line: Size) {
+  require line < later_line < hunk.lines.size
+
+  claim is_above(hunk.lines[line], hunk.lines[later_line])
+
+  line_is_in_ranges(hunk, line)
 }
 
 spec fn is_above(line: Line, later: Line) -> Bool {

@@ -150,6 +150,10 @@ fn leaves_gap(change: FileChange, earlier: [Hunk], hunk: Hunk) -> Bool {
 
 // Why one hunk can't come after another in the same file, or none if it can.
 fn order_problem(previous: Hunk, next: Hunk) -> Problem? {
+  // Hunks that are in order are never refused for it.
+  claim (result is none)
+    == (are_in_order([previous, next]) and every line in previous.lines { line.has_newline })
+
   if previous.old_range.overlaps(next.old_range) or previous.new_range.overlaps(next.new_range) {
     return :overlapping_hunks
   }

@@ -11,6 +11,8 @@ fn is_range(start: Int, count: Int) -> Bool {
 
 // The number of the range's first line. For an empty range, it's the line after the gap.
 pub fn Range.first(self) -> Int {
+  claim result == lines_above(self) + 1
+
   if @count == 0 { @start + 1 } else { @start }
 }
 
@@ -18,7 +20,11 @@ pub fn Range.first(self) -> Int {
 pub fn Range.end(self) -> Int { @first() + @count }
 
 // Whether this range is over by the time that the other begins.
-pub fn Range.precedes(self, other: Range) -> Bool { @end() <= other.first() }
+pub fn Range.precedes(self, other: Range) -> Bool {
+  claim result == (lines_above(self) + @count <= lines_above(other))
+
+  @end() <= other.first()
+}
 
 // Whether the ranges share a line, or one is a gap between two lines of the other.
 pub fn Range.overlaps(self, other: Range) -> Bool {
@@ -59,6 +65,8 @@ fn parse_range(text: [u8]) -> Range? {
 }
 
 // The claims above are written in terms of these definitions.
+
+spec fn lines_above(range: Range) -> Int { range.start - min(range.count, 1) }
 
 // Whether the line begins "@@ -OLD +NEW @@", with these ranges for OLD and NEW.
 pub spec fn declares(line: [u8], old_range: Range, new_range: Range) -> Bool {
