@@ -17,6 +17,7 @@ import ./reader/errors
 import ./reader/files { file_bytes, read_file, write_file }
 import ./reader/headers
 import ./reader/hunks
+import ./reader/landmarks { hunks_before, is_between_lines }
 import ./reader/ranges
 
 pub type File = files.File
@@ -38,12 +39,20 @@ pub type Patch {
 // thing that's wrong.
 pub fn parse(text: [u8]) -> Patch fails Error {
   claim if succeeds { result.print() == text }
+
+  // No hunk is passed off as commentary, or as part of a header or another hunk.
+  claim if succeeds {
+    result.files.sum(file => file.hunks.size) == hunks_before(text, text.size)
+  }
+
   claim never panics
   claim terminates
 
   var input = Cursor.new(text), found = List<File>()
   loop {
     invariant input.text == text and found.flat_map(file_bytes) == text[..input.at]
+    invariant found.sum(file => file.hunks.size) == hunks_before(text, input.at)
+    invariant is_between_lines(input)
     decreases text.size - input.at
 
     commentary = read_commentary(edit input)

@@ -5,20 +5,35 @@ import ./cursor { Cursor }
 import ./errors { Error }
 import ./headers { starts_file }
 import ./hunks { no_newline_mark }
+import ./landmarks { has_passed, is_between_lines, is_first_column, pass_line }
 
 const byte_order_mark = "\u{feff}"
 
 // Reads up to the next file's header, or to the end of the text.
 pub fn read_commentary(edit input: Cursor) -> [u8] fails Error {
+  proved require is_between_lines(input)
   claim if succeeds { input.has_read(old input, result) }
+  claim if succeeds { has_passed(input, old input, hunks: 0) }
+  claim if succeeds {
+    input.is_done() or (starts_file(input) and is_first_column(input.text, input.at))
+  }
 
   start = input.at
   while not input.is_done() {
+    invariant has_passed(input, old input, hunks: 0) and is_between_lines(input)
+
+    spec line_start = input
     input.skip_prefix(byte_order_mark)
+    prove if input.at > line_start.at { has_passed(input, line_start, hunks: 0) } by {
+      pass_line(input, line_start)
+    }
+
+    spec first_column = input
     if starts_file(input) { break }
     if input.starts_with("@@ -") { fail input.error(:hunk_without_file) }
     if input.starts_with("@@@ -") { fail input.error(:combined_diff) }
     input.skip_line()
+    proof pass_line(input, first_column)
   }
 
   input.since(start)

@@ -39,9 +39,11 @@ pub fn Cursor.skip_prefix(edit self, prefix: [u8]) {
 pub fn Cursor.skip_empty_lines(edit self) {
   claim @follows(old self)
   claim every at in old @at..@at { @text[at] is '\r' | '\n' }
+  claim @at == old @at or @is_done() or @text[@at - 1] == '\n'
 
   while not @is_done() and @peek().is_empty() {
     invariant every at in old @at..@at { @text[at] is '\r' | '\n' }
+    invariant @at == old @at or @is_done() or @text[@at - 1] == '\n'
 
     @skip_line()
   }

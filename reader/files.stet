@@ -3,8 +3,9 @@
 import ./commentary { check_after_hunk }
 import ./cursor { Cursor }
 import ./errors { Error, Problem }
-import ./headers { FileChange, FileHeader, read_header }
+import ./headers { FileChange, FileHeader, read_header, starts_file }
 import ./hunks { Hunk, hunk_bytes, read_hunk, starts_hunk, write_hunk }
+import ./landmarks { has_passed, is_between_lines }
 
 pub type File {
   // The text between the previous file and this one, such as a commit message.
@@ -74,6 +75,11 @@ pub fn File.removed_lines(self) -> List<Int> {
 
 // Reads the file whose header comes next.
 pub fn read_file(edit input: Cursor, commentary: [u8]) -> File fails Error {
+  proved require starts_file(input)
+  claim if succeeds {
+    has_passed(input, old input, hunks: result.hunks.size) and is_between_lines(input)
+  }
+
   claim if succeeds {
     input.follows(old input)
       and file_bytes(result) == commentary + input.text[old input.at..input.at]
@@ -99,6 +105,11 @@ pub fn read_file(edit input: Cursor, commentary: [u8]) -> File fails Error {
 // Reads one hunk or more.
 fn read_hunks(edit input: Cursor, edit header: FileHeader) -> List<Hunk> fails Error {
   from input
+  proved require is_between_lines(input)
+  claim if succeeds {
+    has_passed(input, old input, hunks: result.size) and is_between_lines(input)
+  }
+
   claim if succeeds { are_in_order(result) }
   claim if succeeds { is_whole_if_needed(header.change, result) }
   claim if succeeds { only_last_ends_file(result) }
@@ -110,6 +121,7 @@ fn read_hunks(edit input: Cursor, edit header: FileHeader) -> List<Hunk> fails E
     invariant are_in_order(hunks)
     invariant is_whole_if_needed(header.change, hunks)
     invariant only_last_ends_file(hunks)
+    invariant has_passed(input, old input, hunks: hunks.size) and is_between_lines(input)
 
     var start = copy input
     start.skip_empty_lines()

@@ -2,6 +2,7 @@
 
 import ./cursor { Cursor }
 import ./errors { Error }
+import ./landmarks { has_passed, is_between_lines, pass_line, pass_without_spaces }
 import ./names { parse_name }
 
 pub data GitHeader {
@@ -45,16 +46,25 @@ pub fn starts_git_field(input: Cursor) -> Bool { next_field(input) is not none }
 
 // Reads a "diff --git" line and the fields below it.
 pub fn read_git_header(edit input: Cursor) -> GitHeader fails Error {
+  proved require input.starts_with(git_mark)
   claim input.follows(old input)
   claim if not (old input).is_done() { input.at > old input.at }
+  claim if succeeds {
+    has_passed(input, old input, hunks: 0) and is_between_lines(input)
+  }
 
   input.skip_prefix(git_mark)
   var header = GitHeader { names: input.peek() }
   input.skip_line()
+  proof pass_line(input, old input)
   while next_field(input) is some(field) {
+    invariant has_passed(input, old input, hunks: 0) and is_between_lines(input)
+
+    spec line_start = input
     input.skip_prefix(field.prefix)
     header.set_field(field, input)
     input.skip_line()
+    proof pass_line(input, line_start)
     if field == :binary_patch { skip_binary_data(edit input) }
     if header.is_binary { break }
   }
@@ -65,12 +75,25 @@ pub fn read_git_header(edit input: Cursor) -> GitHeader fails Error {
 // The data is a block for each direction. A block ends at an empty line, and the lines below its
 // first have no spaces.
 fn skip_binary_data(edit input: Cursor) {
-  claim input.follows(old input)
+  proved require is_between_lines(input)
+  claim has_passed(input, old input, hunks: 0) and is_between_lines(input)
 
   while input.starts_with("literal ") or input.starts_with("delta ") {
+    invariant has_passed(input, old input, hunks: 0) and is_between_lines(input)
+
+    spec block_start = input
     input.skip_line()
-    while not input.peek().is_empty() and not input.peek().has(' ') { input.skip_line() }
+    proof pass_line(input, block_start)
+    spec data_start = input
+    while not input.peek().is_empty() and not input.peek().has(' ') {
+      invariant input.follows(data_start) and is_between_lines(input)
+      invariant every at in data_start.at..input.at { input.text[at] != ' ' }
+
+      input.skip_line()
+    }
+
     if input.peek().is_empty() { input.skip_line() }
+    proof pass_without_spaces(input, data_start)
   }
 }
 

@@ -1,8 +1,9 @@
 // The lines that name a file and say what happens to it.
 
-import ./cursor { Cursor }
+import ./cursor { Cursor, line_after }
 import ./errors { Error, Problem }
 import ./git { GitHeader, git_mark, read_git_header, starts_git_field }
+import ./landmarks { has_passed, is_between_lines, pass_line }
 import ./names {
   Label, Paths, parse_label, split_git_names, without_git_prefixes, without_usual_prefixes,
 }
@@ -61,7 +62,12 @@ fn starts_labels(input: Cursor) -> Bool {
 
 // Reads the header that starts_file found, up to the file's first hunk.
 pub fn read_header(edit input: Cursor) -> FileHeader fails Error {
+  proved require starts_file(input)
   claim input.follows(old input)
+  claim if succeeds {
+    has_passed(input, old input, hunks: 0) and is_between_lines(input)
+  }
+
   claim if succeeds and not (old input).is_done() { input.at > old input.at }
 
   start = input
@@ -83,14 +89,27 @@ pub fn read_header(edit input: Cursor) -> FileHeader fails Error {
 }
 
 fn read_labels(edit input: Cursor) -> Labels fails Error {
+  proved require starts_labels(input)
+  claim input.follows(old input)
+  claim if succeeds {
+    has_passed(input, old input, hunks: 0) and is_between_lines(input) and input.at > old input.at
+  }
+
   old_label = read_label(edit input, "--- ")
   Labels { old_label, new_label: read_label(edit input, "+++ ") }
 }
 
 fn read_label(edit input: Cursor, mark: [u8]) -> Label fails Error {
+  proved require (mark == "--- " or mark == "+++ ") and input.starts_with(mark)
+  claim input.follows(old input)
+  claim if succeeds {
+    has_passed(input, old input, hunks: 0) and input.at == line_after(input.text, old input.at)
+  }
+
   input.skip_prefix(mark)
   label = parse_label(input.peek()) else fail input.error(:bad_file_name)
   input.skip_line()
+  proof pass_line(input, old input)
   label
 }
 

@@ -2,6 +2,7 @@
 
 import ./cursor { Cursor }
 import ./errors { Error }
+import ./landmarks { has_passed, is_between_lines, pass_line, pass_without_spaces }
 import ./ranges { Range, declares, parse_hunk_header, still_declares }
 
 // What the patch does with a line, and the line's number in each version of the file that has it.
@@ -84,12 +85,18 @@ pub fn starts_hunk(input: Cursor) -> Bool {
 
 // Reads a header, and then just as many lines as it declares, whatever they look like.
 pub fn read_hunk(edit input: Cursor) -> Hunk fails Error {
+  proved require is_between_lines(input)
+  claim if succeeds {
+    has_passed(input, old input, hunks: 1) and is_between_lines(input)
+  }
+
   claim if succeeds {
     input.has_read(old input, hunk_bytes(result)) and input.at > old input.at
   }
 
   start = input.at
   input.skip_empty_lines()
+  proof pass_without_spaces(input, old input)
   header_start = input
   if input.starts_with("@@@ -") { fail input.error(:combined_diff) }
   parsed = parse_hunk_header(input.peek()) else fail input.error(:bad_hunk_header)
@@ -102,6 +109,7 @@ pub fn read_hunk(edit input: Cursor) -> Hunk fails Error {
   prove header.find_or_end('@') == header_start.at - start
   prove header[header_start.at - start..] == header_line
   prove is_header_for(header, parsed.old_range, parsed.new_range)
+  proof pass_line(input, header_start)
 
   old_end = parsed.old_range.end()
   new_end = parsed.new_range.end()
@@ -116,6 +124,7 @@ pub fn read_hunk(edit input: Cursor) -> Hunk fails Error {
       line.ending.last() == '\n' or (i == lines.size - 1 and input.is_done())
     }
 
+    invariant has_passed(input, old input, hunks: 1) and is_between_lines(input)
     invariant only_last_lack_newlines(lines)
     invariant every line in lines {
       line.has_newline
@@ -156,6 +165,10 @@ fn read_line(edit input: Cursor, old_number: Int, new_number: Int) -> Line? {
   claim if result is some(line) { line.ending.last() == '\n' or input.is_done() }
   claim if result is some(line) { not (line.has_newline and input.starts_with("\\ ")) }
 
+  claim if result is not none {
+    has_passed(input, old input, hunks: 0) and is_between_lines(input)
+  }
+
   // A line that has a mark is always taken, whatever else it looks like.
   claim if (old input).text.get(old input.at) is some(' ' | '-' | '+') { result is not none }
   claim if (old input).is_done() { result is none }
@@ -173,9 +186,15 @@ fn read_line(edit input: Cursor, old_number: Int, new_number: Int) -> Line? {
   }
 
   line = input.next_line()
+  proof pass_line(input, old input)
+  spec after_text = input
   text = if has_mark { line[1..] } else { line }
   has_newline = not input.starts_with(no_newline_mark)
-  if not has_newline { input.skip_line() }
+  if not has_newline {
+    input.skip_line()
+    proof pass_line(input, after_text)
+  }
+
   Line { change, text, has_newline, has_mark, ending: input.since(start + line.size) }
 }
 

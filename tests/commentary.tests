@@ -73,6 +73,7 @@ test "empty lines may separate a file's hunks" {
 test "a hunk is never taken for commentary" {
   hunk = "@@ -5 +5 @@\n-c\n+d\n"
   expect error_of(hunk) == Error { line_number: 1, problem: :hunk_without_file }
+  expect error_of("\u{feff}" + hunk) == Error { line_number: 1, problem: :hunk_without_file }
   expect error_of("+++ x\n" + hunk) == Error { line_number: 2, problem: :hunk_without_file }
   expect error_of(one_file + "Also:\n" + hunk)
     == Error { line_number: 7, problem: :hunk_without_file }
