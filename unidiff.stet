@@ -14,10 +14,10 @@ must not panic
 import ./reader/commentary { read_commentary }
 import ./reader/cursor { Cursor }
 import ./reader/errors
-import ./reader/files { file_bytes, read_file, write_file }
+import ./reader/files { file_bytes, is_from_git, read_file, write_file }
 import ./reader/headers
 import ./reader/hunks
-import ./reader/landmarks { hunks_before, is_between_lines }
+import ./reader/landmarks { count_before, is_between_lines }
 import ./reader/ranges
 
 pub type File = files.File
@@ -42,7 +42,12 @@ pub fn parse(text: [u8]) -> Patch fails Error {
 
   // No hunk is passed off as commentary, or as part of a header or another hunk.
   claim if succeeds {
-    result.files.sum(file => file.hunks.size) == hunks_before(text, text.size)
+    result.files.sum(file => file.hunks.size) == count_before(text, :hunk, text.size)
+  }
+
+  // Nor is a file that has no hunks, such as one that git renames.
+  claim if succeeds {
+    result.files.count(is_from_git) == count_before(text, :git_file, text.size)
   }
 
   claim never panics
@@ -51,7 +56,8 @@ pub fn parse(text: [u8]) -> Patch fails Error {
   var input = Cursor.new(text), found = List<File>()
   loop {
     invariant input.text == text and found.flat_map(file_bytes) == text[..input.at]
-    invariant found.sum(file => file.hunks.size) == hunks_before(text, input.at)
+    invariant found.sum(file => file.hunks.size) == count_before(text, :hunk, input.at)
+    invariant found.count(is_from_git) == count_before(text, :git_file, input.at)
     invariant is_between_lines(input)
     decreases text.size - input.at
 

@@ -13,18 +13,18 @@ const byte_order_mark = "\u{feff}"
 pub fn read_commentary(edit input: Cursor) -> [u8] fails Error {
   proved require is_between_lines(input)
   claim if succeeds { input.has_read(old input, result) }
-  claim if succeeds { has_passed(input, old input, hunks: 0) }
+  claim if succeeds { has_passed(input, old input, git_files: 0, hunks: 0) }
   claim if succeeds {
     input.is_done() or (starts_file(input) and is_first_column(input.text, input.at))
   }
 
   start = input.at
   while not input.is_done() {
-    invariant has_passed(input, old input, hunks: 0) and is_between_lines(input)
+    invariant has_passed(input, old input, git_files: 0, hunks: 0) and is_between_lines(input)
 
     spec line_start = input
     input.skip_prefix(byte_order_mark)
-    prove if input.at > line_start.at { has_passed(input, line_start, hunks: 0) } by {
+    prove if input.at > line_start.at { has_passed(input, line_start, git_files: 0, hunks: 0) } by {
       pass_line(input, line_start)
     }
 

@@ -5,7 +5,7 @@ import ./cursor { Cursor }
 import ./errors { Error, Problem }
 import ./headers { FileChange, FileHeader, read_header, starts_file }
 import ./hunks { Hunk, hunk_bytes, read_hunk, starts_hunk, write_hunk }
-import ./landmarks { has_passed, is_between_lines }
+import ./landmarks { has_passed, is_between_lines, is_first_column }
 
 pub type File {
   // The text between the previous file and this one, such as a commit message.
@@ -21,6 +21,7 @@ pub type File {
   // This is empty if no line changes, as when only the mode does.
   pub readonly hunks: List<Hunk>,
 }
+  claim @header.starts_with("diff --git ") or (@header.starts_with("--- ") and @hunks.size > 0)
   claim are_in_order(@hunks)
   claim is_whole_if_needed(@change, @hunks)
   claim only_last_ends_file(@hunks)
@@ -75,9 +76,10 @@ pub fn File.removed_lines(self) -> List<Int> {
 
 // Reads the file whose header comes next.
 pub fn read_file(edit input: Cursor, commentary: [u8]) -> File fails Error {
-  proved require starts_file(input)
+  proved require starts_file(input) and is_first_column(input.text, input.at)
   claim if succeeds {
-    has_passed(input, old input, hunks: result.hunks.size) and is_between_lines(input)
+    has_passed(input, old input, git_files: Int(is_from_git(result)), hunks: result.hunks.size)
+      and is_between_lines(input)
   }
 
   claim if succeeds {
@@ -107,10 +109,10 @@ fn read_hunks(edit input: Cursor, edit header: FileHeader) -> List<Hunk> fails E
   from input
   proved require is_between_lines(input)
   claim if succeeds {
-    has_passed(input, old input, hunks: result.size) and is_between_lines(input)
+    has_passed(input, old input, git_files: 0, hunks: result.size) and is_between_lines(input)
   }
 
-  claim if succeeds { are_in_order(result) }
+  claim if succeeds { result.size > 0 and are_in_order(result) }
   claim if succeeds { is_whole_if_needed(header.change, result) }
   claim if succeeds { only_last_ends_file(result) }
   claim if succeeds { input.has_read(old input, result.flat_map(hunk_bytes)) }
@@ -121,7 +123,8 @@ fn read_hunks(edit input: Cursor, edit header: FileHeader) -> List<Hunk> fails E
     invariant are_in_order(hunks)
     invariant is_whole_if_needed(header.change, hunks)
     invariant only_last_ends_file(hunks)
-    invariant has_passed(input, old input, hunks: hunks.size) and is_between_lines(input)
+    invariant has_passed(input, old input, git_files: 0, hunks: hunks.size)
+      and is_between_lines(input)
 
     var start = copy input
     start.skip_empty_lines()
@@ -189,6 +192,8 @@ pub fn write_file(edit out: List<u8>, file: File) {
 pub spec fn file_bytes(file: File) -> List<u8> {
   file.commentary + file.header + file.hunks.flat_map(hunk_bytes)
 }
+
+pub spec fn is_from_git(file: File) -> Bool { file.header.starts_with("diff --git ") }
 
 spec fn are_in_order(hunks: [Hunk]) -> Bool {
   every j, later in hunks {

@@ -1,8 +1,11 @@
 // The lines that git puts above a file's names. For some changes they're all that there is.
 
-import ./cursor { Cursor }
+import ./cursor { Cursor, line_after }
 import ./errors { Error }
-import ./landmarks { has_passed, is_between_lines, pass_line, pass_without_spaces }
+import ./landmarks {
+  continues_git_header, has_passed, is_between_lines, is_first_column, pass_line,
+  pass_without_spaces,
+}
 import ./names { parse_name }
 
 pub data GitHeader {
@@ -46,11 +49,12 @@ pub fn starts_git_field(input: Cursor) -> Bool { next_field(input) is not none }
 
 // Reads a "diff --git" line and the fields below it.
 pub fn read_git_header(edit input: Cursor) -> GitHeader fails Error {
-  proved require input.starts_with(git_mark)
+  proved require input.starts_with(git_mark) and is_first_column(input.text, input.at)
+  proved require continues_git_header(input.text, line_after(input.text, input.at))
   claim input.follows(old input)
   claim if not (old input).is_done() { input.at > old input.at }
   claim if succeeds {
-    has_passed(input, old input, hunks: 0) and is_between_lines(input)
+    has_passed(input, old input, git_files: 1, hunks: 0) and is_between_lines(input)
   }
 
   input.skip_prefix(git_mark)
@@ -58,7 +62,7 @@ pub fn read_git_header(edit input: Cursor) -> GitHeader fails Error {
   input.skip_line()
   proof pass_line(input, old input)
   while next_field(input) is some(field) {
-    invariant has_passed(input, old input, hunks: 0) and is_between_lines(input)
+    invariant has_passed(input, old input, git_files: 1, hunks: 0) and is_between_lines(input)
 
     spec line_start = input
     input.skip_prefix(field.prefix)
@@ -76,10 +80,10 @@ pub fn read_git_header(edit input: Cursor) -> GitHeader fails Error {
 // first have no spaces.
 fn skip_binary_data(edit input: Cursor) {
   proved require is_between_lines(input)
-  claim has_passed(input, old input, hunks: 0) and is_between_lines(input)
+  claim has_passed(input, old input, git_files: 0, hunks: 0) and is_between_lines(input)
 
   while input.starts_with("literal ") or input.starts_with("delta ") {
-    invariant has_passed(input, old input, hunks: 0) and is_between_lines(input)
+    invariant has_passed(input, old input, git_files: 0, hunks: 0) and is_between_lines(input)
 
     spec block_start = input
     input.skip_line()

@@ -3,7 +3,9 @@
 import ./cursor { Cursor, line_after }
 import ./errors { Error, Problem }
 import ./git { GitHeader, git_mark, read_git_header, starts_git_field }
-import ./landmarks { has_passed, is_between_lines, pass_line }
+import ./landmarks {
+  continues_git_header, has_passed, is_between_lines, is_first_column, pass_line,
+}
 import ./names {
   Label, Paths, parse_label, split_git_names, without_git_prefixes, without_usual_prefixes,
 }
@@ -41,6 +43,10 @@ data Labels { old_label: Label, new_label: Label }
 // Whether a file's header comes next. Prose can begin like one, so the lines after the first have
 // to fit too. A text that stops right after the names is a patch that was cut short.
 pub fn starts_file(input: Cursor) -> Bool {
+  claim if input.starts_with("diff --git ") {
+    result == continues_git_header(input.text, line_after(input.text, input.at))
+  }
+
   var ahead = input
   if input.starts_with(git_mark) {
     ahead.skip_line()
@@ -62,10 +68,21 @@ fn starts_labels(input: Cursor) -> Bool {
 
 // Reads the header that starts_file found, up to the file's first hunk.
 pub fn read_header(edit input: Cursor) -> FileHeader fails Error {
-  proved require starts_file(input)
+  spec is_git = (old input).starts_with(git_mark)
+
+  proved require starts_file(input) and is_first_column(input.text, input.at)
   claim input.follows(old input)
   claim if succeeds {
-    has_passed(input, old input, hunks: 0) and is_between_lines(input)
+    has_passed(input, old input, git_files: Int(is_git), hunks: 0) and is_between_lines(input)
+  }
+
+  claim if succeeds {
+    header = input.text[old input.at..input.at]
+    if is_git {
+      header.starts_with("diff --git ")
+    } else {
+      header.starts_with("--- ") and result.has_hunks
+    }
   }
 
   claim if succeeds and not (old input).is_done() { input.at > old input.at }
@@ -92,7 +109,9 @@ fn read_labels(edit input: Cursor) -> Labels fails Error {
   proved require starts_labels(input)
   claim input.follows(old input)
   claim if succeeds {
-    has_passed(input, old input, hunks: 0) and is_between_lines(input) and input.at > old input.at
+    has_passed(input, old input, git_files: 0, hunks: 0)
+      and is_between_lines(input)
+      and input.at > old input.at
   }
 
   old_label = read_label(edit input, "--- ")
@@ -103,7 +122,8 @@ fn read_label(edit input: Cursor, mark: [u8]) -> Label fails Error {
   proved require (mark == "--- " or mark == "+++ ") and input.starts_with(mark)
   claim input.follows(old input)
   claim if succeeds {
-    has_passed(input, old input, hunks: 0) and input.at == line_after(input.text, old input.at)
+    has_passed(input, old input, git_files: 0, hunks: 0)
+      and input.at == line_after(input.text, old input.at)
   }
 
   input.skip_prefix(mark)

@@ -87,7 +87,7 @@ pub fn starts_hunk(input: Cursor) -> Bool {
 pub fn read_hunk(edit input: Cursor) -> Hunk fails Error {
   proved require is_between_lines(input)
   claim if succeeds {
-    has_passed(input, old input, hunks: 1) and is_between_lines(input)
+    has_passed(input, old input, git_files: 0, hunks: 1) and is_between_lines(input)
   }
 
   claim if succeeds {
@@ -124,7 +124,7 @@ pub fn read_hunk(edit input: Cursor) -> Hunk fails Error {
       line.ending.last() == '\n' or (i == lines.size - 1 and input.is_done())
     }
 
-    invariant has_passed(input, old input, hunks: 1) and is_between_lines(input)
+    invariant has_passed(input, old input, git_files: 0, hunks: 1) and is_between_lines(input)
     invariant only_last_lack_newlines(lines)
     invariant every line in lines {
       line.has_newline
@@ -166,7 +166,7 @@ fn read_line(edit input: Cursor, old_number: Int, new_number: Int) -> Line? {
   claim if result is some(line) { not (line.has_newline and input.starts_with("\\ ")) }
 
   claim if result is not none {
-    has_passed(input, old input, hunks: 0) and is_between_lines(input)
+    has_passed(input, old input, git_files: 0, hunks: 0) and is_between_lines(input)
   }
 
   // A line that has a mark is always taken, whatever else it looks like.

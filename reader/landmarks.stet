@@ -1,14 +1,47 @@
-// Where a text's hunks begin, found by looking at every position and not by reading the patch.
-// Claims count these to say that the reader misses none. Nothing here is compiled.
+// Where a text's hunks and git headers begin, found by looking at every position and not by reading
+// the patch. Claims count these to say that the reader misses none. Nothing here is compiled.
 //
-// A hunk's own lines can't be taken for one, since each is empty or begins with a mark.
+// A hunk's own lines can't be taken for one, since each is empty or begins with a mark. They can be
+// for a plain diff's header, so that's no landmark, but such a file always has a hunk.
 
-import ./cursor { Cursor }
+import ./cursor { Cursor, line_after }
 
-// How many lines before this position begin with "@@ -".
-pub spec fn hunks_before(text: [u8], end: Int) -> Int {
+pub type Landmark = hunk | git_file
+
+pub spec fn count_before(text: [u8], landmark: Landmark, end: Int) -> Int {
   opaque
-  range_list(0, end).count(at => is_first_column(text, at) and appears_at(text, "@@ -", at))
+  range_list(0, end).count(at => is_at(text, landmark, at))
+}
+
+spec fn is_at(text: [u8], landmark: Landmark, at: Int) -> Bool {
+  is_first_column(text, at) and match landmark {
+    :hunk => appears_at(text, "@@ -", at)
+    :git_file =>
+      appears_at(text, "diff --git ", at) and continues_git_header(text, line_after(text, at))
+  }
+}
+
+// Whether the lines from this position on make the "diff --git" line above them more than prose.
+pub spec fn continues_git_header(text: [u8], at: Int) -> Bool {
+  opaque
+
+  require 0 <= at <= text.size
+
+  rest = text[at..]
+  rest.starts_with("old mode ")
+    or rest.starts_with("new mode ")
+    or rest.starts_with("new file mode ")
+    or rest.starts_with("deleted file mode ")
+    or rest.starts_with("rename from ")
+    or rest.starts_with("rename to ")
+    or rest.starts_with("copy from ")
+    or rest.starts_with("copy to ")
+    or rest.starts_with("index ")
+    or rest.starts_with("similarity index ")
+    or rest.starts_with("dissimilarity index ")
+    or rest.starts_with("Binary file")
+    or rest.starts_with("GIT binary patch")
+    or (rest.starts_with("--- ") and text[line_after(text, at)..].starts_with("+++ "))
 }
 
 // A byte order mark at the start of a line takes up no column.
@@ -30,10 +63,13 @@ pub spec fn is_between_lines(input: Cursor) -> Bool {
   begins_line(input.text, input.at) or input.at == input.text.size
 }
 
-// Whether the cursor has moved on from the earlier one, past the starts of just this many hunks.
-pub spec fn has_passed(input: Cursor, earlier: Cursor, hunks: Int) -> Bool {
+// Whether the cursor has moved on from the earlier one, past just this many of each landmark.
+pub spec fn has_passed(input: Cursor, earlier: Cursor, git_files: Int, hunks: Int) -> Bool {
+  text = input.text
   input.follows(earlier)
-    and hunks_before(input.text, input.at) == hunks_before(input.text, earlier.at) + hunks
+    and count_before(text, :git_file, input.at)
+      == count_before(text, :git_file, earlier.at) + git_files
+    and count_before(text, :hunk, input.at) == count_before(text, :hunk, earlier.at) + hunks
 }
 
 // In a move along one line, only the first position can be a landmark.
@@ -48,12 +84,15 @@ pub proof fn pass_line(input: Cursor, earlier: Cursor) {
   claim has_passed(
     input,
     earlier,
-    hunks: Int(is_first_column(text, start) and appears_at(text, "@@ -", start)),
+    git_files: Int(is_at(text, :git_file, start)),
+    hunks: Int(is_at(text, :hunk, start)),
   )
 
   if input.at > start {
-    pass_position(text, start)
-    pass_nothing(text, start + 1, input.at)
+    pass_position(text, :git_file, start)
+    pass_position(text, :hunk, start)
+    pass_nothing(text, :git_file, start + 1, input.at)
+    pass_nothing(text, :hunk, start + 1, input.at)
   }
 }
 
@@ -62,36 +101,44 @@ pub proof fn pass_without_spaces(input: Cursor, earlier: Cursor) {
   require input.follows(earlier) and is_between_lines(input)
   require every at in earlier.at..input.at { input.text[at] != ' ' }
 
-  claim has_passed(input, earlier, hunks: 0)
+  claim has_passed(input, earlier, git_files: 0, hunks: 0)
 
-  prove every at in earlier.at..input.at { not appears_at(input.text, "@@ -", at) } by {
-    prove if appears_at(input.text, "@@ -", at) {
-      input.text[at] == '@' and input.text[at + 1] == '@' and input.text[at + 2] == ' '
+  spec text = input.text
+  prove every at in earlier.at..input.at { not appears_at(text, "@@ -", at) } by {
+    prove if appears_at(text, "@@ -", at) {
+      text[at] == '@' and text[at + 1] == '@' and text[at + 2] == ' '
     }
   }
 
-  pass_nothing(input.text, earlier.at, input.at)
-}
-
-proof fn pass_nothing(text: [u8], start: Int, end: Int) {
-  require 0 <= start <= end
-  require every at in start..end {
-    not (is_first_column(text, at) and appears_at(text, "@@ -", at))
+  prove every at in earlier.at..input.at { not appears_at(text, "diff --git ", at) } by {
+    prove if appears_at(text, "diff --git ", at) {
+      text[at] == 'd'
+        and text[at + 1] == 'i'
+        and text[at + 2] == 'f'
+        and text[at + 3] == 'f'
+        and text[at + 4] == ' '
+    }
   }
 
+  pass_nothing(text, :git_file, earlier.at, input.at)
+  pass_nothing(text, :hunk, earlier.at, input.at)
+}
+
+proof fn pass_nothing(text: [u8], landmark: Landmark, start: Int, end: Int) {
+  require 0 <= start <= end and every at in start..end { not is_at(text, landmark, at) }
   decreases end - start
 
-  claim hunks_before(text, end) == hunks_before(text, start)
+  claim count_before(text, landmark, end) == count_before(text, landmark, start)
 
   if end > start {
-    pass_nothing(text, start, end - 1)
-    pass_position(text, end - 1)
+    pass_nothing(text, landmark, start, end - 1)
+    pass_position(text, landmark, end - 1)
   }
 }
 
-proof fn pass_position(text: [u8], at: Int) {
+proof fn pass_position(text: [u8], landmark: Landmark, at: Int) {
   require 0 <= at
 
-  claim hunks_before(text, at + 1)
-    == hunks_before(text, at) + Int(is_first_column(text, at) and appears_at(text, "@@ -", at))
+  claim count_before(text, landmark, at + 1)
+    == count_before(text, landmark, at) + Int(is_at(text, landmark, at))
 }
