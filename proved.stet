@@ -1,6 +1,7 @@
 // Laws about what a caller sees. This file is only here for its proofs.
 
-import ./reader/hunks { line_is_in_ranges }
+import ./reader/files { added_number, removed_number }
+import ./reader/hunks { line_is_in_ranges, new_count, old_count }
 import ./unidiff { File, Hunk, Line }
 
 // No line is reported twice: all through a file, the numbers of each version only rise.
@@ -56,4 +57,64 @@ proof fn whole_hunks_count_from_one(file: File, hunk: Size) {
   claim if file.change is :deleted(_) { file.hunks[hunk].old_range.first() == place }
 
   if hunk > 0 { whole_hunks_count_from_one(file, hunk - 1) }
+}
+
+// A coverage reporter is told of no line twice, and can search the lists.
+pub proof fn listed_lines_rise(file: File) {
+  claim rises(file.added_lines()) and rises(file.removed_lines())
+
+  first_hunks_rise(file, file.hunks.size)
+}
+
+proof fn first_hunks_rise(file: File, size: Size) {
+  require size <= file.hunks.size
+
+  spec added = file.hunks[..size].flat_map(hunk => hunk.lines.filter_map(added_number))
+  spec removed = file.hunks[..size].flat_map(hunk => hunk.lines.filter_map(removed_number))
+  claim rises(added)
+    and every number in added { size > 0 and number < file.hunks[size - 1].new_range.end() }
+  claim rises(removed)
+    and every number in removed { size > 0 and number < file.hunks[size - 1].old_range.end() }
+
+  if size > 0 {
+    last = file.hunks[size - 1]
+    first_hunks_rise(file, size - 1)
+    first_lines_rise(last, last.lines.size)
+    added_above = file.hunks[..size - 1].flat_map(hunk => hunk.lines.filter_map(added_number))
+    removed_above = file.hunks[..size - 1].flat_map(hunk => hunk.lines.filter_map(removed_number))
+    join_rises(added_above, last.lines.filter_map(added_number), last.new_range.first())
+    join_rises(removed_above, last.lines.filter_map(removed_number), last.old_range.first())
+  }
+}
+
+proof fn first_lines_rise(hunk: Hunk, size: Size) {
+  require size <= hunk.lines.size
+
+  spec lines = hunk.lines[..size]
+  claim rises(lines.filter_map(added_number)) and every number in lines.filter_map(added_number) {
+    0 <= number - hunk.new_range.first() < new_count(lines)
+  }
+
+  claim rises(lines.filter_map(removed_number))
+    and every number in lines.filter_map(removed_number) {
+      0 <= number - hunk.old_range.first() < old_count(lines)
+    }
+
+  if size > 0 {
+    first_lines_rise(hunk, size - 1)
+    line_is_in_ranges(hunk, size - 1)
+  }
+}
+
+proof fn join_rises(low: [Int], high: [Int], border: Int) {
+  require rises(low) and every number in low { number < border }
+  require rises(high) and every number in high { number >= border }
+
+  claim rises(low + high)
+}
+
+spec fn rises(numbers: [Int]) -> Bool {
+  every j, later in numbers {
+    later >= 1 and every i in 0..j { numbers[i] < later }
+  }
 }

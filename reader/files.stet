@@ -4,7 +4,7 @@ import ./commentary { check_after_hunk }
 import ./cursor { Cursor }
 import ./errors { Error, Problem }
 import ./headers { FileChange, FileHeader, read_header, starts_file }
-import ./hunks { Hunk, hunk_bytes, read_hunk, starts_hunk, write_hunk }
+import ./hunks { Hunk, Line, hunk_bytes, read_hunk, starts_hunk, write_hunk }
 import ./landmarks { has_passed, is_between_lines, is_first_column }
 
 pub type File {
@@ -52,6 +52,10 @@ pub fn File.path(self) -> [u8] {
 
 // The new file's numbers for the lines that the patch adds, in rising order.
 pub fn File.added_lines(self) -> List<Int> {
+  claim result == @hunks.flat_map(hunk => hunk.lines.filter_map(added_number))
+  claim never panics
+  claim terminates
+
   var numbers = List<Int>()
   for hunk in @hunks {
     for line in hunk.lines {
@@ -64,6 +68,10 @@ pub fn File.added_lines(self) -> List<Int> {
 
 // The old file's numbers for the lines that the patch removes, in rising order.
 pub fn File.removed_lines(self) -> List<Int> {
+  claim result == @hunks.flat_map(hunk => hunk.lines.filter_map(removed_number))
+  claim never panics
+  claim terminates
+
   var numbers = List<Int>()
   for hunk in @hunks {
     for line in hunk.lines {
@@ -191,6 +199,14 @@ pub fn write_file(edit out: List<u8>, file: File) {
 
 pub spec fn file_bytes(file: File) -> List<u8> {
   file.commentary + file.header + file.hunks.flat_map(hunk_bytes)
+}
+
+pub spec fn added_number(line: Line) -> Int? {
+  if line.change is :added(number) { number } else { none }
+}
+
+pub spec fn removed_number(line: Line) -> Int? {
+  if line.change is :removed(number) { number } else { none }
 }
 
 pub spec fn is_from_git(file: File) -> Bool { file.header.starts_with("diff --git ") }

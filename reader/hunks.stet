@@ -236,9 +236,9 @@ spec fn is_header_for(header: [u8], old_range: Range, new_range: Range) -> Bool 
     and every at in line_start..header.size - 1 { header[at] != '\n' }
 }
 
-spec fn old_count(lines: [Line]) -> Int { lines.count(line => line.change is not :added(_)) }
+pub spec fn old_count(lines: [Line]) -> Int { lines.count(line => line.change is not :added(_)) }
 
-spec fn new_count(lines: [Line]) -> Int { lines.count(line => line.change is not :removed(_)) }
+pub spec fn new_count(lines: [Line]) -> Int { lines.count(line => line.change is not :removed(_)) }
 
 // A line with no newline has no line below it in the same version.
 spec fn only_last_lack_newlines(lines: [Line]) -> Bool {
