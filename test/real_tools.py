@@ -121,10 +121,22 @@ def check_diff(demo, folder, before, after):
             assert found.get(name, "") == after.get(name, ""), (options, name)
 
 
+# diff -N dates a missing file at the epoch, but this one is real.
+def check_old_file(demo, folder):
+    before, after = {"x": "1\n2\n3\n"}, {"x": "top\n1\n2\nmiddle\n3\n"}
+    write_tree(folder / "a", before)
+    write_tree(folder / "b", after)
+    os.utime(folder / "a/x", (0, 0))
+    command = ["diff", "-rN", "-U0", "a", "b"]
+    patch = subprocess.run(command, cwd=folder, env=ENV, stdout=subprocess.PIPE).stdout
+    assert apply(demo, patch, before) == after
+
+
 def main(rounds):
     with tempfile.TemporaryDirectory() as scratch:
         demo, folder = Path(scratch, "demo"), Path(scratch, "work")
         subprocess.run(["stet", "build", "demo/main.stet", "-o", demo], check=True)
+        check_old_file(demo, Path(scratch))
         for seed in range(rounds):
             print("seed", seed, flush=True)
             for check in check_git, check_diff:

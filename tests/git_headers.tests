@@ -25,6 +25,11 @@ test "a change of mode has no hunks" {
   expect file.old_mode == 0o100644 and file.new_mode == 0o100755 and file.hunks.is_empty()
 }
 
+test "spaces after a mode or a hash are ignored" {
+  expect file_of("diff --git a/x b/x\nold mode 100644 \n").old_mode == 0o100644
+  expect file_of("diff --git a/x b/x\nindex 1..2 \n").old_mode is none
+}
+
 test "an empty file can be created or deleted" {
   created = file_of("diff --git a/x b/x\nnew file mode 100644\nindex 0000000..e69de29\n")
   expect created.change == :created("x")
@@ -122,6 +127,7 @@ test "a rename that contradicts itself is reported" {
     "rename from x\n",
     "rename to y\n",
     "rename from x\ncopy to y\n",
+    "copy from x\nrename to y\n",
     "rename from x\nrename to y\nnew file mode 100644\n",
     "rename from x\nrename to y\n--- a/x\n+++ b/key\n{changing}",
     "rename from x\nrename to y\n--- a/z\n+++ b/y\n{changing}",
@@ -148,4 +154,9 @@ test "a binary file doesn't swallow the next one" {
     each("Binary files a/x and b/x differ\n", "GIT binary patch\nliteral 2\nJcmZQz0ssI600RI3\n")
   text = "diff --git a/x b/x\n{rest}--- y\n+++ y\n{changing}"
   expect accepted(text).files.map(file => file.is_binary) == [true, false]
+}
+
+test "a binary file's header ends with its note" {
+  prose = "new mode of work\n"
+  expect accepted("diff --git a/x b/x\nBinary files a/x and b/x differ\n{prose}").trailer == prose
 }

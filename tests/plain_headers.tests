@@ -49,8 +49,8 @@ test "a file that's only empty or only old still exists" {
 test "an old file exists if the patch has a second hunk for it" {
   epoch = "x\t1970-01-01 00:00:00 +0000"
   second = each("@@ -5,0 +7 @@\n+b\n", "@@ -9 +9,0 @@\n-b\n")
-  expect change_of(epoch, "x\t{today}", adding + second) == :modified("x", "x")
-  expect change_of("x\t{today}", epoch, removing + "@@ -7 +5,0 @@\n-b\n") == :modified("x", "x")
+  expect change_of(epoch, "y\t{today}", adding + second) == :modified("x", "y")
+  expect change_of("y\t{today}", epoch, removing + "@@ -7 +5,0 @@\n-b\n") == :modified("y", "x")
 }
 
 test "a file has a path in each version that has the file" {
