@@ -12,9 +12,6 @@ pub proof fn numbers_rise(file: File, hunk: Size, line: Size, later_hunk: Size, 
 
   claim is_above(file.hunks[hunk].lines[line], file.hunks[later_hunk].lines[later_line])
 
-  line_is_in_ranges(file.hunks[hunk], line)
-  line_is_in_ranges(file.hunks[later_hunk], later_line)
-
   // This case split keeps the search short.
   if hunk < later_hunk {
     prove file.hunks[hunk].old_range.end() <= file.hunks[later_hunk].old_range.first()
@@ -28,8 +25,6 @@ proof fn numbers_rise_in_hunk(hunk: Hunk, line: Size, later_line: Size) {
   require line < later_line < hunk.lines.size
 
   claim is_above(hunk.lines[line], hunk.lines[later_line])
-
-  line_is_in_ranges(hunk, line)
 }
 
 spec fn is_above(line: Line, later: Line) -> Bool {
@@ -80,10 +75,6 @@ proof fn first_hunks_rise(file: File, size: Size) {
     last = file.hunks[size - 1]
     first_hunks_rise(file, size - 1)
     first_lines_rise(last, last.lines.size)
-    added_above = file.hunks[..size - 1].flat_map(hunk => hunk.lines.filter_map(added_number))
-    removed_above = file.hunks[..size - 1].flat_map(hunk => hunk.lines.filter_map(removed_number))
-    join_rises(added_above, last.lines.filter_map(added_number), last.new_range.first())
-    join_rises(removed_above, last.lines.filter_map(removed_number), last.old_range.first())
   }
 }
 
@@ -104,13 +95,6 @@ proof fn first_lines_rise(hunk: Hunk, size: Size) {
     first_lines_rise(hunk, size - 1)
     line_is_in_ranges(hunk, size - 1)
   }
-}
-
-proof fn join_rises(low: [Int], high: [Int], border: Int) {
-  require rises(low) and every number in low { number < border }
-  require rises(high) and every number in high { number >= border }
-
-  claim rises(low + high)
 }
 
 spec fn rises(numbers: [Int]) -> Bool {

@@ -58,7 +58,6 @@ pub fn parse(text: [u8]) -> Patch fails Error {
     invariant input.text == text and found.flat_map(file_bytes) == text[..input.at]
     invariant found.sum(file => file.hunks.size) == count_before(text, :hunk, input.at)
     invariant found.count(is_from_git) == count_before(text, :git_file, input.at)
-    invariant is_between_lines(input)
     decreases text.size - input.at
 
     commentary = read_commentary(edit input)

@@ -28,12 +28,10 @@ pub fn read_commentary(edit input: Cursor) -> [u8] fails Error {
       pass_line(input, line_start)
     }
 
-    spec first_column = input
     if starts_file(input) { break }
     if input.starts_with("@@ -") { fail input.error(:hunk_without_file) }
     if input.starts_with("@@@ -") { fail input.error(:combined_diff) }
     input.skip_line()
-    proof pass_line(input, first_column)
   }
 
   input.since(start)

@@ -41,12 +41,7 @@ pub fn Cursor.skip_empty_lines(edit self) {
   claim every at in old @at..@at { @text[at] is '\r' | '\n' }
   claim @at == old @at or @is_done() or @text[@at - 1] == '\n'
 
-  while not @is_done() and @peek().is_empty() {
-    invariant every at in old @at..@at { @text[at] is '\r' | '\n' }
-    invariant @at == old @at or @is_done() or @text[@at - 1] == '\n'
-
-    @skip_line()
-  }
+  while not @is_done() and @peek().is_empty() { @skip_line() }
 }
 
 // The text from an earlier position up to this one.

@@ -129,10 +129,6 @@ fn read_hunks(edit input: Cursor, edit header: FileHeader) -> List<Hunk> fails E
   loop {
     // Each hunk is only compared with the last, which is enough since the others precede that one.
     invariant are_in_order(hunks)
-    invariant is_whole_if_needed(header.change, hunks)
-    invariant only_last_ends_file(hunks)
-    invariant has_passed(input, old input, git_files: 0, hunks: hunks.size)
-      and is_between_lines(input)
 
     var start = copy input
     start.skip_empty_lines()

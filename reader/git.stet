@@ -83,8 +83,6 @@ fn skip_binary_data(edit input: Cursor) {
   claim has_passed(input, old input, git_files: 0, hunks: 0) and is_between_lines(input)
 
   while input.starts_with("literal ") or input.starts_with("delta ") {
-    invariant has_passed(input, old input, git_files: 0, hunks: 0) and is_between_lines(input)
-
     spec block_start = input
     input.skip_line()
     proof pass_line(input, block_start)

@@ -187,13 +187,9 @@ fn read_line(edit input: Cursor, old_number: Int, new_number: Int) -> Line? {
 
   line = input.next_line()
   proof pass_line(input, old input)
-  spec after_text = input
   text = if has_mark { line[1..] } else { line }
   has_newline = not input.starts_with(no_newline_mark)
-  if not has_newline {
-    input.skip_line()
-    proof pass_line(input, after_text)
-  }
+  if not has_newline { input.skip_line() }
 
   Line { change, text, has_newline, has_mark, ending: input.since(start + line.size) }
 }

@@ -89,8 +89,6 @@ pub proof fn pass_line(input: Cursor, earlier: Cursor) {
   )
 
   if input.at > start {
-    pass_position(text, :git_file, start)
-    pass_position(text, :hunk, start)
     pass_nothing(text, :git_file, start + 1, input.at)
     pass_nothing(text, :hunk, start + 1, input.at)
   }
@@ -104,22 +102,9 @@ pub proof fn pass_without_spaces(input: Cursor, earlier: Cursor) {
   claim has_passed(input, earlier, git_files: 0, hunks: 0)
 
   spec text = input.text
-  prove every at in earlier.at..input.at { not appears_at(text, "@@ -", at) } by {
-    prove if appears_at(text, "@@ -", at) {
-      text[at] == '@' and text[at + 1] == '@' and text[at + 2] == ' '
-    }
-  }
+  prove every at in earlier.at..input.at { not appears_at(text, "diff --git ", at) }
 
-  prove every at in earlier.at..input.at { not appears_at(text, "diff --git ", at) } by {
-    prove if appears_at(text, "diff --git ", at) {
-      text[at] == 'd'
-        and text[at + 1] == 'i'
-        and text[at + 2] == 'f'
-        and text[at + 3] == 'f'
-        and text[at + 4] == ' '
-    }
-  }
-
+  // So neither count changes.
   pass_nothing(text, :git_file, earlier.at, input.at)
   pass_nothing(text, :hunk, earlier.at, input.at)
 }

@@ -45,9 +45,7 @@ pub fn parse_hunk_header(line: [u8]) -> HunkHeader? {
   spec old_end = 4 + old_text.size
   spec new_end = old_end + 2 + new_text.size
   prove line[4..old_end] == old_text and line[old_end + 2..new_end] == new_text
-  prove line[old_end..].starts_with(" +")
   prove line[new_end..].starts_with(" @@")
-  prove declares_at(line, old_range, old_end, new_range, new_end)
   HunkHeader { old_range, new_range, heading: heading.strip_prefix(" ") else heading }
 }
 
@@ -112,14 +110,6 @@ pub proof fn still_declares(line: [u8], longer: [u8], old_range: Range, new_rang
   require declares(line, old_range, new_range) and longer.starts_with(line)
 
   claim declares(longer, old_range, new_range) and longer.starts_with("@@ -")
-
-  prove every old_end in 0..line.size {
-    every new_end in 0..line.size {
-      if declares_at(line, old_range, old_end, new_range, new_end) {
-        declares_at(longer, old_range, old_end, new_range, new_end)
-      }
-    }
-  }
 }
 
 // No line that declares two ranges is refused, or read as any others.
@@ -137,13 +127,8 @@ pub proof fn declared_ranges_are_read(
     and header.new_range == new_range
 
   range_has_no_space(line[4..old_end], old_range)
-  range_has_no_space(line[old_end + 2..new_end], new_range)
-  prove line[4..].find_or_end(' ') == old_end - 4
-  prove line[old_end + 2..].find_or_end(' ') == new_end - old_end - 2
   prove line[4..].cut(' ') == (line[4..old_end], line[old_end + 1..])
   prove line[old_end + 2..].cut(' ') == (line[old_end + 2..new_end], line[new_end + 1..])
-  prove parse_range(line[4..old_end]) == old_range
-  prove parse_range(line[old_end + 2..new_end]) == new_range
 }
 
 proof fn range_has_no_space(text: [u8], range: Range) {
