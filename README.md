@@ -52,19 +52,44 @@ reader/errors.stet. A text with no diff in it is accepted, and has no files. NOT
 doubtful input is read.
 
 ## What's proved
-For every input:
-- Printing an accepted patch gives back its text. Each hunk line is printed from its change and its
-  text, so those are what the patch says.
-- A hunk has exactly as many old and new lines as its ranges count, numbered one by one from their
-  starts.
-- A file's hunks are in order and don't overlap, and no old or new line number occurs twice in them.
-- `parse` never panics, and always ends. That doesn't cover running out of memory.
+For every patch that `parse` accepts:
+- **Printing it gives back its text.** Each hunk line is printed from its change and its text, so
+  those are what the patch says. Each is one whole line of the patch.
+- **A hunk is what its header declares.** Its ranges are the decimal numbers in its `@@` line. It has
+  exactly that many old and new lines, numbered one by one from those starts.
+- **No hunk is lost.** The patch has as many hunks as the text has lines that begin with `@@ -`, so
+  none is hidden in commentary, in a header or in another hunk.
+- **No git file is lost,** even if it has no hunks. The patch has as many files with a `diff --git`
+  header as the text has such lines that are followed by one of git's fields, or by `---` and `+++`.
+  Every other file begins with `---`, and has a hunk.
+- **No line is reported twice.** A file's hunks are in order and don't overlap, and its old and new
+  line numbers only rise.
+- **A file that's reported as created has only added lines,** numbered from 1 with no gap. The same
+  goes for the removed lines of a deleted one.
+- **`added_lines()` and `removed_lines()`** give the numbers of just the lines that the hunks add or
+  remove, in strictly rising order.
+- **A line with no newline** is in its file's last hunk, and no line of its version comes after it.
+
+For every input, `parse`, `added_lines()` and `removed_lines()` never panic, and always end. That
+doesn't cover running out of memory.
+
+### Where the proofs stop
+- They don't say which texts are accepted, so a `parse` that refused everything would meet them.
+  Three of its steps are proved not to refuse what's valid: reading a hunk's header, reading a line
+  that has a mark, and comparing two hunks' order.
+- The reader never sees the files themselves. Unless a file is created or deleted, its line numbers
+  are only as true as its hunks' headers. NOTES.md has the open question.
+- A diff that doesn't start in the first column is commentary, and isn't counted as lost.
+
+The claims are on `parse` in unidiff.stet, on the types `File`, `Hunk` and `Line` and their functions
+in reader/, and in proved.stet. reader/landmarks.stet defines what's counted.
 
 ## What's only tested
 - That valid patches are accepted, and that a refusal has the right line and problem.
-- Reading the numbers in a hunk's header, and names, modes and kinds of change in a file's header.
-- Telling prose from a patch, including a line left over after a hunk's counts.
-- `added_lines()` and `removed_lines()`, and that only a file's last line lacks a newline.
+- Reading names, modes and kinds of change in a file's header, and a hunk's heading.
+- Reporting a line that's left over after a hunk's counts, and telling it from prose.
+- That the time taken grows only with the size of the text.
 
-The tests include generated diffs, the output of real git and GNU diff on random folders
-(test/real_tools.py), and patches of a million lines, hunks or files (test/large.py).
+The tests include generated diffs, a plain reader that has to agree on about 70,000 short texts
+(tests/model.tests), the output of real git and GNU diff on random folders (test/real_tools.py), and
+patches of a million lines, hunks or files (test/large.py).

@@ -102,6 +102,8 @@ pub fn read_hunk(edit input: Cursor) -> Hunk fails Error {
   parsed = parse_hunk_header(input.peek()) else fail input.error(:bad_hunk_header)
   input.skip_line()
   header = input.since(start)
+
+  // The line that was parsed is the one that's stored, after any empty lines.
   spec header_line = input.text[header_start.at..input.at]
   prove header_line.starts_with(header_start.peek())
   proof still_declares(header_start.peek(), header_line, parsed.old_range, parsed.new_range)
@@ -190,7 +192,6 @@ fn read_line(edit input: Cursor, old_number: Int, new_number: Int) -> Line? {
   text = if has_mark { line[1..] } else { line }
   has_newline = not input.starts_with(no_newline_mark)
   if not has_newline { input.skip_line() }
-
   Line { change, text, has_newline, has_mark, ending: input.since(start + line.size) }
 }
 
