@@ -88,7 +88,7 @@ in reader/, and in proved.stet. reader/landmarks.stet defines what's counted.
 - That valid patches are accepted, and that a refusal has the right line and problem.
 - Reading names, modes and kinds of change in a file's header, and a hunk's heading.
 - Reporting a line that's left over after a hunk's counts, and telling it from prose.
-- That the time taken grows only with the size of the text.
+- That a large patch doesn't take quadratic time.
 
 The tests include generated diffs, a plain reader that has to agree on about 70,000 short texts
 (tests/model.tests), the output of real git and GNU diff on random folders (test/real_tools.py), and

@@ -102,6 +102,8 @@ pub proof fn pass_without_spaces(input: Cursor, earlier: Cursor) {
   claim has_passed(input, earlier, git_files: 0, hunks: 0)
 
   spec text = input.text
+
+  // A landmark's first space would be on the same line, and so among these bytes.
   prove every at in earlier.at..input.at { not appears_at(text, "diff --git ", at) }
 
   // So neither count changes.
