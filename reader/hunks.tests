@@ -89,6 +89,12 @@ test "either version may end without a newline" {
   expect newlines("@@ -1,2 +1 @@\n-a\n b\n{mark}") == [true, false]
 }
 
+test "a kept line may end just one version, as diff -w writes it" {
+  mark = "\\ No newline at end of file\n"
+  expect newlines("@@ -1,3 +1,2 @@\n a\n b\n{mark}-c\n") == [true, false, true]
+  expect newlines("@@ -1 +1,2 @@\n a\n{mark}+b\n{mark}") == [false, false]
+}
+
 test "trimming the patch's own last LF takes no newline from the file" {
   expect newlines("@@ -0,0 +1 @@\n+a") == [true]
 }
