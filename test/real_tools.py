@@ -66,6 +66,11 @@ def lines_of(text):
     return re.findall(r"[^\n]*\n|[^\n]+", text)
 
 
+# What's left of a file's lines if whitespace doesn't count.
+def squeezed(lines):
+    return "".join(re.sub(r"\s", "", line) + "\n" for line in lines)
+
+
 def apply_lines(text, listing):
     pattern = r"^  ([-+])(\d+) (.*)\n(  \(no newline\)\n)?"
     changes = [
@@ -80,16 +85,16 @@ def apply_lines(text, listing):
         if mark == "+":
             assert number - 1 <= len(lines)
             lines.insert(number - 1, line)
-    return "".join(lines)
+    return lines
 
 
-def apply(demo, patch, before):
+def apply(demo, patch, before, join="".join):
     listing = subprocess.check_output([demo], input=patch).decode()
     tree = dict(before)
     for kind, paths, lines in re.findall(r"^(\w+) (.*)\n((?:  .*\n)*)", listing, re.M):
         source, target = paths.split(" -> ")[0], paths.split(" -> ")[-1]
         assert (target in before) == (kind in ("modified", "deleted"))
-        text = apply_lines("" if kind == "created" else before[source], lines)
+        text = join(apply_lines("" if kind == "created" else before[source], lines))
         if kind in ("deleted", "renamed"):
             del tree[source]
         if kind == "deleted":
@@ -97,6 +102,12 @@ def apply(demo, patch, before):
         else:
             tree[target] = text
     return tree
+
+
+def check_but_for_whitespace(demo, patch, before, after):
+    found = apply(demo, patch, before, squeezed)
+    for name in NAMES:
+        assert squeezed(lines_of(found.get(name, ""))) == squeezed(lines_of(after.get(name, ""))), name
 
 
 def check_git(demo, folder, before, after):
@@ -107,18 +118,25 @@ def check_git(demo, folder, before, after):
         git(folder, "commit -q --allow-empty -m Change")
     for command in GIT_COMMANDS:
         assert apply(demo, git(folder, command), before) == after, command
+    for options in "-w", "-b -U1", "--ignore-cr-at-eol":
+        check_but_for_whitespace(demo, git(folder, f"diff HEAD~ {options}"), before, after)
+
+
+def diff(folder, options):
+    command = ["diff", *options.split(), "a", "b"]
+    return subprocess.run(command, cwd=folder, env=ENV, stdout=subprocess.PIPE).stdout
 
 
 def check_diff(demo, folder, before, after):
     write_tree(folder / "a", before)
     write_tree(folder / "b", after)
     for options in "-ruN", "-rN -U0", "-rupN --suppress-blank-empty":
-        command = ["diff", *options.split(), "a", "b"]
-        patch = subprocess.run(command, cwd=folder, env=ENV, stdout=subprocess.PIPE).stdout
-        found = apply(demo, patch, before)
+        found = apply(demo, diff(folder, options), before)
         # diff -N writes nothing for an empty file that's created or deleted.
         for name in NAMES:
             assert found.get(name, "") == after.get(name, ""), (options, name)
+    for options in "-ruNw", "-rNb -U1", "-ruNZ":
+        check_but_for_whitespace(demo, diff(folder, options), before, after)
 
 
 # diff -N dates a missing file at the epoch, but this one is real.
@@ -127,9 +145,7 @@ def check_old_file(demo, folder):
     write_tree(folder / "a", before)
     write_tree(folder / "b", after)
     os.utime(folder / "a/x", (0, 0))
-    command = ["diff", "-rN", "-U0", "a", "b"]
-    patch = subprocess.run(command, cwd=folder, env=ENV, stdout=subprocess.PIPE).stdout
-    assert apply(demo, patch, before) == after
+    assert apply(demo, diff(folder, "-rN -U0"), before) == after
 
 
 def main(rounds):
