@@ -38,7 +38,8 @@
 - An empty line inside a hunk is a kept line.
 - A CR before an LF is ignored in headers, and is part of the text in a hunk's lines.
 - The patch's own last LF may be missing. Only a line that begins with `\ ` says that a file's is,
-  and it's refused unless it follows the last line of a version of the file.
+  and it's refused unless it follows the last line of a version of the file. After a kept line the
+  other version may go on, as `diff -w` writes it, and in that version the line has its newline.
 - A hunk's header that's missing at the end of the text is reported on the line after the last LF.
 - Hunks that are out of order are refused, even if they don't overlap.
 - A file that appears twice, as in a series of commits, is two files, whose hunks aren't compared.

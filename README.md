@@ -68,7 +68,8 @@ For every patch that `parse` accepts:
   goes for the removed lines of a deleted one.
 - **`added_lines()` and `removed_lines()`** give the numbers of just the lines that the hunks add or
   remove, in strictly rising order.
-- **A line with no newline** is in its file's last hunk, and no line of its version comes after it.
+- **A line with no newline** is in its file's last hunk, and is that hunk's last old line or its last
+  new one.
 
 For every input, `parse`, `added_lines()` and `removed_lines()` never panic, and always end. That
 doesn't cover running out of memory.

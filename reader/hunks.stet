@@ -18,7 +18,8 @@ pub type Line {
   pub readonly change: LineChange,
   // The line without its mark or its LF. A CR before the LF stays.
   pub readonly text: [u8],
-  // False if the patch marks this line "No newline at end of file".
+  // False if the patch marks this line "No newline at end of file". If one version goes on below a
+  // kept line, as it can when whitespace is ignored, the mark is only true of the other.
   pub readonly has_newline: Bool,
   // Editors and mailers strip the space that marks an empty kept line.
   has_mark: Bool,
@@ -127,11 +128,10 @@ pub fn read_hunk(edit input: Cursor) -> Hunk fails Error {
     }
 
     invariant has_passed(input, old input, git_files: 0, hunks: 1) and is_between_lines(input)
-    invariant only_last_lack_newlines(lines)
-    invariant every line in lines {
+    invariant every i, line in lines {
       line.has_newline
-        or not ((line.is_old() and old_number < old_end)
-          or (line.is_new() and new_number < new_end))
+        or (old_number == old_end and is_last_old(lines, i))
+        or (new_number == new_end and is_last_new(lines, i))
     }
 
     if input.starts_with(no_newline_mark) { fail input.error(:misplaced_no_newline) }
@@ -145,10 +145,9 @@ pub fn read_hunk(edit input: Cursor) -> Hunk fails Error {
     if line.is_old() { old_number += 1 }
     if line.is_new() { new_number += 1 }
 
-    // Only a file's last line can lack a newline.
-    is_followed =
-      (line.is_old() and old_number < old_end) or (line.is_new() and new_number < new_end)
-    if is_followed and not line.has_newline { fail line_start.error(:misplaced_no_newline) }
+    // Only a version's last line can lack a newline. `diff -w` keeps a line that ends just one.
+    is_last = (line.is_old() and old_number == old_end) or (line.is_new() and new_number == new_end)
+    if not is_last and not line.has_newline { fail line_start.error(:misplaced_no_newline) }
     lines.push(line)
   }
 
@@ -237,14 +236,24 @@ pub spec fn old_count(lines: [Line]) -> Int { lines.count(line => line.change is
 
 pub spec fn new_count(lines: [Line]) -> Int { lines.count(line => line.change is not :removed(_)) }
 
-// A line with no newline has no line below it in the same version.
+// A line with no newline is the last of the old lines, or the last of the new ones.
 spec fn only_last_lack_newlines(lines: [Line]) -> Bool {
-  every j, later in lines {
-    every i in 0..j {
-      lines[i].has_newline
-        or (lines[i].change, later.change) is (:removed(_), :added(_)) | (:added(_), :removed(_))
-    }
+  every i, line in lines {
+    line.has_newline or is_last_old(lines, i) or is_last_new(lines, i)
   }
+}
+
+spec fn is_last_old(lines: [Line], i: Int) -> Bool {
+  require 0 <= i < lines.size
+
+  lines[i].change is not :added(_) and every j in i + 1..lines.size { lines[j].change is :added(_) }
+}
+
+spec fn is_last_new(lines: [Line], i: Int) -> Bool {
+  require 0 <= i < lines.size
+
+  lines[i].change is not :removed(_)
+    and every j in i + 1..lines.size { lines[j].change is :removed(_) }
 }
 
 // In each version, a line's number is the start plus the count of that version's lines above it.

@@ -105,7 +105,8 @@ test "only a file's last line can lack a newline" {
     ("@@ -1 +1 @@\n{mark}-a\n+b\n", 2),
     ("@@ -1,2 +0,0 @@\n-a\n{mark}-b\n", 2),
     ("@@ -0,0 +1,2 @@\n+a\n{mark}+b\n", 2),
-    ("@@ -1 +1,2 @@\n a\n{mark}+b\n", 2),
+    ("@@ -1,2 +1,2 @@\n a\n{mark}-b\n+c\n", 2),
+    ("@@ -1,2 +1,2 @@\n a\n{mark} b\n", 2),
     ("@@ -1 +1 @@\n-a\n{mark}{mark}+b\n", 4),
   )
 

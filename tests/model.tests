@@ -147,9 +147,8 @@ fn Model.read_hunk(edit self) -> SeenHunk {
     if old_left < 0 or new_left < 0 { fail error_at(@at, :too_many_lines) }
 
     has_newline = not @sees(1, [:no_newline])
-    if not has_newline and ((is_old and old_left > 0) or (is_new and new_left > 0)) {
-      fail error_at(@at, :misplaced_no_newline)
-    }
+    all_go_on = (not is_old or old_left > 0) and (not is_new or new_left > 0)
+    if not has_newline and all_go_on { fail error_at(@at, :misplaced_no_newline) }
 
     old_number = before.above + before.count - old_left
     new_number = after.above + after.count - new_left
