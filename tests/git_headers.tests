@@ -78,6 +78,12 @@ test "a created file loses its prefix, and nothing else" {
   expect file_of(text).change == :created("b/x")
 }
 
+test "a name with a space loses prefixes of different sizes" {
+  first_line = "diff --git original/x y new/x y\n"
+  expect file_of("{first_line}--- /dev/null\n+++ new/x y\t\n{adding}").change == :created("x y")
+  expect file_of(first_line + new_modes).change == :modified("x y", "x y")
+}
+
 test "prose that mentions a git header is commentary" {
   expect accepted("diff --git a/x b/x\nis how it begins.\n").files.is_empty()
 }
