@@ -17,6 +17,7 @@ GIT_COMMANDS = [
     "diff HEAD~ -U0 --no-renames",
     "diff HEAD~ -U1 --no-prefix",
     "diff HEAD~ --src-prefix=i/ --dst-prefix=w/ -C --find-copies-harder",
+    "diff HEAD~ --src-prefix=original/ --dst-prefix=new/",
     "-c core.quotePath=false -c diff.suppressBlankEmpty=true show --stat --patch",
     "format-patch -1 --stdout",
     "format-patch -1 --stdout --attach",
