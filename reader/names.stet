@@ -105,17 +105,26 @@ pub fn split_git_names(text: [u8]) -> (List<u8>, List<u8>)? {
 
   new_prefix = if text.starts_with("b/") { " a/" } else { " b/" }
   space = try (text.find_bytes(" \"")
-    else middle_space(text)
+    else space_between_twins(text)
     else find_only(text, new_prefix)
     else find_only(text, " "))
   (copy text[..space], try parse_name(text[space + 1..]))
 }
 
-// The position of the space in the middle of the text, if the same path is on both sides of it.
-fn middle_space(text: [u8]) -> Int? {
-  middle = text.size / 2
-  if text.get(middle) != ' ' { return none }
-  if shared_path(text[..middle], text[middle + 1..]) is none { none } else { middle }
+// The position of the space that has the same path on both sides of it, bare or after a prefix.
+fn space_between_twins(text: [u8]) -> Int? {
+  if separates_twins(text, text.size / 2) { return text.size / 2 }
+
+  // What follows the first prefix is "PATH PREFIX/PATH", whose middle lies between the two paths.
+  (old_prefix, after_prefix) = text.cut('/')
+  rest = try after_prefix
+  path = try rest[rest.size / 2..].cut('/').1
+  space = old_prefix.size + 1 + path.size
+  if separates_twins(text, space) { space } else { none }
+}
+
+fn separates_twins(text: [u8], at: Size) -> Bool {
+  text.get(at) == ' ' and shared_path(text[..at], text[at + 1..]) is not none
 }
 
 fn find_only(text: [u8], part: [u8]) -> Int? {

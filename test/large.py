@@ -23,6 +23,8 @@ def cases():
     yield "empty lines", NAMES + HUNK + "\n" * LONG, 0, 3
     yield "one line", f"{NAMES}@@ -0,0 +1 @@\n+" + "a" * LONG, 0, 2
     yield "spaces in a name", "diff --git " + "a b/" * (LONG // 4) + "\nold mode 1\n", 1, 0
+    path = "a b/" * (LONG // 8)
+    yield "uneven prefixes", f"diff --git original/{path} new/{path}\nold mode 1\n", 0, 1
     yield "escapes in a name", '--- x\n+++ "' + "\\101" * (LONG // 4) + f'"\n{HUNK}', 0, 3
 
 
