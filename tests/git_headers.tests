@@ -121,6 +121,17 @@ test "a rename outside a repository may have absolute paths" {
   expect file_of(text).change == :renamed("/p/x", "/q/y")
 }
 
+test "a rename's absolute paths needn't have prefixes" {
+  text = "diff --git p/x q/y\nrename from /p/x\nrename to /q/y\n--- p/x\n+++ q/y\n{changing}"
+  expect file_of(text).change == :renamed("/p/x", "/q/y")
+}
+
+test "a rename in a submodule has the submodule's folder, as its other files do" {
+  rest = each("", "--- a/sub/x\n+++ b/sub/y\n{changing}")
+  expect file_of("diff --git a/sub/x b/sub/y\nrename from x\nrename to y\n{rest}").change
+    == :renamed("sub/x", "sub/y")
+}
+
 test "a copy may change lines too" {
   text = "diff --git a/x b/y\ncopy from x\ncopy to y\n--- a/x\n+++ b/y\n{changing}"
   file = file_of(text)
