@@ -30,6 +30,11 @@ def git(folder, command):
     return subprocess.check_output(["git", *identity, *command.split()], cwd=folder, env=ENV)
 
 
+def commit(folder):
+    git(folder, "add -A --no-warn-embedded-repo")
+    git(folder, "commit -q --allow-empty -m Change")
+
+
 def random_line(rng):
     return rng.choice(LINES) if rng.random() < 0.5 else f"line {rng.randrange(1000)}"
 
@@ -115,12 +120,25 @@ def check_git(demo, folder, before, after):
     git(folder, "init -q")
     for tree in before, after:
         write_tree(folder, tree)
-        git(folder, "add -A")
-        git(folder, "commit -q --allow-empty -m Change")
+        commit(folder)
     for command in GIT_COMMANDS:
         assert apply(demo, git(folder, command), before) == after, command
     for options in "-w", "-b -U1", "--ignore-cr-at-eol":
         check_but_for_whitespace(demo, git(folder, f"diff HEAD~ {options}"), before, after)
+
+
+def check_submodule(demo, folder, before, after):
+    inner = folder / "sub module"
+    inner.mkdir()
+    for repository in folder, inner:
+        git(repository, "init -q")
+    for tree in before, after:
+        write_tree(inner, tree)
+        commit(inner)
+        commit(folder)
+    before, after = ({f"{inner.name}/{name}": text for name, text in tree.items()} for tree in (before, after))
+    for options in "", "--no-prefix":
+        assert apply(demo, git(folder, f"diff HEAD~ --submodule=diff {options}"), before) == after, options
 
 
 def diff(folder, options):
@@ -156,7 +174,7 @@ def main(rounds):
         check_old_file(demo, Path(scratch))
         for seed in range(rounds):
             print("seed", seed, flush=True)
-            for check in check_git, check_diff:
+            for check in check_git, check_submodule, check_diff:
                 folder.mkdir()
                 check(demo, folder, *random_trees(random.Random(seed)))
                 shutil.rmtree(folder)

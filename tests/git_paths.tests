@@ -40,3 +40,35 @@ test "a file that stays in its place loses just its prefixes" (pieces: List<Piec
   expect change_of("{top}--- {old_name}\t\n+++ /dev/null\n@@ -1 +0,0 @@\n-a\n")
     == :deleted(path.bytes)
 }
+
+// In a submodule, git puts its folder in the names, but not in the lines that give the paths.
+test "a file that's renamed or copied loses just its prefixes" (
+  submodule: List<Piece>?,
+  source_pieces: List<Piece>,
+  target_pieces: List<Piece>,
+) {
+  prefixes = each(Prefixes.all)
+  folder = submodule.map(pieces => path_of("sub", pieces) + "/") else ""
+  (source, target) = (path_of("x", source_pieces), path_of("y", target_pieces))
+  (old_path, new_path) = (folder + source, folder + target)
+  quote = each("", "\"")
+  old_name = "{prefixes.before}{old_path}"
+  new_name = "{quote}{prefixes.after}{new_path}{quote}"
+  top = "diff --git {old_name} {new_name}\n"
+  for rest in ["", "--- {old_name}\t\n+++ {new_name}\t\n{changing}"] {
+    expect change_of("{top}rename from {source}\nrename to {target}\n{rest}")
+      == :renamed(old_path.bytes, new_path.bytes)
+    expect change_of("{top}copy from {source}\ncopy to {target}\n{rest}")
+      == :copied(old_path.bytes, new_path.bytes)
+  }
+}
+
+// Git drops an absolute path's first slash from its name.
+test "a rename keeps its absolute paths" (pieces: List<Piece>) {
+  prefixes = each(Prefixes.all)
+  (source, target) = (path_of("/p/x", pieces), path_of("/q/y", pieces))
+  (old_name, new_name) = ("{prefixes.before}{source[1..]}", "{prefixes.after}{target[1..]}")
+  rest = each("", "--- {old_name}\t\n+++ {new_name}\t\n{changing}")
+  text = "diff --git {old_name} {new_name}\nrename from {source}\nrename to {target}\n{rest}"
+  expect change_of(text) == :renamed(source.bytes, target.bytes)
+}
