@@ -50,4 +50,6 @@
   Git's names also lose any first folder that's all they differ in.
 - The `---` and `+++` names win over those on the `diff --git` line. If they disagree with a rename's
   or a copy's paths, the patch is refused.
+- A rename's or a copy's paths gain any folder that both of its names have after their prefixes, which
+  is how git writes one in a submodule.
 - A hunk's header is refused if its line numbers don't fit in an Int.

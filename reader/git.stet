@@ -18,7 +18,7 @@ pub data GitHeader {
   is_renamed: Bool = false,
   is_copied: Bool = false,
   is_binary: Bool = false,
-  // The paths of a rename or a copy, which have no prefixes.
+  // The paths of a rename or a copy, which have no prefixes, and lack a submodule's folder.
   source: List<u8>? = none,
   target: List<u8>? = none,
 }

@@ -7,7 +7,8 @@ import ./landmarks {
   continues_git_header, has_passed, is_between_lines, is_first_column, pass_line,
 }
 import ./names {
-  Label, Paths, parse_label, split_git_names, without_git_prefixes, without_usual_prefixes,
+  Label, Paths, parse_label, rename_folder, split_git_names, split_renamed_names,
+  without_git_prefixes, without_usual_prefixes,
 }
 import ./ranges { HunkHeader, Range, parse_hunk_header }
 
@@ -179,11 +180,16 @@ fn rename_or_copy(git: GitHeader, labels: Labels?) -> FileChange? {
   source = try git.source
   target = try git.target
   if git.is_renamed and git.is_copied { return none }
-  if labels is some(Labels { old_label, new_label }) {
-    if not old_label.has_path(source) or not new_label.has_path(target) { return none }
+  folder: List<u8> = if labels is some(Labels { old_label, new_label }) {
+    try rename_folder(old_label.name, new_label.name, source, target)
+  } else if split_renamed_names(git.names, source, target) is some((old_name, new_name)) {
+    rename_folder(old_name, new_name, source, target) else []
+  } else {
+    []
   }
 
-  if git.is_renamed { :renamed(source, target) } else { :copied(source, target) }
+  (old_path, new_path) = (folder + source, folder + target)
+  if git.is_renamed { :renamed(old_path, new_path) } else { :copied(old_path, new_path) }
 }
 
 // The labels decide, as they do when a patch is applied. But if one is /dev/null, only the

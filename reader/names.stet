@@ -60,12 +60,6 @@ pub fn Label.names_no_file(self) -> Bool { @name == null_device or @note == "(no
 // Whether the label is consistent with the file's having this name.
 pub fn Label.fits(self, name: [u8]) -> Bool { @names_no_file() or @name == name }
 
-// Whether the name is this path, perhaps with some folders in front of it as a prefix.
-pub fn Label.has_path(self, path: [u8]) -> Bool {
-  prefix = @name.strip_suffix(path) else return false
-  prefix.is_empty() or prefix.ends_with("/") or path.starts_with("/")
-}
-
 pub fn Label.is_at_epoch(self) -> Bool { parse_time(@note) == Moment.epoch() }
 
 // Takes what follows the "--- " or "+++ ". Returns none if its quoting is malformed.
@@ -111,6 +105,17 @@ pub fn split_git_names(text: [u8]) -> (List<u8>, List<u8>)? {
   (copy text[..space], try parse_name(text[space + 1..]))
 }
 
+// The same for a rename or a copy, whose paths show where the names end.
+pub fn split_renamed_names(text: [u8], source: [u8], target: [u8]) -> (List<u8>, List<u8>)? {
+  if text.has('"') { return split_git_names(text) }
+
+  // With the source in place of the target, both names have the same path.
+  before_target = try text.strip_suffix(target)
+  space = try space_between_twins(concat([before_target, source]))
+  if space >= before_target.size { return none }
+  (copy text[..space], copy text[space + 1..])
+}
+
 // The position of the space that has the same path on both sides of it, bare or after a prefix.
 fn space_between_twins(text: [u8]) -> Int? {
   if separates_twins(text, text.size / 2) { return text.size / 2 }
@@ -137,6 +142,23 @@ fn shared_path(old_name: [u8], new_name: [u8]) -> [u8]? {
   if old_name == new_name { return old_name }
   path = try old_name.cut('/').1
   if new_name.cut('/').1 == path { path } else { none }
+}
+
+// The folder that a rename's source and target are relative to, which is empty unless they're in a
+// submodule. Returns none if the names are of other files.
+pub fn rename_folder(old_name: [u8], new_name: [u8], source: [u8], target: [u8]) -> List<u8>? {
+  old_folders = try folders_before(old_name, source)
+  new_folders = try folders_before(new_name, target)
+  folder = shared_path(old_folders, new_folders) else return []
+
+  // That's only the end of a prefix such as src://.
+  if folder.starts_with("/") { [] } else { copy folder }
+}
+
+// What the name has in front of the path. Git drops an absolute path's first slash from its name.
+fn folders_before(name: [u8], path: [u8]) -> [u8]? {
+  folders = try name.strip_suffix(path.strip_prefix("/") else path)
+  if folders.is_empty() or folders.ends_with("/") { folders } else { none }
 }
 
 pub data Paths { old_path: List<u8>, new_path: List<u8> }

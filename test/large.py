@@ -25,6 +25,7 @@ def cases():
     yield "spaces in a name", "diff --git " + "a b/" * (LONG // 4) + "\nold mode 1\n", 1, 0
     path = "a b/" * (LONG // 8)
     yield "uneven prefixes", f"diff --git original/{path} new/{path}\nold mode 1\n", 0, 1
+    yield "a long rename", f"diff --git a/{path}x b/{path}y\nrename from {path}x\nrename to {path}y\n", 0, 1
     yield "escapes in a name", '--- x\n+++ "' + "\\101" * (LONG // 4) + f'"\n{HUNK}', 0, 3
 
 

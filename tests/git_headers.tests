@@ -132,6 +132,11 @@ test "a rename in a submodule has the submodule's folder, as its other files do"
     == :renamed("sub/x", "sub/y")
 }
 
+test "a rename's prefixes aren't taken for a submodule" {
+  names = each("src://x dst://y", "old/1/x new/2/y", "a/sub/z b/sub/y", "y")
+  expect file_of("diff --git {names}\nrename from x\nrename to y\n").change == :renamed("x", "y")
+}
+
 test "a copy may change lines too" {
   text = "diff --git a/x b/y\ncopy from x\ncopy to y\n--- a/x\n+++ b/y\n{changing}"
   file = file_of(text)
@@ -147,6 +152,7 @@ test "a rename that contradicts itself is reported" {
     "copy from x\nrename to y\n",
     "rename from x\nrename to y\nnew file mode 100644\n",
     "rename from x\nrename to y\n--- a/x\n+++ b/key\n{changing}",
+    "rename from x\nrename to y\n--- a/ax\n+++ b/ay\n{changing}",
     "rename from x\nrename to y\n--- a/z\n+++ b/y\n{changing}",
   )
 
