@@ -25,6 +25,18 @@ test "a change of mode has no hunks" {
   expect file.old_mode == 0o100644 and file.new_mode == 0o100755 and file.hunks.is_empty()
 }
 
+test "the mode on the index line doesn't replace one that's stated" {
+  changed = file_of("diff --git a/x b/x\n{new_modes}index 1..2 100644\n")
+  expect changed.old_mode == 0o100644 and changed.new_mode == 0o100755
+  link = file_of("diff --git a/x b/x\nnew file mode 120000\nindex 0..2 100644\n")
+  expect link.old_mode is none and link.new_mode == 0o120000
+}
+
+test "a second target doesn't replace a rename's first" {
+  text = "diff --git a/x b/y\nrename from x\nrename to y\nrename to something shorter\n"
+  expect error_of(text) == Error { line_number: 1, problem: :conflicting_header }
+}
+
 test "spaces after a mode or a hash are ignored" {
   expect file_of("diff --git a/x b/x\nold mode 100644 \n").old_mode == 0o100644
   expect file_of("diff --git a/x b/x\nindex 1..2 \n").old_mode is none
