@@ -101,6 +101,12 @@ fn skip_binary_data(edit input: Cursor) {
 
 // The field's value is the rest of the line.
 fn GitHeader.set_field(edit self, field: Field, value: Cursor) fails Error {
+  // No line takes back what an earlier one said.
+  claim old @old_mode is none or @old_mode == old @old_mode
+  claim old @new_mode is none or @new_mode == old @new_mode
+  claim old @source is none or @source == old @source
+  claim old @target is none or @target == old @target
+
   match field {
     :old_mode => @old_mode = mode_at(value)
     :new_mode => @new_mode = mode_at(value)

@@ -1,4 +1,4 @@
-import unidiff { Error, File }
+import unidiff { Error, File, FileChange }
 import ./helpers { accepted, error_of }
 
 const changing = "@@ -1 +1 @@\n-a\n+b\n"
@@ -35,6 +35,42 @@ test "the mode on the index line doesn't replace one that's stated" {
 test "a second target doesn't replace a rename's first" {
   text = "diff --git a/x b/y\nrename from x\nrename to y\nrename to something shorter\n"
   expect error_of(text) == Error { line_number: 1, problem: :conflicting_header }
+}
+
+const fields: List<Text> = [
+  "old mode 100644",
+  "new mode 100755",
+  "new mode 120000",
+  "new file mode 100755",
+  "deleted file mode 120000",
+  "index 1..2",
+  "index 1..2 100644",
+  "index 1..2 100755",
+  "rename from x",
+  "rename from y",
+  "rename to y",
+  "rename to z",
+  "copy to z",
+]
+
+// What a header with these fields says of its file, or none if it's refused.
+fn meaning_of(lines: [Text]) -> (FileChange, Int?, Int?)? {
+  text = "diff --git a/x b/x\n{lines.join("\n")}\n"
+  if error_of(text) is not none { return none }
+  file = file_of(text)
+  (file.change, file.old_mode, file.new_mode)
+}
+
+test "a header means the same in any order" {
+  for a in fields {
+    for b in fields {
+      for c in fields {
+        meaning = meaning_of([a, b, c])
+        expect (a, b, c, meaning_of([b, a, c]), meaning_of([a, c, b]))
+          == (a, b, c, meaning, meaning)
+      }
+    }
+  }
 }
 
 test "spaces after a mode or a hash are ignored" {
