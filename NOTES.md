@@ -52,4 +52,6 @@
   or a copy's paths, the patch is refused.
 - A rename's or a copy's paths gain any folder that both of its names have after their prefixes, which
   is how git writes one in a submodule.
+- A git header that gives two different values for one mode or path is refused. The mode on its
+  `index` line only counts for a version that exists and has no mode of its own.
 - A hunk's header is refused if its line numbers don't fit in an Int.

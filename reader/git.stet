@@ -13,6 +13,8 @@ pub data GitHeader {
   names: [u8],
   old_mode: Int? = none,
   new_mode: Int? = none,
+  // A mode that doesn't change follows the two hashes on the "index" line.
+  index_mode: Int? = none,
   is_created: Bool = false,
   is_deleted: Bool = false,
   is_renamed: Bool = false,
@@ -57,6 +59,7 @@ pub fn read_git_header(edit input: Cursor) -> GitHeader fails Error {
     has_passed(input, old input, git_files: 1, hunks: 0) and is_between_lines(input)
   }
 
+  start = input
   input.skip_prefix(git_mark)
   var header = GitHeader { names: input.peek() }
   input.skip_line()
@@ -66,7 +69,7 @@ pub fn read_git_header(edit input: Cursor) -> GitHeader fails Error {
 
     spec line_start = input
     input.skip_prefix(field.prefix)
-    header.set_field(field, input)
+    header.set_field(field, input, start)
     input.skip_line()
     proof pass_line(input, line_start)
     if field == :binary_patch { skip_binary_data(edit input) }
@@ -99,37 +102,46 @@ fn skip_binary_data(edit input: Cursor) {
   }
 }
 
-// The field's value is the rest of the line.
-fn GitHeader.set_field(edit self, field: Field, value: Cursor) fails Error {
+// The field's value is the rest of the line, and start is where the header begins.
+fn GitHeader.set_field(edit self, field: Field, value: Cursor, start: Cursor) fails Error {
   // No line takes back what an earlier one said.
   claim old @old_mode is none or @old_mode == old @old_mode
   claim old @new_mode is none or @new_mode == old @new_mode
+  claim old @index_mode is none or @index_mode == old @index_mode
   claim old @source is none or @source == old @source
   claim old @target is none or @target == old @target
 
   match field {
-    :old_mode => @old_mode = mode_at(value)
-    :new_mode => @new_mode = mode_at(value)
+    :old_mode => settle(edit @old_mode, mode_at(value), start)
+    :new_mode => settle(edit @new_mode, mode_at(value), start)
     :created => {
       @is_created = true
-      @new_mode = mode_at(value)
+      settle(edit @new_mode, mode_at(value), start)
     }
     :deleted => {
       @is_deleted = true
-      @old_mode = mode_at(value)
+      settle(edit @old_mode, mode_at(value), start)
     }
-    :rename_from => (@is_renamed, @source) = (true, name_at(value))
-    :rename_to => (@is_renamed, @target) = (true, name_at(value))
-    :copy_from => (@is_copied, @source) = (true, name_at(value))
-    :copy_to => (@is_copied, @target) = (true, name_at(value))
-    // A mode that doesn't change follows the two hashes.
+    :rename_from | :copy_from => settle(edit @source, name_at(value), start)
+    :rename_to | :copy_to => settle(edit @target, name_at(value), start)
     :index => if value.peek().trim_end().cut(' ') is (_, some(digits)) {
-      @old_mode = parse_mode(digits) else fail value.error(:bad_file_mode)
-      @new_mode = @old_mode
+      mode = parse_mode(digits) else fail value.error(:bad_file_mode)
+      settle(edit @index_mode, mode, start)
     }
     :binary_note | :binary_patch => @is_binary = true
     :dissimilarity | :similarity => {}
   }
+
+  if field is :rename_from | :rename_to { @is_renamed = true }
+  if field is :copy_from | :copy_to { @is_copied = true }
+}
+
+// A header that gives two values for one thing is refused, since either could be the false one.
+fn settle<T: Equal + Owned>(edit known: T?, take value: T, start: Cursor) fails Error {
+  claim old known is none or known == old known
+
+  if known is some(earlier) and earlier != value { fail start.error(:conflicting_header) }
+  known = value
 }
 
 fn name_at(value: Cursor) -> List<u8> fails Error {

@@ -97,11 +97,12 @@ pub fn read_header(edit input: Cursor) -> FileHeader fails Error {
 
   git = read_git_header(edit input)
   labels = if not git.is_binary and starts_labels(input) { read_labels(edit input) } else { none }
+  change = git_change(git, labels) catch problem { fail start.error(problem) }
   FileHeader {
-    change: git_change(git, labels) catch problem { fail start.error(problem) },
+    old_mode: git.old_mode else if change is :created(_) { none } else { git.index_mode },
+    new_mode: git.new_mode else if change is :deleted(_) { none } else { git.index_mode },
+    change,
     has_hunks: labels is not none,
-    old_mode: git.old_mode,
-    new_mode: git.new_mode,
     is_binary: git.is_binary,
   }
 }

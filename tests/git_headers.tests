@@ -30,6 +30,8 @@ test "the mode on the index line doesn't replace one that's stated" {
   expect changed.old_mode == 0o100644 and changed.new_mode == 0o100755
   link = file_of("diff --git a/x b/x\nnew file mode 120000\nindex 0..2 100644\n")
   expect link.old_mode is none and link.new_mode == 0o120000
+  gone = file_of("diff --git a/x b/x\ndeleted file mode 120000\nindex 1..0 100644\n")
+  expect gone.old_mode == 0o120000 and gone.new_mode is none
 }
 
 test "a second target doesn't replace a rename's first" {
