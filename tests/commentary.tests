@@ -86,6 +86,13 @@ test "a merge's combined diff is reported" {
   expect error_of(hunk) == Error { line_number: 1, problem: :combined_diff }
 }
 
+test "so is an octopus merge's" {
+  hunk = "@@@@ -1,1 -1,1 -1,1 +1,1 @@@@\n---a\n+++b\n"
+  expect error_of(hunk) == Error { line_number: 1, problem: :combined_diff }
+  expect error_of("diff --cc x\n--- a/x\n+++ b/x\n" + hunk)
+    == Error { line_number: 4, problem: :combined_diff }
+}
+
 test "a byte order mark doesn't hide the first file" {
   expect accepted("\u{feff}" + one_file).files[0].commentary == "\u{feff}"
 }
