@@ -15,7 +15,15 @@ test "files are found among prose" {
 }
 
 test "a text with no diff has no files" {
-  text = each("", "\n", "- a list\n+ of things\n", "--- Ann wrote:\nhi\n", "--- a\n+++ b\nprose\n")
+  text = each(
+    "",
+    "\n",
+    "@@@@\n",
+    "@ - a\n",
+    "- a list\n+ of things\n",
+    "--- Ann wrote:\nhi\n",
+    "--- a\n+++ b\nprose\n",
+  )
   patch = accepted(text)
   expect patch.files.is_empty() and patch.trailer == text
 }
@@ -91,6 +99,15 @@ test "so is an octopus merge's" {
   expect error_of(hunk) == Error { line_number: 1, problem: :combined_diff }
   expect error_of("diff --cc x\n--- a/x\n+++ b/x\n" + hunk)
     == Error { line_number: 4, problem: :combined_diff }
+}
+
+test "a combined hunk is reported wherever it comes, for any number of parents" (more: u8) {
+  parents = 2 + Int(more)
+  marks = "@".repeat(parents + 1)
+  hunk = "{marks}{" -1,1".repeat(parents)} +1,1 {marks}\n"
+  above = each("", "Hi\n", "--- x\n+++ x\n", "diff --git a/x b/x\nindex 1..2\n", one_file)
+  expect error_of(above + hunk)
+    == Error { line_number: above.count("\n") + 1, problem: :combined_diff }
 }
 
 test "a byte order mark doesn't hide the first file" {
