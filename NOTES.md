@@ -29,7 +29,7 @@
 ## Other rules
 - A diff has to start in the first column. One that's indented, quoted with `>` or colored is
   commentary, as are context diffs and plain diff's `Only in` and `Binary files` lines.
-- A merge's combined diff (`@@@`) is refused.
+- A merge's combined diff (`@@@`, or more for more parents) is refused.
 - A line of prose that begins with `@@ -` is refused, as a hunk without a file.
 - `---` and `+++` lines with no `diff --git` above them are prose, unless a hunk follows or the text
   ends there, which is refused.

@@ -4,7 +4,7 @@
 import ./cursor { Cursor }
 import ./errors { Error }
 import ./headers { starts_file }
-import ./hunks { no_newline_mark }
+import ./hunks { no_newline_mark, starts_combined_hunk }
 import ./landmarks { has_passed, is_between_lines, is_first_column, pass_line }
 
 const byte_order_mark = "\u{feff}"
@@ -30,7 +30,7 @@ pub fn read_commentary(edit input: Cursor) -> [u8] fails Error {
 
     if starts_file(input) { break }
     if input.starts_with("@@ -") { fail input.error(:hunk_without_file) }
-    if input.starts_with("@@@ -") { fail input.error(:combined_diff) }
+    if starts_combined_hunk(input) { fail input.error(:combined_diff) }
     input.skip_line()
   }
 

@@ -84,6 +84,11 @@ pub fn starts_hunk(input: Cursor) -> Bool {
   ahead.starts_with("@@")
 }
 
+// A merge's hunk begins with an @ for each parent, and one more.
+pub fn starts_combined_hunk(input: Cursor) -> Bool {
+  input.starts_with("@@@") and input.text[input.text.skip(input.at, "@")..].starts_with(" -")
+}
+
 // Reads a header, and then just as many lines as it declares, whatever they look like.
 pub fn read_hunk(edit input: Cursor) -> Hunk fails Error {
   proved require is_between_lines(input)
@@ -99,7 +104,7 @@ pub fn read_hunk(edit input: Cursor) -> Hunk fails Error {
   input.skip_empty_lines()
   proof pass_without_spaces(input, old input)
   header_start = input
-  if input.starts_with("@@@ -") { fail input.error(:combined_diff) }
+  if starts_combined_hunk(input) { fail input.error(:combined_diff) }
   parsed = parse_hunk_header(input.peek()) else fail input.error(:bad_hunk_header)
   input.skip_line()
   header = input.since(start)
