@@ -218,12 +218,15 @@ pub fn write_hunk(edit out: List<u8>, hunk: Hunk) {
 
 // The claims above are written in terms of these definitions.
 
+// This doesn't call `mark`, so that the claims fix what each mark means.
 spec fn line_bytes(line: Line) -> List<u8> {
-  if line.has_mark {
-    [mark(line.change)] + line.text + line.ending
-  } else {
-    line.text + line.ending
+  first: u8 = match line.change {
+    :kept(_, _) => ' '
+    :removed(_) => '-'
+    :added(_) => '+'
   }
+
+  if line.has_mark { [first] + line.text + line.ending } else { line.text + line.ending }
 }
 
 pub spec fn hunk_bytes(hunk: Hunk) -> List<u8> { hunk.header + hunk.lines.flat_map(line_bytes) }
