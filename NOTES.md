@@ -7,13 +7,28 @@
 - **When is a line after a hunk a surplus, and when is it prose?** One that comes straight after and
   begins with a space, `+` or `-` is reported, unless it begins a file's header or a mail signature.
   After an empty line it's prose, since it may be a list. So counts that stop short just before an
-  empty kept line that has lost its space go unnoticed in a file's last hunk.
+  empty kept line that has lost its space go unnoticed in a file's last hunk. And a log that puts a
+  diffstat straight after a hunk, as `git log -p --stat --format=` does, is refused.
 - **Should a hunk's new start have to agree with the hunks before it?** It's taken that it needn't,
-  since patches that had a hunk cut out by hand still apply. Lines are numbered as the header says,
-  so a new number is true of the file that was compared, which applying such a patch won't give.
-- **May a created or deleted file be given in part?** It's taken that it may not, since nothing tells
-  `@@ -0,0 +7 @@` from a false number. But `git log -L` writes just that for the commit that creates
-  a file, unless its range starts at line 1, so such a log is refused.
+  since `git diff --ignore-blank-lines` leaves hunks out, and patches that had one cut out by hand
+  still apply. Lines are numbered as the header says, so a new number is true of the file that was
+  compared, which applying such a patch won't give.
+- **May a created or deleted file be given in part?** It's taken that it may not, since
+  `@@ -0,0 +7 @@` may be a false number. But `git log -L` writes just that for the commit that creates
+  a file, unless its range starts at line 1, so such a log is refused. It could be let through by its
+  git header, which has no `new file mode` line, if a created file needn't always count from 1.
+- **Should a date alone make a file created or deleted?** It's taken that it should, for `diff -N`.
+  So a real file that's dated at the epoch is taken for a missing one, if `diff -U0` has just one hunk
+  for it, which only adds or only removes lines at its top. The alternative is to call both modified.
+- **Where does a git header with no hunks end?** It's taken to run on through every line that begins
+  like a field, and through `---` and `+++`. So with no empty line between them, a commit's subject
+  such as "index the orders" is refused, "Binary files are skipped" marks the file as binary, and a
+  plain diff of another file takes over the header and its modes. Ending it sooner could pass a real
+  field off as prose.
+- **Must a patch mean here what it means to the tool that applies it?** It's taken that it needn't, if
+  it was forged. A rename with no hunks is read from its `rename from` and `rename to` lines, while GNU
+  patch moves the files on its `diff --git` line. And `git apply` obeys the obsolete `rename old` and
+  `rename new`, which are prose here. A tool that approves patches would need both refused.
 
 ## Rules that must always hold
 1. Printing a patch that was accepted gives back its text, byte for byte.
@@ -35,6 +50,7 @@
   ends there, which is refused.
 - A mail signature is `-- ` or `--`, followed by a line that doesn't begin with a space, `+` or `-`
   and doesn't begin a file's header.
+- A tab isn't a mark, so `diff -T` is refused if it has kept lines. Otherwise its tabs are text.
 - An empty line inside a hunk is a kept line.
 - A CR before an LF is ignored in headers, and is part of the text in a hunk's lines.
 - The patch's own last LF may be missing. Only a line that begins with `\ ` says that a file's is,

@@ -87,10 +87,11 @@ in reader/, and in proved.stet. reader/landmarks.stet defines what's counted.
 
 ## What's only tested
 - That valid patches are accepted, and that a refusal has the right line and problem.
-- Reading names, modes and kinds of change in a file's header, and a hunk's heading.
+- Reading names, modes and kinds of change in a file's header, and a hunk's heading. So a git file is
+  proved to be counted, but not to have the right path.
 - Reporting a line that's left over after a hunk's counts, and telling it from prose.
 - That a large patch doesn't take quadratic time.
 
-The tests include generated diffs, a plain reader that has to agree on about 70,000 short texts
-(tests/model.tests), the output of real git and GNU diff on random folders (test/real_tools.py), and
-patches of a million lines, hunks or files (test/large.py).
+The tests include generated diffs and paths, a plain reader that has to agree on about 70,000 short
+texts (tests/model.tests), the output of real git and GNU diff on random folders
+(test/real_tools.py), and patches of a million lines, hunks or files (test/large.py).
