@@ -141,6 +141,21 @@ def check_submodule(demo, folder, before, after):
         assert apply(demo, git(folder, f"diff HEAD~ --submodule=diff {options}"), before) == after, options
 
 
+# The last commit in the history of some ranges of lines creates the file with just those lines.
+def check_line_history(demo, folder, rng):
+    git(folder, "init -q")
+    lines = [f"line {number}\n" for number in range(1, 41)]
+    ends = sorted(rng.sample(range(1, 41), rng.choice([2, 4, 6])))
+    ranges = list(zip(ends[::2], ends[1::2]))
+    for tree in {"x": "".join(lines)}, {"x": "".join(lines).replace(lines[ends[0] - 1], "changed\n")}:
+        write_tree(folder, tree)
+        commit(folder)
+    log = git(folder, "log " + " ".join(f"-L{first},{last}:x" for first, last in ranges))
+    listing = subprocess.check_output([demo], input=log).decode()
+    added = "".join(f"  +{n} line {n}\n" for first, last in ranges for n in range(first, last + 1))
+    assert listing == f"modified x\n  -{ends[0]} line {ends[0]}\n  +{ends[0]} changed\ncreated x\n{added}", listing
+
+
 def diff(folder, options):
     command = ["diff", *options.split(), "a", "b"]
     return subprocess.run(command, cwd=folder, env=ENV, stdout=subprocess.PIPE).stdout
@@ -178,6 +193,9 @@ def main(rounds):
                 folder.mkdir()
                 check(demo, folder, *random_trees(random.Random(seed)))
                 shutil.rmtree(folder)
+            folder.mkdir()
+            check_line_history(demo, folder, random.Random(seed))
+            shutil.rmtree(folder)
 
 
 main(int(sys.argv[1]) if len(sys.argv) > 1 else 60)

@@ -18,6 +18,7 @@ table Fixed  | text: Str {
   new_null   | "+++ /dev/null"
   git        | "diff --git a/x b/x"
   mode       | "old mode 100644"
+  new_file   | "new file mode 100644"
   bad_header | "@@ ... @@"
   combined   | "@@@ -1 -1 +1 @@@"
 }
@@ -64,7 +65,10 @@ fn Model.sees_names(self, ahead: Int) -> Bool {
 }
 
 fn Model.sees_file(self, ahead: Int) -> Bool {
-  if @sees(ahead, [:git]) { return @sees(ahead + 1, [:mode]) or @sees_names(ahead + 1) }
+  if @sees(ahead, [:git]) {
+    return @sees(ahead + 1, [:mode, :new_file]) or @sees_names(ahead + 1)
+  }
+
   @sees_names(ahead) and (@sees_start(ahead + 2, ["@@"]) or @sees_end(ahead + 2))
 }
 
@@ -96,17 +100,23 @@ fn Model.read_files(edit self) -> List<SeenFile> {
 
 fn Model.read_file(edit self, prose_size: Int) -> SeenFile {
   start = @at
-  if @sees(0, [:git]) {
+  is_git = @sees(0, [:git])
+  var says_new_file = false
+  if is_git {
     @at += 1
-    while @sees(0, [:mode]) { @at += 1 }
+    while @sees(0, [:mode, :new_file]) {
+      if @sees(0, [:new_file]) { says_new_file = true }
+      @at += 1
+    }
+
     if not @sees_names(0) {
-      return SeenFile { prose_size, is_created: false, is_deleted: false }
+      return SeenFile { prose_size, is_created: says_new_file, is_deleted: false }
     }
   }
 
   var file = SeenFile {
     prose_size,
-    is_created: @sees(0, [:old_null]),
+    is_created: says_new_file or @sees(0, [:old_null]),
     is_deleted: @sees(1, [:new_null]),
   }
 
@@ -116,7 +126,10 @@ fn Model.read_file(edit self, prose_size: Int) -> SeenFile {
     @at += @empty_lines()
     header = @at
     hunk = @read_hunk()
-    if misfit(file, hunk) is some(problem) { fail error_at(header, problem) }
+    if misfit(file, hunk, may_be_in_part: is_git and not says_new_file) is some(problem) {
+      fail error_at(header, problem)
+    }
+
     file.hunks.push(hunk)
   }
 
@@ -166,7 +179,7 @@ fn Model.read_hunk(edit self) -> SeenHunk {
 }
 
 // Why the hunk can't be the file's next.
-fn misfit(file: SeenFile, hunk: SeenHunk) -> Problem? {
+fn misfit(file: SeenFile, hunk: SeenHunk, may_be_in_part: Bool) -> Problem? {
   if (file.is_created and hunk.before.count > 0) or (file.is_deleted and hunk.after.count > 0) {
     return :lines_in_absent_file
   }
@@ -182,7 +195,10 @@ fn misfit(file: SeenFile, hunk: SeenHunk) -> Problem? {
   }
 
   given = file.hunks.sum(earlier => earlier.lines.size)
-  if file.is_created and hunk.after.above != given { return :gap_in_whole_file }
+  if file.is_created and not may_be_in_part and hunk.after.above != given {
+    return :gap_in_whole_file
+  }
+
   if file.is_deleted and hunk.before.above != given { return :gap_in_whole_file }
   none
 }
@@ -262,6 +278,11 @@ test "any two small hunks are read as the rules say, in each kind of file" {
     lines([:old_name, :new_name]),
     lines([:old_null, :new_name]),
     lines([:old_name, :new_null]),
+    lines([:git, :old_null, :new_name]),
+    lines([:git, :mode, :old_null, :new_name]),
+    lines([:git, :new_file, :old_null, :new_name]),
+    lines([:git, :new_file, :mode, :old_name, :new_name]),
+    lines([:git, :old_name, :new_null]),
   )
   var hunks = List<List<Token>>()
   for old_above in 0..3 {
