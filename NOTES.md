@@ -13,10 +13,6 @@
   since `git diff --ignore-blank-lines` leaves hunks out, and patches that had one cut out by hand
   still apply. Lines are numbered as the header says, so a new number is true of the file that was
   compared, which applying such a patch won't give.
-- **May a created or deleted file be given in part?** It's taken that it may not, since
-  `@@ -0,0 +7 @@` may be a false number. But `git log -L` writes just that for the commit that creates
-  a file, unless its range starts at line 1, so such a log is refused. It could be let through by its
-  git header, which has no `new file mode` line, if a created file needn't always count from 1.
 - **Should a date alone make a file created or deleted?** It's taken that it should, for `diff -N`.
   So a real file that's dated at the epoch is taken for a missing one, if `diff -U0` has just one hunk
   for it, which only adds or only removes lines at its top. The alternative is to call both modified.
@@ -34,7 +30,8 @@
 1. Printing a patch that was accepted gives back its text, byte for byte.
 2. An accepted hunk has exactly the old and new lines that its header declares.
 3. Every line has its true number in the old file, the new file or both. In a file that's created or
-   deleted, the numbers run from 1 without a gap.
+   deleted, the numbers run from 1 without a gap. The one exception is a created file whose header
+   begins with `diff --git` and has no `new file mode` line, which is how `git log -L` writes one.
 4. Only the counts end a hunk, so content is never mistaken for a file header.
 5. A file's hunks never overlap, so no line is reported twice.
 6. A hunk is never passed off as commentary, and nor is a git file that has none. A broken hunk is
@@ -61,7 +58,7 @@
 - A file that appears twice, as in a series of commits, is two files, whose hunks aren't compared.
 - A file is created or deleted if git's header says so, or if one side is `/dev/null`, is marked
   `(nonexistent)`, or is empty in the file's only hunk and alone in being dated at the epoch. It's
-  refused if that side has lines, or if the other side's hunks don't run on from line 1 without a gap.
+  refused if that side has lines, or if the other side's hunks leave a gap that rule 3 doesn't allow.
 - A plain diff's names lose `a/` and `b/` only as a pair, in which `/dev/null` can stand for either.
   Git's names also lose any first folder that's all they differ in.
 - The `---` and `+++` names win over those on the `diff --git` line. If they disagree with a rename's

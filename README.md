@@ -64,8 +64,9 @@ For every patch that `parse` accepts:
   Every other file begins with `---`, and has a hunk.
 - **No line is reported twice.** A file's hunks are in order and don't overlap, and its old and new
   line numbers only rise.
-- **A file that's reported as created has only added lines,** numbered from 1 with no gap. The same
-  goes for the removed lines of a deleted one.
+- **A file that's reported as created has only added lines,** and a deleted one only removed lines.
+  They're numbered from 1 with no gap, except in a created file whose header begins with `diff --git`
+  and has no `new file mode` line, since `git log -L` gives such a file in part.
 - **`added_lines()` and `removed_lines()`** give the numbers of just the lines that the hunks add or
   remove, in strictly rising order.
 - **A line with no newline** is in its file's last hunk, and is that hunk's last old line or its last
@@ -78,8 +79,8 @@ doesn't cover running out of memory.
 - They don't say which texts are accepted, so a `parse` that refused everything would meet them.
   Three of its steps are proved not to refuse what's valid: reading a hunk's header, reading a line
   that has a mark, and comparing two hunks' order.
-- The reader never sees the files themselves. Unless a file is created or deleted, its line numbers
-  are only as true as its hunks' headers. NOTES.md has the open question.
+- The reader never sees the files themselves. Unless a file has to be given whole, its line numbers
+  are only as true as its hunks' headers.
 - A diff that doesn't start in the first column is commentary, and isn't counted as lost.
 
 The claims are on `parse` in unidiff.stet, on the types `File`, `Hunk` and `Line` and their functions

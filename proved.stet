@@ -1,6 +1,6 @@
 // Laws about what a caller sees. This file is only here for its proofs.
 
-import ./reader/files { added_number, removed_number }
+import ./reader/files { added_number, allows_part, removed_number }
 import ./reader/hunks { line_is_in_ranges, new_count, old_count }
 import ./unidiff { File, Hunk, Line }
 
@@ -32,13 +32,17 @@ spec fn is_above(line: Line, later: Line) -> Bool {
     and (if line.new_number() is some(a) and later.new_number() is some(b) { 1 <= a < b })
 }
 
-// A file that's created or deleted is all in the patch, so a line's number is its place there.
+// A file that's created or deleted is all in the patch, so a line's number is its place there. The
+// one exception is a created file whose header is from git and has no "new file mode" line.
 pub proof fn whole_files_count_from_one(file: File, hunk: Size, line: Size) {
   require hunk < file.hunks.size and line < file.hunks[hunk].lines.size
 
   spec place = file.hunks[..hunk].sum(above => above.lines.size) + line + 1
   spec change = file.hunks[hunk].lines[line].change
-  claim if file.change is :created(_) { change is :added(number) and number == place }
+  claim if file.change is :created(_) {
+    change is :added(number) and (number == place or allows_part(file.header))
+  }
+
   claim if file.change is :deleted(_) { change is :removed(number) and number == place }
 
   whole_hunks_count_from_one(file, hunk)
@@ -48,7 +52,10 @@ proof fn whole_hunks_count_from_one(file: File, hunk: Size) {
   require hunk < file.hunks.size
 
   spec place = file.hunks[..hunk].sum(above => above.lines.size) + 1
-  claim if file.change is :created(_) { file.hunks[hunk].new_range.first() == place }
+  claim if file.change is :created(_) and not allows_part(file.header) {
+    file.hunks[hunk].new_range.first() == place
+  }
+
   claim if file.change is :deleted(_) { file.hunks[hunk].old_range.first() == place }
 
   if hunk > 0 { whole_hunks_count_from_one(file, hunk - 1) }

@@ -11,7 +11,7 @@ pub type Problem =
   | conflicting_header
   // This hunk has old lines in a file that's created, or new lines in one that's deleted.
   | lines_in_absent_file
-  // A file that's created or deleted has to be given whole, but this hunk skips some of its lines.
+  // This hunk skips lines of a created or deleted file that has to be given whole.
   | gap_in_whole_file
   | bad_hunk_header
   // A hunk begins in commentary, so nothing says which file it changes.

@@ -5,7 +5,7 @@ import ./cursor { Cursor }
 import ./errors { Error, Problem }
 import ./headers { FileChange, FileHeader, read_header, starts_file }
 import ./hunks { Hunk, Line, hunk_bytes, read_hunk, starts_hunk, write_hunk }
-import ./landmarks { has_passed, is_between_lines, is_first_column }
+import ./landmarks { has_passed, is_between_lines, is_first_column, lacks_new_file_mode }
 
 pub type File {
   // The text between the previous file and this one, such as a commit message.
@@ -23,7 +23,7 @@ pub type File {
 }
   claim @header.starts_with("diff --git ") or (@header.starts_with("--- ") and @hunks.size > 0)
   claim are_in_order(@hunks)
-  claim is_whole_if_needed(@change, @hunks)
+  claim is_whole_if_needed(@change, @hunks, may_create_in_part: allows_part(@header))
   claim only_last_ends_file(@hunks)
 
 // The file's path before the patch, or none if it's created.
@@ -121,7 +121,10 @@ fn read_hunks(edit input: Cursor, edit header: FileHeader) -> List<Hunk> fails E
   }
 
   claim if succeeds { result.size > 0 and are_in_order(result) }
-  claim if succeeds { is_whole_if_needed(header.change, result) }
+  claim if succeeds {
+    is_whole_if_needed(header.change, result, old header.may_create_in_part)
+  }
+
   claim if succeeds { only_last_ends_file(result) }
   claim if succeeds { input.has_read(old input, result.flat_map(hunk_bytes)) }
 
@@ -138,7 +141,7 @@ fn read_hunks(edit input: Cursor, edit header: FileHeader) -> List<Hunk> fails E
       fail start.error(problem)
     }
 
-    if leaves_gap(header.change, hunks, hunk) { fail start.error(:gap_in_whole_file) }
+    if leaves_gap(header, hunks, hunk) { fail start.error(:gap_in_whole_file) }
     hunks.push(hunk)
     if not starts_hunk(input) {
       check_after_hunk(input)
@@ -157,10 +160,11 @@ fn can_have(change: FileChange, hunk: Hunk) -> Bool {
   }
 }
 
-// A file that's created or deleted has no lines but those in its hunks, so the numbers after a gap
-// would be false. The start on the missing side numbers no line, and tools differ on it.
-fn leaves_gap(change: FileChange, earlier: [Hunk], hunk: Hunk) -> Bool {
-  match change {
+// A file that's given whole has no lines but those in its hunks, so the numbers after a gap would
+// be false. The start on the missing side numbers no line, and tools differ on it.
+fn leaves_gap(header: FileHeader, earlier: [Hunk], hunk: Hunk) -> Bool {
+  match header.change {
+    :created(_) if header.may_create_in_part => false
     :created(_) => hunk.new_range.first() != (earlier.last()?.new_range.end() else 1)
     :deleted(_) => hunk.old_range.first() != (earlier.last()?.old_range.end() else 1)
     :modified(_, _) | :renamed(_, _) | :copied(_, _) => false
@@ -221,10 +225,17 @@ spec fn only_last_ends_file(hunks: [Hunk]) -> Bool {
   }
 }
 
-// The hunks of a file that's created or deleted are all one way, and run on from its first line.
-spec fn is_whole_if_needed(change: FileChange, hunks: [Hunk]) -> Bool {
+// Whether a created file with this header may be given in part, as `git log -L` gives one.
+pub spec fn allows_part(header: [u8]) -> Bool {
+  header.starts_with("diff --git ") and lacks_new_file_mode(header, 0, header.size)
+}
+
+// The hunks of a file that's created or deleted are all one way. Unless it may be given in part,
+// they run on from its first line.
+spec fn is_whole_if_needed(change: FileChange, hunks: [Hunk], may_create_in_part: Bool) -> Bool {
   every i, hunk in hunks {
     match change {
+      :created(_) if may_create_in_part => hunk.old_range.count == 0
       :created(_) => hunk.old_range.count == 0
         and hunk.new_range.first() == if i == 0 { 1 } else { hunks[i - 1].new_range.end() }
       :deleted(_) => hunk.new_range.count == 0

@@ -3,8 +3,8 @@
 import ./cursor { Cursor, line_after }
 import ./errors { Error }
 import ./landmarks {
-  continues_git_header, has_passed, is_between_lines, is_first_column, pass_line,
-  pass_without_spaces,
+  continues_git_header, has_passed, is_between_lines, is_first_column, lacks_new_file_mode,
+  pass_line, pass_without_spaces,
 }
 import ./names { parse_name }
 
@@ -59,6 +59,10 @@ pub fn read_git_header(edit input: Cursor) -> GitHeader fails Error {
     has_passed(input, old input, git_files: 1, hunks: 0) and is_between_lines(input)
   }
 
+  claim if succeeds and not result.is_created and not result.is_binary {
+    lacks_new_file_mode(input.text, old input.at, input.at)
+  }
+
   start = input
   input.skip_prefix(git_mark)
   var header = GitHeader { names: input.peek() }
@@ -66,6 +70,7 @@ pub fn read_git_header(edit input: Cursor) -> GitHeader fails Error {
   proof pass_line(input, old input)
   while next_field(input) is some(field) {
     invariant has_passed(input, old input, git_files: 1, hunks: 0) and is_between_lines(input)
+    invariant header.is_created or lacks_new_file_mode(input.text, start.at, input.at)
 
     spec line_start = input
     input.skip_prefix(field.prefix)

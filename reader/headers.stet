@@ -4,7 +4,8 @@ import ./cursor { Cursor, line_after }
 import ./errors { Error, Problem }
 import ./git { GitHeader, git_mark, read_git_header, starts_git_field }
 import ./landmarks {
-  continues_git_header, has_passed, is_between_lines, is_first_column, pass_line,
+  continues_git_header, has_passed, is_between_lines, is_first_column, lacks_new_file_mode,
+  pass_line,
 }
 import ./names {
   Label, Paths, parse_label, rename_folder, split_git_names, split_renamed_names,
@@ -30,6 +31,8 @@ pub data FileHeader {
   old_mode: Int? = none,
   new_mode: Int? = none,
   is_binary: Bool = false,
+  // `git log -L` gives just some lines of a file that's created, and has no "new file mode" line.
+  may_create_in_part: Bool = false,
   // The file's paths, if only a date says that it's created or deleted.
   paths_if_guessed: Paths? = none,
 }
@@ -86,6 +89,10 @@ pub fn read_header(edit input: Cursor) -> FileHeader fails Error {
     }
   }
 
+  claim if succeeds and result.has_hunks and result.may_create_in_part {
+    is_git and lacks_new_file_mode(input.text, old input.at, input.at)
+  }
+
   claim if succeeds and not (old input).is_done() { input.at > old input.at }
 
   start = input
@@ -104,6 +111,7 @@ pub fn read_header(edit input: Cursor) -> FileHeader fails Error {
     change,
     has_hunks: labels is not none,
     is_binary: git.is_binary,
+    may_create_in_part: not git.is_created,
   }
 }
 
@@ -114,6 +122,7 @@ fn read_labels(edit input: Cursor) -> Labels fails Error {
     has_passed(input, old input, git_files: 0, hunks: 0)
       and is_between_lines(input)
       and input.at > old input.at
+      and lacks_new_file_mode(input.text, old input.at, input.at)
   }
 
   old_label = read_label(edit input, "--- ")

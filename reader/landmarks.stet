@@ -44,6 +44,13 @@ pub spec fn continues_git_header(text: [u8], at: Int) -> Bool {
     or (rest.starts_with("--- ") and text[line_after(text, at)..].starts_with("+++ "))
 }
 
+// Whether no line that begins between these positions is git's "new file mode" line.
+pub spec fn lacks_new_file_mode(text: [u8], start: Int, end: Int) -> Bool {
+  every at in start..end {
+    not (begins_line(text, at) and appears_at(text, "new file mode ", at))
+  }
+}
+
 // A byte order mark at the start of a line takes up no column.
 pub spec fn is_first_column(text: [u8], at: Int) -> Bool {
   begins_line(text, at) or follows_byte_order_mark(text, at)

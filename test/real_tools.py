@@ -141,7 +141,7 @@ def check_submodule(demo, folder, before, after):
         assert apply(demo, git(folder, f"diff HEAD~ --submodule=diff {options}"), before) == after, options
 
 
-# The last commit in the history of some ranges of lines creates the file with just those lines.
+# The last commit in the history of some ranges of lines creates the file in part.
 def check_line_history(demo, folder, rng):
     git(folder, "init -q")
     lines = [f"line {number}\n" for number in range(1, 41)]
@@ -152,7 +152,9 @@ def check_line_history(demo, folder, rng):
         commit(folder)
     log = git(folder, "log " + " ".join(f"-L{first},{last}:x" for first, last in ranges))
     listing = subprocess.check_output([demo], input=log).decode()
-    added = "".join(f"  +{n} line {n}\n" for first, last in ranges for n in range(first, last + 1))
+    # Some versions of git leave the later ranges out of that commit.
+    written = re.findall(r"^\+line (\d+)$", log.decode(), re.M)
+    added = "".join(f"  +{number} line {number}\n" for number in written)
     assert listing == f"modified x\n  -{ends[0]} line {ends[0]}\n  +{ends[0]} changed\ncreated x\n{added}", listing
 
 
