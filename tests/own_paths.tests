@@ -1,0 +1,46 @@
+// A git header that changes a mode, or creates, deletes, renames or copies a file, is reported
+// under that file's own path or refused.
+
+import unidiff { Error, FileChange }
+import ./helpers { accepted, error_of }
+
+const changing = "@@ -1 +1 @@\n-a\n+b\n"
+const adding = "@@ -0,0 +1 @@\n+b\n"
+const contradiction = Error { line_number: 1, problem: :conflicting_header }
+
+fn change_of(text: Str) -> FileChange { accepted(text).files[0].change }
+
+test "a plain diff doesn't take over a change of mode" {
+  executable = "diff --git a/run.sh b/run.sh\nold mode 100644\nnew mode 100755\n"
+  plain = "--- a/y\n+++ b/y\n{changing}"
+  expect error_of(executable + plain) == contradiction
+
+  apart = "{executable}\n{plain}"
+  [script, other] = accepted(apart).files else panic("expected two files")
+  expect script.path() == "run.sh" and script.hunks.is_empty()
+  expect script.old_mode == 0o100644 and script.new_mode == 0o100755
+  expect other.path() == "y" and other.added_lines() == [1]
+  expect other.old_mode is none and other.new_mode is none
+}
+
+test "nor an empty file that's created" {
+  empty = "diff --git a/e b/e\nnew file mode 100644\nindex 0000000..e69de29\n"
+  expect error_of("{empty}--- /dev/null\n+++ b/y\n{adding}") == contradiction
+}
+
+test "the labels still win if the only mode is on the index line" {
+  expect change_of("diff --git a/x b/x\nindex 1..2 100644\n--- a/y\n+++ b/y\n{changing}")
+    == :modified("y", "y")
+}
+
+const renaming = "similarity index 100%\nrename from p\nrename to q\n"
+
+test "a rename's first line has to name its files" {
+  rest = each("", "--- a/p\n+++ b/q\n{changing}")
+  expect error_of("diff --git {each("a/x b/y", "a/p b/y")}\n{renaming}{rest}") == contradiction
+}
+
+test "it may do so in a submodule, or under longer prefixes" {
+  expect change_of("diff --git a/sub/p b/sub/q\n{renaming}") == :renamed("sub/p", "sub/q")
+  expect change_of("diff --git x/old/p x/new/q\n{renaming}") == :renamed("p", "q")
+}
