@@ -1,7 +1,7 @@
 // Writes git's headers for generated paths. Whatever happens to a file, it's given its true path.
 
-import unidiff { FileChange }
-import ./helpers { accepted }
+import unidiff { Error, FileChange }
+import ./helpers { accepted, error_of }
 
 // These can make a path look like two, or like one with a prefix.
 table Piece | text: Str {
@@ -71,4 +71,56 @@ test "a rename keeps its absolute paths" (pieces: List<Piece>) {
   rest = each("", "--- {old_name}\t\n+++ {new_name}\t\n{changing}")
   text = "diff --git {old_name} {new_name}\nrename from {source}\nrename to {target}\n{rest}"
   expect change_of(text) == :renamed(source.bytes, target.bytes)
+}
+
+// The other file's path may be the same but for a folder, which is how a submodule's would look.
+test "a header with no hunks never lends its change to another file's diff" (
+  pieces: List<Piece>,
+  other_pieces: List<Piece>,
+) {
+  prefixes = each(Prefixes.all)
+  (path, target) = (path_of("x", pieces), path_of("z", pieces))
+  other = each(path_of("y", other_pieces), "sub/{path}")
+  (new_path, fields) = each(
+    (path, "old mode 100644\nnew mode 100755"),
+    (path, "new file mode 100755\nindex 0..1"),
+    (path, "deleted file mode 100644\nindex 1..0"),
+    (target, "rename from {path}\nrename to {target}"),
+    (target, "copy from {path}\ncopy to {target}"),
+  )
+
+  header = "diff --git {prefixes.before}{path} {prefixes.after}{new_path}\n{fields}\n"
+  for plain in [
+    "--- a/{other}\n+++ b/{other}\n{changing}",
+    "--- a/sub/{path}\n+++ b/sub/{new_path}\n{changing}",
+    "--- /dev/null\n+++ b/{other}\n@@ -0,0 +1 @@\n+a\n",
+    "--- a/{other}\n+++ /dev/null\n@@ -1 +0,0 @@\n-a\n",
+    "--- a/{other}\t(nonexistent)\n+++ b/{new_path}\n@@ -0,0 +1 @@\n+a\n",
+  ] {
+    expect error_of(header + plain) == Error { line_number: 1, problem: :conflicting_header }
+    expect accepted("{header}\n{plain}").files[0].path() == new_path
+  }
+}
+
+// Such prefixes can't always be told from folders, so some of one may stay in the path.
+test "git's own names agree under any prefixes that end in a slash" (
+  old_prefix: List<Piece>?,
+  new_prefix: List<Piece>?,
+  pieces: List<Piece>,
+) {
+  before = old_prefix.map(parts => path_of("a", parts) + "/") else ""
+  after = new_prefix.map(parts => path_of("b", parts) + "/") else ""
+  (path, target) = (path_of("x", pieces), path_of("y", pieces))
+  top = "diff --git {before}{path} {after}{path}\n"
+  (old_label, new_label) = ("--- {before}{path}\t\n", "+++ {after}{path}\t\n")
+  rename = "diff --git {before}{path} {after}{target}\nrename from {path}\nrename to {target}\n"
+  for (text, new_path) in [
+    ("{top}old mode 100644\nnew mode 100755\n{old_label}{new_label}{changing}", path),
+    ("{top}new file mode 100644\n--- /dev/null\n{new_label}@@ -0,0 +1 @@\n+a\n", path),
+    ("{top}deleted file mode 100644\n{old_label}+++ /dev/null\n@@ -1 +0,0 @@\n-a\n", path),
+    (rename, target),
+    ("{rename}{old_label}+++ {after}{target}\t\n{changing}", target),
+  ] {
+    expect accepted(text).files[0].path().ends_with(new_path)
+  }
 }
