@@ -18,13 +18,10 @@
   for it, which only adds or only removes lines at its top. The alternative is to call both modified.
 - **Where does a git header with no hunks end?** It's taken to run on through every line that begins
   like a field, and through `---` and `+++`. So with no empty line between them, a commit's subject
-  such as "index the orders" is refused, "Binary files are skipped" marks the file as binary, and a
-  plain diff of another file takes over the header and its modes. Ending it sooner could pass a real
-  field off as prose.
+  such as "index the orders" is refused, and "Binary files are skipped" marks the file as binary.
+  Ending it sooner could pass a real field off as prose.
 - **Must a patch mean here what it means to the tool that applies it?** It's taken that it needn't, if
-  it was forged. A rename with no hunks is read from its `rename from` and `rename to` lines, while GNU
-  patch moves the files on its `diff --git` line. And `git apply` obeys the obsolete `rename old` and
-  `rename new`, which are prose here. A tool that approves patches would need both refused.
+  it was forged. `git apply` obeys the obsolete `rename old` and `rename new`, which are prose here.
 
 ## Rules that must always hold
 1. Printing a patch that was accepted gives back its text, byte for byte.
@@ -37,6 +34,9 @@
 6. A hunk is never passed off as commentary, and nor is a git file that has none. A broken hunk is
    reported, with its line.
 7. No input crashes or hangs the reader.
+8. A git file's change of mode, creation, deletion, rename or copy is reported under that file's own
+   path, or the patch is refused.
+9. What git writes is never refused for rule 8, with no prefixes or with any that end in a slash.
 
 ## Other rules
 - A diff has to start in the first column. One that's indented, quoted with `>` or colored is
@@ -61,10 +61,14 @@
   refused if that side has lines, or if the other side's hunks leave a gap that rule 3 doesn't allow.
 - A plain diff's names lose `a/` and `b/` only as a pair, in which `/dev/null` can stand for either.
   Git's names also lose any first folder that's all they differ in.
-- The `---` and `+++` names win over those on the `diff --git` line. If they disagree with a rename's
-  or a copy's paths, the patch is refused.
-- A rename's or a copy's paths gain any folder that both of its names have after their prefixes, which
-  is how git writes one in a submodule.
+- A git header that has a mode line of its own (old, new, new file or deleted file), or is a rename or
+  a copy, has to give the same paths on its `diff --git` line as on its `---`, `+++`, rename and copy
+  lines. Otherwise it's refused on its first line, as contradicting itself. The prefixes may differ
+  from line to line, and any split of the `diff --git` line that fits will do. `/dev/null` fits any
+  path, but a name that's marked `(nonexistent)` is compared like any other.
+- In any other git header, the `---` and `+++` names win over those on the `diff --git` line.
+- A rename's or a copy's paths gain any folder that both of its names have after their first, which is
+  how git writes one in a submodule. Anything else in front of them that ends in a slash is a prefix.
 - A git header that gives two different values for one mode or path is refused. The mode on its
   `index` line only counts for a version that exists and has no mode of its own.
 - A hunk's header is refused if its line numbers don't fit in an Int.

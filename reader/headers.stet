@@ -8,8 +8,8 @@ import ./landmarks {
   pass_line,
 }
 import ./names {
-  Label, Paths, parse_label, rename_folder, split_git_names, split_renamed_names,
-  without_git_prefixes, without_usual_prefixes,
+  Label, Paths, lists_labels, lists_rename, parse_label, rename_folder, split_git_names,
+  split_renamed_names, without_git_prefixes, without_usual_prefixes,
 }
 import ./ranges { HunkHeader, Range, parse_hunk_header }
 
@@ -180,6 +180,14 @@ fn git_change(git: GitHeader, labels: Labels?) -> FileChange fails Problem {
     return rename_or_copy(git, labels) else fail Problem.conflicting_header
   }
 
+  // The labels may be another file's, if its diff comes straight after a header that has no hunks.
+  has_own_mode = git.old_mode is not none or git.new_mode is not none
+  if has_own_mode
+      and labels is some(Labels { old_label, new_label })
+      and not lists_labels(git.names, old_label, new_label) {
+    fail Problem.conflicting_header
+  }
+
   paths = git_paths(git, labels) else fail Problem.bad_file_name
   change_of(paths, is_created, is_deleted) else fail Problem.conflicting_header
 }
@@ -197,6 +205,9 @@ fn rename_or_copy(git: GitHeader, labels: Labels?) -> FileChange? {
   } else {
     []
   }
+
+  labeled_folder: [u8]? = if labels is none { none } else { folder }
+  if not lists_rename(git.names, source, target, labeled_folder) { return none }
 
   (old_path, new_path) = (folder + source, folder + target)
   if git.is_renamed { :renamed(old_path, new_path) } else { :copied(old_path, new_path) }

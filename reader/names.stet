@@ -116,6 +116,68 @@ pub fn split_renamed_names(text: [u8], source: [u8], target: [u8]) -> (List<u8>,
   (copy text[..space], copy text[space + 1..])
 }
 
+// Whether a "diff --git" line can be split so that it has the labels' names, or their paths under
+// other prefixes. Only /dev/null stands for any name.
+pub fn lists_labels(text: [u8], old_label: Label, new_label: Label) -> Bool {
+  (is_any_old, is_any_new) = (old_label.name == null_device, new_label.name == null_device)
+  paths = without_git_prefixes(old_label.name, new_label.name)
+  has_split(text, paths, (old_name, new_name) => {
+    if (is_any_old or old_name == old_label.name) and (is_any_new or new_name == new_label.name) {
+      return true
+    }
+
+    listed = without_git_prefixes(old_name, new_name)
+    (is_any_old or listed.old_path == paths.old_path)
+      and (is_any_new or listed.new_path == paths.new_path)
+  })
+}
+
+// Whether a "diff --git" line can be split so that it names a rename's or a copy's files. If a
+// folder is given, the names have to put them in that one.
+pub fn lists_rename(text: [u8], source: [u8], target: [u8], folder: [u8]?) -> Bool {
+  paths = Paths {
+    old_path: concat([folder else "", as_named(source)]),
+    new_path: concat([folder else "", as_named(target)]),
+  }
+
+  has_split(text, paths, (old_name, new_name) => {
+    rename_folder(old_name, new_name, source, target) is some(listed)
+      and (folder is none or folder == listed)
+  })
+}
+
+// Whether a space divides the text into two names that fit, which have to end in these paths.
+// Trying every space would take quadratic time, so this tries one for each way that names can fit.
+fn has_split(text: [u8], paths: Paths, fits: fn([u8], [u8]) -> Bool) -> Bool {
+  Paths { old_path, new_path } = paths
+  old_ending = concat(["/", old_path, " "])
+  spaces: [Int?; 8] = [
+    space_between_twins(text),
+    // One of the names is quoted.
+    cut_quoted(text).map(((_, rest)) => text.size - rest.size),
+    text.strip_suffix("\"")?.find_last_bytes(" \""),
+    // The old name has no prefix, or the new one has none, a/ or b/.
+    old_path.size,
+    text.size - new_path.size - 1,
+    text.size - new_path.size - 3,
+    // The old name has a prefix. At most one split shows a submodule, so two are enough to try.
+    text.find_bytes(old_ending).map(at => at + old_ending.size - 1),
+    text.strip_suffix(new_path)?.find_last_bytes(old_ending).map(at => at + old_ending.size - 1),
+  ]
+
+  spaces.any(space => {
+    space is some(at)
+      and split_at(text, at) is some((old_name, new_name))
+      and fits(old_name, new_name)
+  })
+}
+
+// The names on the two sides of this position, or none if it isn't a space between two names.
+fn split_at(text: [u8], at: Int) -> (List<u8>, List<u8>)? {
+  if text.get(at) != ' ' { return none }
+  (try parse_name(text[..at]), try parse_name(text[at + 1..]))
+}
+
 // The position of the space that has the same path on both sides of it, bare or after a prefix.
 fn space_between_twins(text: [u8]) -> Int? {
   if separates_twins(text, text.size / 2) { return text.size / 2 }
@@ -155,11 +217,14 @@ pub fn rename_folder(old_name: [u8], new_name: [u8], source: [u8], target: [u8])
   if folder.starts_with("/") { [] } else { copy folder }
 }
 
-// What the name has in front of the path. Git drops an absolute path's first slash from its name.
+// What the name has in front of the path.
 fn folders_before(name: [u8], path: [u8]) -> [u8]? {
-  folders = try name.strip_suffix(path.strip_prefix("/") else path)
+  folders = try name.strip_suffix(as_named(path))
   if folders.is_empty() or folders.ends_with("/") { folders } else { none }
 }
+
+// Git drops an absolute path's first slash from its name.
+fn as_named(path: [u8]) -> [u8] { path.strip_prefix("/") else path }
 
 pub data Paths { old_path: List<u8>, new_path: List<u8> }
 

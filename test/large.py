@@ -26,6 +26,12 @@ def cases():
     path = "a b/" * (LONG // 8)
     yield "uneven prefixes", f"diff --git original/{path} new/{path}\nold mode 1\n", 0, 1
     yield "a long rename", f"diff --git a/{path}x b/{path}y\nrename from {path}x\nrename to {path}y\n", 0, 1
+    # Each space nearly fits, so trying them all would be slow.
+    run = "a /" * (LONG // 24)
+    top = f"diff --git a/{run}{run}x b/{run}y\n"
+    yield "a rename that nearly fits", f"{top}rename from {run}z{run[1:]}a\nrename to {run}y\n", 1, 0
+    yield "labels that nearly fit", f"{top}old mode 1\n--- a/{run}a\t\n+++ b/{run}y\t\n{HUNK}", 1, 0
+    yield "created files", "diff --git a/x b/x\nnew file mode 1\n--- /dev/null\n+++ b/x\n@@ -0,0 +1 @@\n+a\n" * MANY, 0, 2 * MANY
     yield "escapes in a name", '--- x\n+++ "' + "\\101" * (LONG // 4) + f'"\n{HUNK}', 0, 3
 
 

@@ -159,7 +159,8 @@ test "a broken git header is reported" {
 }
 
 test "a rename needs no hunks, and its own lines give its paths" {
-  text = "diff --git a/x b/y b/z\nsimilarity index 100%\nrename from x b/y\nrename to \"\\tz\"\n"
+  text =
+    "diff --git a/x b/y \"b/\\tz\"\nsimilarity index 100%\nrename from x b/y\nrename to \"\\tz\"\n"
   file = file_of(text)
   expect file.change == :renamed("x b/y", "\tz") and file.hunks.is_empty()
   expect file.old_path() == "x b/y" and file.new_path() == "\tz" and file.path() == "\tz"
@@ -183,7 +184,7 @@ test "a rename in a submodule has the submodule's folder, as its other files do"
 }
 
 test "a rename's prefixes aren't taken for a submodule" {
-  names = each("src://x dst://y", "old/1/x new/2/y", "a/sub/z b/sub/y", "y")
+  names = each("src://x dst://y", "old/1/x new/2/y")
   expect file_of("diff --git {names}\nrename from x\nrename to y\n").change == :renamed("x", "y")
 }
 

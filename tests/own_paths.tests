@@ -44,3 +44,28 @@ test "it may do so in a submodule, or under longer prefixes" {
   expect change_of("diff --git a/sub/p b/sub/q\n{renaming}") == :renamed("sub/p", "sub/q")
   expect change_of("diff --git x/old/p x/new/q\n{renaming}") == :renamed("p", "q")
 }
+
+test "a first line that lacks the source doesn't name a rename" {
+  names = each("a/sub/z b/sub/q", "q", "a/top b/q", `"a/p b/q`, `"a/p x" b/q`)
+  expect error_of("diff --git {names}\n{renaming}") == contradiction
+}
+
+test "any split of the first line that fits will do" {
+  modes = "old mode 100644\nnew mode 100755\n"
+  (old_label, new_label) = each(("a/x b/y", "b/z"), ("x b/y", "z"))
+  expect change_of("diff --git a/x b/y b/z\n{modes}--- {old_label}\t\n+++ {new_label}\n{changing}")
+    == :modified("x b/y", "z")
+  expect change_of("diff --git a/x b/y b/z\nrename from x\nrename to y b/z\n")
+    == :renamed("x", "y b/z")
+}
+
+test "that goes for a rename whose first split puts it in a submodule, and its labels don't" {
+  header = "diff --git a/x long/x b/x b/x long/q\nrename from x b/x\nrename to q\n"
+  expect change_of(header) == :renamed("x long/x b/x", "x long/q")
+  expect change_of("{header}--- a/x b/x\t\n+++ b/q\n{changing}") == :renamed("x b/x", "q")
+}
+
+test "a path that only looks like /dev/null once its prefix is gone doesn't fit any other" {
+  labels = "--- a//dev/null\n+++ b//dev/null\n"
+  expect error_of("diff --git a/x b/x\nnew mode 100755\n{labels}{changing}") == contradiction
+}
