@@ -166,6 +166,12 @@ test "a rename needs no hunks, and its own lines give its paths" {
   expect file.old_path() == "x b/y" and file.new_path() == "\tz" and file.path() == "\tz"
 }
 
+test "a rename may be spelled the old way" {
+  similarity = each("", "similarity index 100%\n")
+  file = file_of("diff --git a/x b/y\n{similarity}rename old x\nrename new y\n")
+  expect file.change == :renamed("x", "y") and file.hunks.is_empty()
+}
+
 test "a rename outside a repository may have absolute paths" {
   text =
     "diff --git a/p/x b/q/y\nrename from /p/x\nrename to /q/y\n--- a/p/x\n+++ b/q/y\n{changing}"
