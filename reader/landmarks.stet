@@ -22,6 +22,7 @@ spec fn is_at(text: [u8], landmark: Landmark, at: Int) -> Bool {
 }
 
 // Whether the lines from this position on make the "diff --git" line above them more than prose.
+// These are all the fields that `git apply` reads, including those that git no longer writes.
 pub spec fn continues_git_header(text: [u8], at: Int) -> Bool {
   opaque
 
@@ -34,6 +35,8 @@ pub spec fn continues_git_header(text: [u8], at: Int) -> Bool {
     or rest.starts_with("deleted file mode ")
     or rest.starts_with("rename from ")
     or rest.starts_with("rename to ")
+    or rest.starts_with("rename old ")
+    or rest.starts_with("rename new ")
     or rest.starts_with("copy from ")
     or rest.starts_with("copy to ")
     or rest.starts_with("index ")

@@ -50,6 +50,7 @@ const fields: List<Text> = [
   "index 1..2 100755",
   "rename from x",
   "rename from y",
+  "rename to x",
   "rename to y",
   "rename to z",
   "copy to z",
@@ -70,6 +71,20 @@ test "a header means the same in any order" {
         meaning = meaning_of([a, b, c])
         expect (a, b, c, meaning_of([b, a, c]), meaning_of([a, c, b]))
           == (a, b, c, meaning, meaning)
+      }
+    }
+  }
+}
+
+test "a header means the same with either spelling of a rename's lines" {
+  for a in fields {
+    for b in fields {
+      for c in fields {
+        respelled = [a, b].map(line => {
+          line.replace("rename from", "rename old").replace("rename to", "rename new")
+        })
+
+        expect (a, b, c, meaning_of(respelled + [c])) == (a, b, c, meaning_of([a, b, c]))
       }
     }
   }
