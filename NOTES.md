@@ -20,8 +20,6 @@
   like a field, and through `---` and `+++`. So with no empty line between them, a commit's subject
   such as "index the orders" is refused, and "Binary files are skipped" marks the file as binary.
   Ending it sooner could pass a real field off as prose.
-- **Must a patch mean here what it means to the tool that applies it?** It's taken that it needn't, if
-  it was forged. `git apply` obeys the obsolete `rename old` and `rename new`, which are prose here.
 
 ## Rules that must always hold
 1. Printing a patch that was accepted gives back its text, byte for byte.
@@ -69,6 +67,7 @@
 - In any other git header, the `---` and `+++` names win over those on the `diff --git` line.
 - A rename's or a copy's paths gain any folder that both of its names have after their first, which is
   how git writes one in a submodule. Anything else in front of them that ends in a slash is a prefix.
+- `rename old` and `rename new` mean just what `rename from` and `rename to` do.
 - A git header that gives two different values for one mode or path is refused. The mode on its
   `index` line only counts for a version that exists and has no mode of its own.
 - A hunk's header is refused if its line numbers don't fit in an Int.

@@ -27,6 +27,7 @@ pub data GitHeader {
 
 pub const git_mark = "diff --git "
 
+// Git no longer writes "rename old" and "rename new", but `git apply` still obeys them.
 table Field     | prefix: Str {
   old_mode      | "old mode "
   new_mode      | "new mode "
@@ -34,6 +35,8 @@ table Field     | prefix: Str {
   deleted       | "deleted file mode "
   rename_from   | "rename from "
   rename_to     | "rename to "
+  rename_old    | "rename old "
+  rename_new    | "rename new "
   copy_from     | "copy from "
   copy_to       | "copy to "
   index         | "index "
@@ -127,8 +130,8 @@ fn GitHeader.set_field(edit self, field: Field, value: Cursor, start: Cursor) fa
       @is_deleted = true
       settle(edit @old_mode, mode_at(value), start)
     }
-    :rename_from | :copy_from => settle(edit @source, name_at(value), start)
-    :rename_to | :copy_to => settle(edit @target, name_at(value), start)
+    :rename_from | :rename_old | :copy_from => settle(edit @source, name_at(value), start)
+    :rename_to | :rename_new | :copy_to => settle(edit @target, name_at(value), start)
     :index => if value.peek().trim_end().cut(' ') is (_, some(digits)) {
       mode = parse_mode(digits) else fail value.error(:bad_file_mode)
       settle(edit @index_mode, mode, start)
@@ -137,7 +140,7 @@ fn GitHeader.set_field(edit self, field: Field, value: Cursor, start: Cursor) fa
     :dissimilarity | :similarity => {}
   }
 
-  if field is :rename_from | :rename_to { @is_renamed = true }
+  if field is :rename_from | :rename_to | :rename_old | :rename_new { @is_renamed = true }
   if field is :copy_from | :copy_to { @is_copied = true }
 }
 
