@@ -51,6 +51,17 @@ so check one before you open it: it may be absolute or contain `..`.
 reader/errors.stet. A text with no diff in it is accepted, and has no files. NOTES.md says how
 doubtful input is read.
 
+## Limits
+- If the counts of a file's last hunk stop just before an empty line, the rest of that hunk is taken
+  for prose, and its lines are lost with no error.
+- A real file that's dated at the epoch is reported as created or deleted, if its only hunk just adds
+  or just removes lines at its top, with no kept lines.
+- Prose and diffstats need an empty line above them. Straight after a hunk, a line that begins with a
+  space, `+` or `-` is refused. Straight after a git header with no hunks, one that begins like a
+  field, such as "index the orders" or "Binary files are skipped", is read as that field or refused.
+- A prefix can't always be told from a folder, so the reader doesn't vouch for what another tool will
+  do with a forged patch.
+
 ## What's proved
 For every patch that `parse` accepts:
 - **Printing it gives back its text.** Each hunk line is printed from its change and its text, so
@@ -89,10 +100,12 @@ in reader/, and in proved.stet. reader/landmarks.stet defines what's counted.
 ## What's only tested
 - That valid patches are accepted, and that a refusal has the right line and problem.
 - Reading names, modes and kinds of change in a file's header, and a hunk's heading. So a git file is
-  proved to be counted, but not to have the right path.
+  proved to be counted, but it's only tested that its change of mode, creation, deletion, rename or
+  copy is reported under its own path or refused.
 - Reporting a line that's left over after a hunk's counts, and telling it from prose.
 - That a large patch doesn't take quadratic time.
 
-The tests include generated diffs and paths, a plain reader that has to agree on about 70,000 short
-texts (tests/model.tests), the output of real git and GNU diff on random folders
-(test/real_tools.py), and patches of a million lines, hunks or files (test/large.py).
+The tests include generated diffs and paths, a plain reader that has to agree on about 110,000 short
+texts (tests/model.tests), a plain rule for when a git header's names agree (tests/names_model.tests),
+the output of real git and GNU diff on random folders (test/real_tools.py), and patches of a million
+lines, hunks or files (test/large.py).
