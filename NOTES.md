@@ -1,11 +1,15 @@
 # Notes
 
 ## Open questions
-- **Should any split do, even if the `diff --git` line gives one path twice?** It's taken that it
-  should, as the owner said. But beside `/dev/null`, a piece of a path that has a space can then fit.
-  If git deletes the empty file `my file`, and a plain diff that deletes `my` comes straight after,
-  only `my` is reported, which strains rule 8. The alternative is to insist on the split that has the
-  same path twice, whenever one side is `/dev/null`.
+- **Should rule 9 give way for prefixes that have both a space and several folders?** Beside
+  `/dev/null`, only the split that gives one path twice is meant to do. But if git deletes `x` with
+  `--dst-prefix='b/x b/x b/'`, it writes `diff --git a/x b/x b/x b/x`, and rule 9 forbids refusing
+  that. It's taken that rule 9 stands, so a header that git could have written is still read by its
+  `---` or `+++` name. That strains rule 8: `git diff -D` of the file `x b/x`, with a plain diff that
+  deletes `x` straight after it, has the very same bytes. The alternative is to refuse both.
+- **Is a number past the end of a deleted file gone, or unknown?** It's taken to be gone, like every
+  other line of that file, even if the hunks show that the file was shorter. The same goes for a
+  created file, going back.
 
 ## Rules that must always hold
 1. Printing a patch that was accepted gives back its text, byte for byte.
@@ -22,6 +26,10 @@
 8. A git file's change of mode, creation, deletion, rename or copy is reported under that file's own
    path, or the patch is refused.
 9. What git writes is never refused for rule 8, with no prefixes or with any that end in a slash.
+10. A line that's followed forward to a place comes back from there to where it began, so no two
+    lines land on one place.
+11. A line is never given a place by a step that removes it or, going back, adds it.
+12. No question about a line crashes or hangs.
 
 ## Other rules
 - A diff has to start in the first column. One that's indented, quoted with `>` or colored is
@@ -59,6 +67,10 @@
   lines. Otherwise it's refused on its first line, as contradicting itself. The prefixes may differ
   from line to line, and any split of the `diff --git` line that fits will do. `/dev/null` fits any
   path, but a name that's marked `(nonexistent)` is compared like any other.
+- Beside `/dev/null`, if such a header's `diff --git` line can be split to give one path twice, no
+  other split will do. The one exception, for rule 9, is a header that git could have written: it has
+  an `index` line that isn't an empty file's, and a split that has the `---` or `+++` name exactly,
+  and whose two names are the same after their last slashes.
 - In any other git header, the `---` and `+++` names win over those on the `diff --git` line.
 - A rename's or a copy's paths gain any folder that both of its names have after their first, which is
   how git writes one in a submodule. Anything else in front of them that ends in a slash is a prefix.
@@ -66,3 +78,22 @@
 - A git header that gives two different values for one mode or path is refused. The mode on its
   `index` line only counts for a version that exists and has no mode of its own.
 - A hunk's header is refused if its line numbers don't fit in an Int.
+
+### Following a line
+- A number below 1 is unknown, whatever its path. So is a line that any step would move past the
+  largest Int, even if a later step would bring it back.
+- Every line of a deleted file is gone, and going back so is every line of a created one, binary or
+  not. Any other binary file is unknown. Any other file with no hunks keeps its numbers.
+- A line in a hunk goes where the hunk says.
+- The stretch above the first hunk, or between two, maps line for line if it's as long in the old
+  file as in the new. Otherwise all of it is unknown.
+- Lines below the last hunk keep their distance from its end. If it has a line with no newline,
+  they're unknown.
+- A file begins a new step if it has any commentary above it, even an empty line, or has the new path
+  of a file already in the step, or has the old path of one and neither is a copy.
+- In a step, a line follows the file that has its path as the old path, unless that's a copy. Going
+  back, it follows the file that has its path as the new path, even a copy.
+- If the step has no such file, the line stays put. But it's unknown if its path is some file's new
+  path or, going back, the old path of a file that isn't a copy.
+- Forward takes the steps in the text's order, and back in reverse. The first gone or unknown is the
+  answer.
