@@ -15,6 +15,8 @@ pub data GitHeader {
   new_mode: Int? = none,
   // A mode that doesn't change follows the two hashes on the "index" line.
   index_mode: Int? = none,
+  // The rest of the "index" line, such as "e69de29..0000000".
+  index: [u8]? = none,
   is_created: Bool = false,
   is_deleted: Bool = false,
   is_renamed: Bool = false,
@@ -23,6 +25,19 @@ pub data GitHeader {
   // The paths of a rename or a copy, which have no prefixes, and lack a submodule's folder.
   source: List<u8>? = none,
   target: List<u8>? = none,
+}
+
+// An empty file's hash, by SHA-1 and by SHA-256.
+const empty_hashes: List<Text> = [
+  "e69de29bb2d1d6434b8b29ae775ad8c2e48c5391",
+  "473a0f4c3be8a93681a267e3b1e9a7dcda1185436fe141f7749120a303721813",
+]
+
+// Whether the "index" line shows that a file that's created or deleted isn't empty.
+pub fn GitHeader.has_contents(self) -> Bool {
+  (old_hash, new_hash) = (@index else return false).cut_bytes("..")
+  hash = if @is_created { new_hash else return false } else { old_hash }
+  not empty_hashes.any(empty => empty.starts_with(hash))
 }
 
 pub const git_mark = "diff --git "
@@ -78,6 +93,7 @@ pub fn read_git_header(edit input: Cursor) -> GitHeader fails Error {
     spec line_start = input
     input.skip_prefix(field.prefix)
     header.set_field(field, input, start)
+    if field == :index { header.index = input.peek() }
     input.skip_line()
     proof pass_line(input, line_start)
     if field == :binary_patch { skip_binary_data(edit input) }

@@ -184,7 +184,7 @@ fn git_change(git: GitHeader, labels: Labels?) -> FileChange fails Problem {
   has_own_mode = git.old_mode is not none or git.new_mode is not none
   if has_own_mode
       and labels is some(Labels { old_label, new_label })
-      and not lists_labels(git.names, old_label, new_label) {
+      and not lists_labels(git.names, old_label, new_label, git.has_contents()) {
     fail Problem.conflicting_header
   }
 

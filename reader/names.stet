@@ -117,18 +117,64 @@ pub fn split_renamed_names(text: [u8], source: [u8], target: [u8]) -> (List<u8>,
 }
 
 // Whether a "diff --git" line can be split so that it has the labels' names, or their paths under
-// other prefixes. Only /dev/null stands for any name.
-pub fn lists_labels(text: [u8], old_label: Label, new_label: Label) -> Bool {
+// other prefixes. Only /dev/null stands for any name. has_contents says that git would have written
+// labels of its own below this line.
+pub fn lists_labels(text: [u8], old_label: Label, new_label: Label, has_contents: Bool) -> Bool {
   (is_any_old, is_any_new) = (old_label.name == null_device, new_label.name == null_device)
   paths = without_git_prefixes(old_label.name, new_label.name)
-  has_split(text, paths, (old_name, new_name) => {
-    if (is_any_old or old_name == old_label.name) and (is_any_new or new_name == new_label.name) {
-      return true
-    }
 
-    listed = without_git_prefixes(old_name, new_name)
-    (is_any_old or listed.old_path == paths.old_path)
-      and (is_any_new or listed.new_path == paths.new_path)
+  // With only one label to match, a piece of a path that has a space could fit.
+  twins = if is_any_old or is_any_new { twin_names(text) } else { [] }
+  if twins.is_empty() {
+    return has_split(text, paths, (old_name, new_name) => {
+      fits_labels(old_name, new_name, old_label, new_label, paths)
+    })
+  }
+
+  if twins.any(((old_name, new_name)) => {
+    fits_labels(old_name, new_name, old_label, new_label, paths)
+  }) {
+    return true
+  }
+
+  // A prefix such as "b/x b/x b/" can make false twins, and what git writes mustn't be refused.
+  has_contents and has_split(text, paths, (old_name, new_name) => {
+    has_label_names(old_name, new_name, old_label, new_label)
+      and base_name(old_name) == base_name(new_name)
+  })
+}
+
+// The paths are the labels' own, without their prefixes.
+fn fits_labels(
+  old_name: [u8],
+  new_name: [u8],
+  old_label: Label,
+  new_label: Label,
+  paths: Paths,
+) -> Bool {
+  if has_label_names(old_name, new_name, old_label, new_label) { return true }
+  listed = without_git_prefixes(old_name, new_name)
+  (old_label.name == null_device or listed.old_path == paths.old_path)
+    and (new_label.name == null_device or listed.new_path == paths.new_path)
+}
+
+fn has_label_names(old_name: [u8], new_name: [u8], old_label: Label, new_label: Label) -> Bool {
+  (old_label.name == null_device or old_label.name == old_name)
+    and (new_label.name == null_device or new_label.name == new_name)
+}
+
+fn base_name(name: [u8]) -> [u8] { name.cut_last('/').1 else name }
+
+// The names from each split of a "diff --git" line that gives one path twice.
+fn twin_names(text: [u8]) -> List<(List<u8>, List<u8>)> {
+  spaces: [Int?; 3] = [
+    space_between_twins(text),
+    space_after_quoted(text),
+    space_before_quoted(text),
+  ]
+  spaces.filter_map(space => {
+    names = try split_at(text, try space)
+    if shared_path(names.0, names.1) is none { none } else { some(names) }
   })
 }
 
@@ -153,9 +199,8 @@ fn has_split(text: [u8], paths: Paths, fits: fn([u8], [u8]) -> Bool) -> Bool {
   old_ending = concat(["/", old_path, " "])
   spaces: [Int?; 8] = [
     space_between_twins(text),
-    // One of the names is quoted.
-    cut_quoted(text).map(((_, rest)) => text.size - rest.size),
-    text.strip_suffix("\"")?.find_last_bytes(" \""),
+    space_after_quoted(text),
+    space_before_quoted(text),
     // The old name has no prefix, or the new one has none, a/ or b/.
     old_path.size,
     text.size - new_path.size - 1,
@@ -177,6 +222,14 @@ fn split_at(text: [u8], at: Int) -> (List<u8>, List<u8>)? {
   if text.get(at) != ' ' { return none }
   (try parse_name(text[..at]), try parse_name(text[at + 1..]))
 }
+
+// Where the space has to be if the first name is quoted.
+fn space_after_quoted(text: [u8]) -> Int? {
+  cut_quoted(text).map(((_, rest)) => text.size - rest.size)
+}
+
+// Where it has to be if the second is.
+fn space_before_quoted(text: [u8]) -> Int? { text.strip_suffix("\"")?.find_last_bytes(" \"") }
 
 // The position of the space that has the same path on both sides of it, bare or after a prefix.
 fn space_between_twins(text: [u8]) -> Int? {

@@ -31,6 +31,8 @@ def cases():
     top = f"diff --git a/{run}{run}x b/{run}y\n"
     yield "a rename that nearly fits", f"{top}rename from {run}z{run[1:]}a\nrename to {run}y\n", 1, 0
     yield "labels that nearly fit", f"{top}old mode 1\n--- a/{run}a\t\n+++ b/{run}y\t\n{HUNK}", 1, 0
+    twins = f"diff --git a/{run}x b/{run}x\ndeleted file mode 1\nindex 1..0\n"
+    yield "a piece of a path", f"{twins}--- a/{run}a\t\n+++ /dev/null\n@@ -1 +0,0 @@\n-a\n", 1, 0
     yield "created files", "diff --git a/x b/x\nnew file mode 1\n--- /dev/null\n+++ b/x\n@@ -0,0 +1 @@\n+a\n" * MANY, 0, 2 * MANY
     yield "escapes in a name", '--- x\n+++ "' + "\\101" * (LONG // 4) + f'"\n{HUNK}', 0, 3
 

@@ -113,14 +113,22 @@ test "git's own names agree under any prefixes that end in a slash" (
   (path, target) = (path_of("x", pieces), path_of("y", pieces))
   top = "diff --git {before}{path} {after}{path}\n"
   (old_label, new_label) = ("--- {before}{path}\t\n", "+++ {after}{path}\t\n")
+  creation = "{top}new file mode 100644\nindex 0000000..7898192\n"
+  deletion = "{top}deleted file mode 100644\nindex 7898192..0000000\n"
   rename = "diff --git {before}{path} {after}{target}\nrename from {path}\nrename to {target}\n"
   for (text, new_path) in [
     ("{top}old mode 100644\nnew mode 100755\n{old_label}{new_label}{changing}", path),
-    ("{top}new file mode 100644\n--- /dev/null\n{new_label}@@ -0,0 +1 @@\n+a\n", path),
-    ("{top}deleted file mode 100644\n{old_label}+++ /dev/null\n@@ -1 +0,0 @@\n-a\n", path),
+    ("{creation}--- /dev/null\n{new_label}@@ -0,0 +1 @@\n+a\n", path),
+    ("{deletion}{old_label}+++ /dev/null\n@@ -1 +0,0 @@\n-a\n", path),
     (rename, target),
     ("{rename}{old_label}+++ {after}{target}\t\n{changing}", target),
   ] {
     expect accepted(text).files[0].path().ends_with(new_path)
   }
+}
+
+// With no old prefix and the new prefix "b/x x/", the line also splits into "x b/x" and "x/x".
+test "they agree even if another split gives one path twice" {
+  header = "diff --git x b/x x/x\ndeleted file mode 100644\nindex 7898192..0000000\n"
+  expect change_of("{header}--- x\n+++ /dev/null\n@@ -1 +0,0 @@\n-a\n") == :deleted("x")
 }

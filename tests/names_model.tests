@@ -52,6 +52,9 @@ fn Names.allows(self, other: Names) -> Bool {
   (@before == null or @before == other.before) and (@after == null or @after == other.after)
 }
 
+// Whether the names are one path, after prefixes that are empty or end in a slash.
+fn Names.could_be_one_file(self) -> Bool { @before.split('/').last() == @after.split('/').last() }
+
 // The submodule's folder that these names put a rename in, or none if they're of other files.
 fn Names.folder_of(self, rename: Names) -> Text? {
   if not "/{@before}".ends_with("/{rename.before}") { return none }
@@ -115,7 +118,9 @@ fn expect_verdict(text: Str, agrees: Bool) {
   expect (text, error_of(text)) == (text, if agrees { none } else { some(refusal) })
 }
 
-test "a header with a mode is accepted just if some split has its labels' paths" (seed: u64) {
+test "a header with a mode is accepted just if a split that counts has its labels' paths" (
+  seed: u64,
+) {
   var rng = random.new(seed)
   for _ in 0..100 {
     names = draw_names(edit rng)
@@ -127,9 +132,16 @@ test "a header with a mode is accepted just if some split has its labels' paths"
       ("new file mode", Names { before: null, after }),
       ("deleted file mode", Names { before, after: null }),
     ] {
-      agrees =
-        splits_of(line).any(split => labels.allows(split) or labels.paths().allows(split.paths()))
-      expect_verdict("diff --git {line}\n{field} 100644\n{labels_text(labels)}", agrees)
+      twins = splits_of(line).filter(split => split.common() is not none)
+      needs_twins = (labels.before == null or labels.after == null) and not twins.is_empty()
+      splits = if needs_twins { twins } else { splits_of(line) }
+      agrees = splits.any(split => labels.allows(split) or labels.paths().allows(split.paths()))
+      header = "diff --git {line}\n{field} 100644\n"
+      expect_verdict(header + labels_text(labels), agrees)
+
+      // With the hashes of a file that isn't empty, it may be git's own under odd prefixes.
+      is_from_git = splits_of(line).any(split => labels.allows(split) and split.could_be_one_file())
+      expect_verdict("{header}index 1..2\n{labels_text(labels)}", agrees or is_from_git)
     }
   }
 }

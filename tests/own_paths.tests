@@ -28,6 +28,37 @@ test "nor an empty file that's created" {
   expect error_of("{empty}--- /dev/null\n+++ b/y\n{adding}") == contradiction
 }
 
+const removing = "+++ /dev/null\n@@ -1 +0,0 @@\n-a\n"
+
+test "beside /dev/null, a piece of a path doesn't fit a line that gives the path twice" {
+  names = each("a/my file b/my file", `a/my file "b/my file"`)
+  index = each("index e69de29..0000000\n", "index 7898192..0000000\n", "")
+  header = "diff --git {names}\ndeleted file mode 100644\n{index}"
+  expect error_of("{header}--- a/my\n{removing}") == contradiction
+  expect change_of("{header}--- a/my file\n{removing}") == :deleted("my file")
+}
+
+test "the same goes for a file that's created" {
+  header = "diff --git a/my file b/my file\nnew file mode 100644\nindex 0000000..e69de29\n"
+  expect error_of("{header}--- /dev/null\n+++ file\n{adding}") == contradiction
+  expect change_of("{header}--- /dev/null\n+++ b/my file\n{adding}") == :created("my file")
+}
+
+// Git writes this line for x with --dst-prefix='b/x b/x b/', or with --src-prefix='a/x b/x b/'.
+test "a line that only seems to give one path twice is accepted if git could have written it" {
+  (hash, is_from_git) = each(("7898192", true), ("e69de29", false), ("473a0f4c", false))
+  top = "diff --git a/x b/x b/x b/x\n"
+  deletion = "{top}deleted file mode 100644\nindex {hash}..0000000\n--- a/x\n{removing}"
+  creation = "{top}new file mode 100644\nindex 0000000..{hash}\n--- /dev/null\n+++ b/x\n{adding}"
+  if is_from_git {
+    expect change_of(deletion) == :deleted("x") and change_of(creation) == :created("x")
+  } else {
+    expect error_of(deletion) == contradiction and error_of(creation) == contradiction
+  }
+
+  expect error_of("{top}deleted file mode 100644\n--- a/x\n{removing}") == contradiction
+}
+
 test "the labels still win if the only mode is on the index line" {
   expect change_of("diff --git a/x b/x\nindex 1..2 100644\n--- a/y\n+++ b/y\n{changing}")
     == :modified("y", "y")
