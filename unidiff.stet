@@ -11,6 +11,7 @@ pub module
 // Patches come from strangers.
 must not panic
 
+import ./follow/line_map { map_lines }
 import ./reader/commentary { read_commentary }
 import ./reader/cursor { Cursor }
 import ./reader/errors
@@ -28,6 +29,8 @@ pub type Line = hunks.Line
 pub type LineChange = hunks.LineChange
 pub type Error = errors.Error
 pub type Problem = errors.Problem
+pub type LineMap = line_map.LineMap
+pub type Destination = line_map.Destination
 
 pub type Patch {
   pub readonly files: List<File>,
@@ -76,3 +79,7 @@ pub fn Patch.print(self) -> List<u8> {
   out.extend(@trailer)
   out
 }
+
+// Prepares to follow lines through the patch. That takes time in proportion to its size, so keep
+// the result for all your questions.
+pub fn Patch.line_map(self) -> LineMap { map_lines(@files) }
