@@ -1,6 +1,7 @@
 #!/usr/bin/env python3
 # Has git and diff compare random folders. The changes that the demo reads from their output have to
-# turn the old folder into the new one.
+# turn the old folder into the new one, and a line that's followed has to reach its own text.
+import itertools
 import os
 import random
 import re
@@ -158,6 +159,53 @@ def check_line_history(demo, folder, rng):
     assert listing == f"modified x\n  -{ends[0]} line {ends[0]}\n  +{ends[0]} changed\ncreated x\n{added}", listing
 
 
+# No two lines are alike and none changes its order, so a line's text shows where it went. A file is
+# only renamed to a name that's free, and keeps enough of its lines for git to notice.
+def random_history(rng):
+    fresh = (f"line {number:05}\n" for number in itertools.count())
+    trees = [{name: [next(fresh) for _ in range(40)] for name in rng.sample(NAMES, 5)}]
+    for _ in range(4):
+        tree = {name: list(lines) for name, lines in trees[-1].items()}
+        for lines in tree.values():
+            for _ in range(rng.randrange(3)):
+                at = rng.randrange(len(lines) + 1)
+                lines[at : at + rng.randrange(3)] = [next(fresh) for _ in range(rng.randrange(3))]
+        source, target = rng.choice(list(tree)), rng.choice([name for name in NAMES if name not in tree])
+        moved = tree.pop(source)
+        tree[target] = moved if rng.random() < 0.7 else [next(fresh) for _ in range(40)]
+        trees.append(tree)
+    return trees
+
+
+def places(tree):
+    return {line: (number, name) for name, lines in tree.items() for number, line in enumerate(lines, 1)}
+
+
+# Each line of the first tree is at its place in the last, or is gone as the line that it last was.
+def check_journeys(follow, log, direction, trees):
+    questions, answers = "", ""
+    history = [places(tree) for tree in trees]
+    for line, (number, name) in history[0].items():
+        questions += f"{direction} {number} {name}\n"
+        number, name = [found[line] for found in history if line in found][-1]
+        answers += f"line {number} of {name}\n" if line in history[-1] else f"gone as line {number}\n"
+    found = subprocess.check_output([follow, log], input=questions.encode()).decode()
+    assert re.sub(r" of files\[\d+\]", "", found) == answers, direction
+
+
+def check_following(follow, folder, rng):
+    git(folder, "init -q")
+    trees = random_history(rng)
+    for tree in trees:
+        write_tree(folder, {name: "".join(lines) for name, lines in tree.items()})
+        commit(folder)
+    log = folder / "log"
+    for command in "log -p --reverse", "log -p --reverse -U0 --oneline", "format-patch --stdout":
+        log.write_bytes(git(folder, f"{command} -M HEAD~{len(trees) - 1}.."))
+        check_journeys(follow, log, "forward", trees)
+        check_journeys(follow, log, "back", trees[::-1])
+
+
 def diff(folder, options):
     command = ["diff", *options.split(), "a", "b"]
     return subprocess.run(command, cwd=folder, env=ENV, stdout=subprocess.PIPE).stdout
@@ -188,6 +236,8 @@ def main(rounds):
     with tempfile.TemporaryDirectory() as scratch:
         demo, folder = Path(scratch, "demo"), Path(scratch, "work")
         subprocess.run(["stet", "build", "demo/main.stet", "-o", demo], check=True)
+        follow = Path(scratch, "follow")
+        subprocess.run(["stet", "build", "demo/follow.stet", "-o", follow], check=True)
         check_old_file(demo, Path(scratch))
         for seed in range(rounds):
             print("seed", seed, flush=True)
@@ -197,6 +247,9 @@ def main(rounds):
                 shutil.rmtree(folder)
             folder.mkdir()
             check_line_history(demo, folder, random.Random(seed))
+            shutil.rmtree(folder)
+            folder.mkdir()
+            check_following(follow, folder, random.Random(seed))
             shutil.rmtree(folder)
 
 
