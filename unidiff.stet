@@ -11,7 +11,7 @@ pub module
 // Patches come from strangers.
 must not panic
 
-import ./follow/line_map { map_lines }
+import ./follow/line_map { map_lines, patch_files }
 import ./reader/commentary { read_commentary }
 import ./reader/cursor { Cursor }
 import ./reader/errors
@@ -82,4 +82,10 @@ pub fn Patch.print(self) -> List<u8> {
 
 // Prepares to follow lines through the patch. That takes time in proportion to its size, so keep
 // the result for all your questions.
-pub fn Patch.line_map(self) -> LineMap { map_lines(@files) }
+pub fn Patch.line_map(self) -> LineMap {
+  claim identical(patch_files(result), @files)
+  claim never panics
+  claim terminates
+
+  map_lines(@files)
+}

@@ -2,8 +2,8 @@
 
 import /reader/files { File }
 import ./numbering { Direction, Numbering }
-import ./routes { Route, exit_path }
-import ./steps { split_into_steps }
+import ./routes { Route, exit_path, next_hop, next_step, step_hop }
+import ./steps { Step, are_steps, split_into_steps }
 
 // Where a line ends up.
 pub type Destination =
@@ -16,11 +16,26 @@ pub type Destination =
   | unknown
 
 // A patch that's been prepared for questions about its lines. It borrows the patch.
-pub type LineMap { numberings: List<Numbering>, forward_route: Route, back_route: Route }
+pub type LineMap {
+  files: [File],
+  steps: ProofOnly<List<Step>>,
+  numberings: List<Numbering>,
+  forward_route: Route,
+  back_route: Route,
+}
+  claim are_steps(@files, @steps)
+  claim @numberings.size == @files.size
+  claim every at, file in @files { identical(@numberings[at].file, file) }
+  claim @forward_route.is_for(@files, @steps, :forward)
+  claim @back_route.is_for(@files, @steps.reversed(), :back)
 
 pub fn map_lines(files: [File]) -> LineMap {
+  claim identical(patch_files(result), files)
+
   steps = split_into_steps(files)
   LineMap {
+    files,
+    steps: proof_only(steps),
     numberings: files.map(file => Numbering(file)),
     forward_route: Route(files, steps, :forward),
     back_route: Route(files, steps.reversed(), :back),
@@ -29,18 +44,40 @@ pub fn map_lines(files: [File]) -> LineMap {
 
 // Where the line that has this path and number before the patch is after it.
 pub fn LineMap.forward(self, path: [u8], number: Int) -> Destination {
+  claim result == journey(self, :forward, path, number)
+  claim never panics
+  claim terminates
+
   @follow(:forward, path, number)
 }
 
 // Where the line that has this path and number after the patch was before it.
-pub fn LineMap.back(self, path: [u8], number: Int) -> Destination { @follow(:back, path, number) }
+pub fn LineMap.back(self, path: [u8], number: Int) -> Destination {
+  claim result == journey(self, :back, path, number)
+  claim never panics
+  claim terminates
+
+  @follow(:back, path, number)
+}
 
 fn LineMap.follow(self, direction: Direction, start_path: [u8], start_number: Int) -> Destination {
+  claim result == journey(self, direction, start_path, start_number)
+
   if start_number < 1 { return :unknown }
 
+  spec steps = steps_in_order(self, direction)
+  spec var position = 0
   route = if direction == :forward { @forward_route } else { @back_route }
   var path = start_path, number = start_number, hop = route.first_hop(start_path)
   while hop is :through(file) {
+    invariant 0 <= position <= steps.size and number >= 1
+    invariant hop == next_hop(@files, steps, position, direction, path)
+    invariant after_steps(self, steps, position, direction, :place(path, number))
+      == journey(self, direction, start_path, start_number)
+    decreases steps.size - position
+
+    proof other_steps_change_nothing(self, steps, position, direction, path, number)
+    spec position = next_step(@files, steps, position, direction, path) + 1
     numbering = @numberings[file]
     match numbering.follow(direction, number) {
       :kept(far_number) => number = far_number
@@ -49,8 +86,87 @@ fn LineMap.follow(self, direction: Direction, start_path: [u8], start_number: In
     }
 
     path = exit_path(numbering.file, direction)
-    hop = route.hop_after(file)
+    hop = route.next_hops[file]
   }
 
+  proof other_steps_change_nothing(self, steps, position, direction, path, number)
   if hop is :lost { :unknown } else { :place(path, number) }
+}
+
+// The claims above are written in terms of these definitions.
+
+pub spec fn patch_files(lines: LineMap) -> [File] { lines.files }
+
+pub spec fn steps_in_order(lines: LineMap, direction: Direction) -> [Step] {
+  if direction == :forward { lines.steps } else { lines.steps.reversed() }
+}
+
+// Where a line ends up if it takes every step in turn.
+pub spec fn journey(lines: LineMap, direction: Direction, path: [u8], number: Int) -> Destination {
+  if number < 1 { return :unknown }
+  after_steps(lines, steps_in_order(lines, direction), 0, direction, :place(path, number))
+}
+
+// The line takes the steps from this position on.
+pub spec fn after_steps(
+  lines: LineMap,
+  steps: [Step],
+  position: Int,
+  direction: Direction,
+  start: Destination,
+) -> Destination {
+  require 0 <= position <= steps.size
+  claim if start is not :place(_, _) { result == start }
+  decreases steps.size - position
+
+  if position == steps.size { return start }
+  after_steps(
+    lines,
+    steps,
+    position + 1,
+    direction,
+    after_step(lines, steps[position], direction, start),
+  )
+}
+
+spec fn after_step(
+  lines: LineMap,
+  step: Step,
+  direction: Direction,
+  start: Destination,
+) -> Destination {
+  :place(path, number) = start else return start
+  if number < 1 { return :unknown }
+  match step_hop(lines.files, step, direction, path) {
+    :stays => start
+    :lost => :unknown
+    :through(file) => match lines.numberings[file].follow(direction, number) {
+      :kept(far_number) => :place(exit_path(lines.files[file], direction), far_number)
+      :gone => :gone(file, number)
+      :unknown => :unknown
+    }
+  }
+}
+
+// A line can skip to the next step that names its path.
+proof fn other_steps_change_nothing(
+  lines: LineMap,
+  steps: [Step],
+  position: Int,
+  direction: Direction,
+  path: [u8],
+  number: Int,
+) {
+  require 0 <= position <= steps.size and number >= 1
+
+  spec next = next_step(lines.files, steps, position, direction, path)
+  claim after_steps(lines, steps, position, direction, :place(path, number))
+    == after_steps(lines, steps, next, direction, :place(path, number))
+  claim next == steps.size or step_hop(lines.files, steps[next], direction, path) is not :stays
+
+  decreases steps.size - position
+
+  if position < next {
+    other_steps_change_nothing(lines, steps, position + 1, direction, path, number)
+  }
 }
