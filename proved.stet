@@ -1,8 +1,13 @@
 // Laws about what a caller sees. This file is only here for its proofs.
 
+import ./follow/line_map {
+  after_steps, file_decides, last_steps_are_undone, patch_files, steps_are_taken_in_turn,
+  steps_in_order,
+}
+import ./follow/numbering { Direction, adds, removes }
 import ./reader/files { added_number, allows_part, removed_number }
 import ./reader/hunks { line_is_in_ranges, new_count, old_count }
-import ./unidiff { File, Hunk, Line }
+import ./unidiff { File, Hunk, Line, LineMap }
 
 // No line is reported twice: all through a file, the numbers of each version only rise.
 pub proof fn numbers_rise(file: File, hunk: Size, line: Size, later_hunk: Size, later_line: Size) {
@@ -107,5 +112,78 @@ proof fn first_lines_rise(hunk: Hunk, size: Size) {
 spec fn rises(numbers: [Int]) -> Bool {
   every j, later in numbers {
     later >= 1 and every i in 0..j { numbers[i] < later }
+  }
+}
+
+// A line that's followed forward to a place comes back from there to where it began.
+pub proof fn lines_come_back(lines: LineMap, path: [u8], number: Int) {
+  claim if lines.forward(path, number) is :place(new_path, new_number) {
+    lines.back(new_path, new_number) == :place(path, number)
+  }
+
+  if number >= 1 { last_steps_are_undone(lines, 0, :place(path, number)) }
+}
+
+// So two comments never end up on one line.
+pub proof fn no_place_is_shared(
+  lines: LineMap,
+  path: [u8],
+  number: Int,
+  other_path: [u8],
+  other_number: Int,
+) {
+  require lines.forward(path, number) is :place(_, _)
+  require lines.forward(path, number) == lines.forward(other_path, other_number)
+
+  claim path == other_path and number == other_number
+
+  lines_come_back(lines, path, number)
+  lines_come_back(lines, other_path, other_number)
+}
+
+// If the steps before this position bring a line to a file that removes it or, going back, adds it,
+// the line is given no place.
+pub proof fn lost_lines_have_no_place(
+  lines: LineMap,
+  direction: Direction,
+  path: [u8],
+  number: Int,
+  position: Size,
+  file: Size,
+) {
+  spec steps = steps_in_order(lines, direction)
+
+  require position < steps.size and steps[position].first <= file < steps[position].end
+  require file < patch_files(lines).size
+
+  spec halfway = after_steps(lines, steps[..position], 0, direction, :place(path, number))
+
+  require halfway is :place(near_path, near_number)
+    and loses(patch_files(lines)[file], direction, near_path, near_number)
+
+  spec answer = if direction == :forward {
+    lines.forward(path, number)
+  } else {
+    lines.back(path, number)
+  }
+
+  claim answer is not :place(_, _)
+
+  steps_are_taken_in_turn(lines, steps, 0, position, direction, :place(path, number))
+  if halfway is :place(near_path, near_number) and near_number >= 1 {
+    file_decides(lines, direction, position, file, near_path, near_number)
+  }
+}
+
+// What a copy leaves out is still in its source.
+spec fn loses(file: File, direction: Direction, path: [u8], number: Int) -> Bool {
+  match (direction, file.change) {
+    (:forward, :deleted(old_path)) => old_path == path
+    (:forward, :modified(old_path, _) | :renamed(old_path, _)) =>
+      old_path == path and removes(file.hunks, number)
+    (:back, :created(new_path)) => new_path == path
+    (:back, :modified(_, new_path) | :renamed(_, new_path) | :copied(_, new_path)) =>
+      new_path == path and adds(file.hunks, number)
+    else => false
   }
 }

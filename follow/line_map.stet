@@ -1,9 +1,9 @@
 // Follows a line through all of a patch's steps.
 
 import /reader/files { File }
-import ./numbering { Direction, Numbering }
+import ./numbering { Direction, Numbering, carries, drops }
 import ./routes { Route, exit_path, next_hop, next_step, step_hop }
-import ./steps { Step, are_steps, split_into_steps }
+import ./steps { Step, are_steps, entry_path, entry_paths_differ, is_step, split_into_steps }
 
 // Where a line ends up.
 pub type Destination =
@@ -168,5 +168,103 @@ proof fn other_steps_change_nothing(
 
   if position < next {
     other_steps_change_nothing(lines, steps, position + 1, direction, path, number)
+  }
+}
+
+// Going back from where the steps from this position on took a line undoes just those steps.
+pub proof fn last_steps_are_undone(lines: LineMap, position: Int, start: Destination) {
+  spec steps = steps_in_order(lines, :forward)
+  spec back_steps = steps_in_order(lines, :back)
+
+  require 0 <= position <= steps.size
+  require start is :place(_, number) and number >= 1
+
+  spec end = after_steps(lines, steps, position, :forward, start)
+  claim if end is :place(_, number) {
+    number >= 1
+      and after_steps(lines, back_steps, 0, :back, end)
+        == after_steps(lines, back_steps, steps.size - position, :back, start)
+  }
+
+  decreases steps.size - position
+
+  if position < steps.size {
+    next = after_step(lines, steps[position], :forward, start)
+    if next is :place(_, _) {
+      step_is_undone(lines, steps[position], start)
+      last_steps_are_undone(lines, position + 1, next)
+      prove back_steps[steps.size - position - 1] == steps[position]
+    }
+  }
+}
+
+proof fn step_is_undone(lines: LineMap, step: Step, start: Destination) {
+  require is_step(lines.files, step.first, step.end)
+
+  spec end = after_step(lines, step, :forward, start)
+  claim if end is :place(_, number) { number >= 1 and after_step(lines, step, :back, end) == start }
+
+  if start is :place(path, number)
+      and end is :place(far_path, far_number)
+      and step_hop(lines.files, step, :forward, path) is :through(file) {
+    prove carries(lines.files[file], :forward, number, far_number)
+    prove carries(lines.files[file], :back, far_number, number)
+    hop_is_through(lines.files, step, :back, file, far_path)
+    prove lines.numberings[file].follow(:back, far_number) == :kept(number)
+  }
+}
+
+proof fn hop_is_through(files: [File], step: Step, direction: Direction, file: Size, path: [u8]) {
+  require is_step(files, step.first, step.end) and step.first <= file < step.end
+  require entry_path(files[file], direction) == path
+
+  claim step_hop(files, step, direction, path) == :through(file)
+
+  entry_paths_differ(files, step, direction)
+}
+
+// No later step gives a place to a line whose file drops it, or is binary.
+pub proof fn file_decides(
+  lines: LineMap,
+  direction: Direction,
+  position: Size,
+  file: Size,
+  path: [u8],
+  number: Int,
+) {
+  spec steps = steps_in_order(lines, direction)
+
+  require position < steps.size and steps[position].first <= file < steps[position].end
+  require file < patch_files(lines).size and number >= 1
+  require entry_path(patch_files(lines)[file], direction) == path
+
+  spec end = after_steps(lines, steps, position, direction, :place(path, number))
+  spec followed = patch_files(lines)[file]
+  claim if drops(followed, direction, number) { end == :gone(file, number) }
+  claim if followed.is_binary { end is not :place(_, _) }
+
+  hop_is_through(lines.files, steps[position], direction, file, path)
+}
+
+// A line takes the first few steps, and then the rest from wherever those left it.
+pub proof fn steps_are_taken_in_turn(
+  lines: LineMap,
+  steps: [Step],
+  position: Int,
+  middle: Int,
+  direction: Direction,
+  start: Destination,
+) {
+  require 0 <= position <= middle <= steps.size
+
+  spec halfway = after_steps(lines, steps[..middle], position, direction, start)
+  claim after_steps(lines, steps, position, direction, start)
+    == after_steps(lines, steps, middle, direction, halfway)
+
+  decreases middle - position
+
+  if position < middle {
+    next = after_step(lines, steps[position], direction, start)
+    steps_are_taken_in_turn(lines, steps, position + 1, middle, direction, next)
   }
 }

@@ -142,13 +142,13 @@ pub spec fn drops(file: File, direction: Direction, number: Int) -> Bool {
   }
 }
 
-spec fn removes(hunks: [Hunk], number: Int) -> Bool {
+pub spec fn removes(hunks: [Hunk], number: Int) -> Bool {
   any hunk in hunks {
     any line in hunk.lines { line.change is :removed(found) and found == number }
   }
 }
 
-spec fn adds(hunks: [Hunk], number: Int) -> Bool {
+pub spec fn adds(hunks: [Hunk], number: Int) -> Bool {
   any hunk in hunks {
     any line in hunk.lines { line.change is :added(found) and found == number }
   }

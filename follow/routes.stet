@@ -88,6 +88,9 @@ pub fn Route.first_hop(self, path: [u8]) -> Hop { @first_hops.get(path) else :st
 // The path that a file gives to the lines that it keeps. One that's only on the near side keeps
 // none.
 pub fn exit_path(file: File, direction: Direction) -> [u8] {
+  claim if direction == :forward and file.new_path() is some(path) { result == path }
+  claim if direction == :back and file.old_path() is some(path) { result == path }
+
   if direction == :back and file.old_path() is some(path) { path } else { file.path() }
 }
 
