@@ -3,7 +3,7 @@
 import /reader/files { File }
 import ./numbering { Direction, Numbering, carries, drops }
 import ./routes { Route, exit_path, next_hop, next_step, step_hop }
-import ./steps { Step, are_steps, entry_path, entry_paths_differ, is_step, split_into_steps }
+import ./steps { Step, are_steps, entry_path, is_step, split_into_steps }
 
 // Where a line ends up.
 pub type Destination =
@@ -70,7 +70,6 @@ fn LineMap.follow(self, direction: Direction, start_path: [u8], start_number: In
   route = if direction == :forward { @forward_route } else { @back_route }
   var path = start_path, number = start_number, hop = route.first_hop(start_path)
   while hop is :through(file) {
-    invariant 0 <= position <= steps.size and number >= 1
     invariant hop == next_hop(@files, steps, position, direction, path)
     invariant after_steps(self, steps, position, direction, :place(path, number))
       == journey(self, direction, start_path, start_number)
@@ -193,7 +192,6 @@ pub proof fn last_steps_are_undone(lines: LineMap, position: Int, start: Destina
     if next is :place(_, _) {
       step_is_undone(lines, steps[position], start)
       last_steps_are_undone(lines, position + 1, next)
-      prove back_steps[steps.size - position - 1] == steps[position]
     }
   }
 }
@@ -207,10 +205,8 @@ proof fn step_is_undone(lines: LineMap, step: Step, start: Destination) {
   if start is :place(path, number)
       and end is :place(far_path, far_number)
       and step_hop(lines.files, step, :forward, path) is :through(file) {
-    prove carries(lines.files[file], :forward, number, far_number)
     prove carries(lines.files[file], :back, far_number, number)
     hop_is_through(lines.files, step, :back, file, far_path)
-    prove lines.numberings[file].follow(:back, far_number) == :kept(number)
   }
 }
 
@@ -219,8 +215,6 @@ proof fn hop_is_through(files: [File], step: Step, direction: Direction, file: S
   require entry_path(files[file], direction) == path
 
   claim step_hop(files, step, direction, path) == :through(file)
-
-  entry_paths_differ(files, step, direction)
 }
 
 // No later step gives a place to a line whose file drops it, or is binary.

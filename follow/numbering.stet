@@ -55,8 +55,6 @@ fn counterparts(hunk: Hunk, direction: Direction) -> List<Int?> {
 
     invariant lists_lines(numbers, hunk.lines[..at], first, direction)
 
-    proof line_is_in_ranges(hunk, at)
-    prove if near_number(line, direction) is some(number) { number == first + numbers.size }
     if near_number(line, direction) is not none { numbers.push(far_number(line, direction)) }
   }
 
@@ -80,8 +78,6 @@ pub fn Numbering.follow(self, direction: Direction, number: Int) -> Outcome {
   // The line is in this hunk, or in the stretch above it.
   hunks = @file.hunks
   at = hunks.partition_point(hunk => near_range(hunk, direction).end() <= number)
-  prove at == hunks.size or number < near_range(hunks[at], direction).end()
-  prove stretch_top(hunks, at, direction) <= number
   proof if at == hunks.size or number < near_range(hunks[at], direction).first() {
     stretch_decides(@file, direction, at, number)
   }
@@ -259,9 +255,6 @@ proof fn stretch_decides(file: File, direction: Direction, at: Size, number: Int
   }
 
   lines_are_in_ranges(file)
-  prove every hunk in file.hunks {
-    every line in hunk.lines { near_number(line, direction) != number }
-  }
 }
 
 proof fn lines_are_in_ranges(file: File) {

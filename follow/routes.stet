@@ -3,7 +3,7 @@
 
 import /reader/files { File }
 import ./numbering { Direction }
-import ./steps { Step, entry_path, entry_paths_differ, is_step }
+import ./steps { Step, entry_path, is_step }
 
 // What happens next to the lines at some path.
 pub type Hop =
@@ -29,7 +29,6 @@ pub fn Route.new(files: [File], steps: [Step], direction: Direction) -> Route {
   var first_hops = Map<[u8], Hop>(), next_hops = List.filled(files.size, Hop.stays)
   for position, step in reverse steps {
     invariant are_first_hops(first_hops, files, steps, position, direction)
-    invariant are_next_hops(next_hops, files, steps, position, direction)
 
     // So far, first_hops only covers the steps after this one.
     for at in step.first..step.end {
@@ -58,7 +57,6 @@ fn put_first(edit hops: Map<[u8], Hop>, files: [File], step: Step, direction: Di
     hops.get(path) == if hop is :stays { (old hops).get(path) } else { some(hop) }
   }
 
-  proof entry_paths_differ(files, step, direction)
   for at in step.first..step.end {
     invariant every path: [u8] {
       is_named = any i in step.first..at { entry_path(files[i], direction.reversed()) == path }

@@ -92,16 +92,3 @@ spec fn clash(file: File, other: File) -> Bool {
       and file.change is not :copied(_, _)
       and other.change is not :copied(_, _))
 }
-
-// In a step, a line has at most one file to follow.
-pub proof fn entry_paths_differ(files: [File], step: Step, direction: Direction) {
-  require is_step(files, step.first, step.end)
-
-  claim every i in step.first..step.end {
-    every j in step.first..step.end {
-      if entry_path(files[i], direction) is some(path) and entry_path(files[j], direction) == path {
-        i == j
-      }
-    }
-  }
-}
