@@ -1,7 +1,7 @@
 # unidiff
 A Stet package that reads unified diffs into files, hunks and numbered lines. It finds them among
 prose, such as a mail or a commit log, checks each hunk against its declared counts, and prints an
-accepted patch back exactly.
+accepted patch back exactly. It can also follow any line through a patch, from old to new or back.
 
 Add it to a program with `stet add PATH_TO_THIS_FOLDER patches/unidiff`. This one prints the lines
 that a patch adds:
@@ -36,7 +36,7 @@ since a patch needn't be UTF-8.
 
 | Type | What it has |
 |-|-|
-| `Patch` | `files`, the `trailer` of prose after them, and `print()` |
+| `Patch` | `files`, the `trailer` of prose after them, `print()` and `line_map()` |
 | `File` | `change`, `path()`, `old_path()`, `new_path()`, `hunks`, `added_lines()`, `removed_lines()`, git's `old_mode`, `new_mode` and `is_binary`, its `header` as written, and the `commentary` before it |
 | `FileChange` | `:created(path)`, `:deleted(path)`, or `:modified`, `:renamed` or `:copied` with an old and a new path |
 | `Hunk` | `old_range` and `new_range`, each with a `start` and a `count`, the `heading` after its `@@`, and `lines` |
@@ -51,6 +51,51 @@ so check one before you open it: it may be absolute or contain `..`.
 reader/errors.stet. A text with no diff in it is accepted, and has no files. NOTES.md says how
 doubtful input is read.
 
+## Following a line
+`patch.line_map()` prepares a `LineMap`, which borrows the patch. Ask it where a line went with
+`forward(path, number)`, or where one came from with `back(path, number)`. This moves some comments
+with their lines:
+
+```stet
+import io
+import patches/unidiff
+
+fn main() {
+  text = io.read_stdin()
+  patch = unidiff.parse(text)
+  lines = patch.line_map()
+  for (path, number) in [("README", 3), ("schema.sql", 8), ("café.txt", 1)] {
+    news = match lines.forward(path, number) {
+      :place(new_path, new_number) => "is now {new_path.utf8_lossy()}:{new_number}"
+      :gone(file, last_number) => "was removed by files[{file}], as its line {last_number}"
+      :unknown => "can't be followed"
+    }
+
+    Console.print("{path}:{number} {news}")
+  }
+}
+```
+
+Given demo/sample.patch, it prints:
+
+    README:3 is now README.txt:3
+    schema.sql:8 was removed by files[2], as its line 8
+    café.txt:1 can't be followed
+
+| `Destination` | What it means |
+|-|-|
+| `:place(path, number)` | The line's path and number on the other side |
+| `:gone(file, number)` | `patch.files[file]` removes the line or, going back, adds it, and has it at that number. Its commit's message is the nearest `commentary` at or before that file |
+| `:unknown` | The patch doesn't say, or there can be no such line |
+
+Paths are as the reader reports them, and a line whose path the patch doesn't name stays put. A patch
+is taken as a series of steps, such as commits, and a step's files all change at once. NOTES.md has
+the rules, and demo/follow.stet answers questions from standard input.
+
+Preparing takes time in proportion to the patch, so do it once. A question then costs one lookup of
+its path, and a binary search in each step that names the line's file. A million questions on a patch
+of 100,000 files, hunks or lines take about half a second.
+
 ## Limits
 - If the counts of a file's last hunk stop just before an empty line, the rest of that hunk is taken
   for prose, and its lines are lost with no error.
@@ -61,6 +106,16 @@ doubtful input is read.
   field, such as "index the orders" or "Binary files are skipped", is read as that field or refused.
 - A prefix can't always be told from a folder, so the reader doesn't vouch for what another tool will
   do with a forged patch.
+
+When you follow a line:
+- Joined diffs need a line between them, and an empty one will do. Without it, the second one's first
+  files may be taken as part of the first one's last step.
+- `git log -p` needs `--reverse`, since steps are taken in the text's order. They have to be one line
+  of history, with each commit on top of the one before.
+- Changes that a patch leaves out can't always be noticed. Missing hunks only show if they change the
+  length of a stretch above another hunk. A file that's left out seems unchanged, and so does a binary
+  one in plain diff's output.
+- A patch seldom says how long a file is, so a number past its end usually gets an answer too.
 
 ## What's proved
 For every patch that `parse` accepts:
@@ -83,8 +138,17 @@ For every patch that `parse` accepts:
 - **A line with no newline** is in its file's last hunk, and is that hunk's last old line or its last
   new one.
 
-For every input, `parse`, `added_lines()` and `removed_lines()` never panic, and always end. That
-doesn't cover running out of memory.
+For every line that's followed through such a patch:
+- **If it goes forward to a place, it comes back from there to where it began,** so no two lines land
+  on one place.
+- **It's never given a place by a step that removes it** or, going back, adds it, nor by any step
+  after that one.
+- **The answer is the one that NOTES.md's rules give,** for the files, paths and hunks that were read.
+  That covers where each step ends, which file the line follows there, and where that file takes it.
+  So a line is only unknown if those rules say so.
+
+For every input, `parse`, `added_lines()`, `removed_lines()`, `line_map()`, `forward` and `back` never
+panic, and always end. That doesn't cover running out of memory.
 
 ### Where the proofs stop
 - They don't say which texts are accepted, so a `parse` that refused everything would meet them.
@@ -95,7 +159,7 @@ doesn't cover running out of memory.
 - A diff that doesn't start in the first column is commentary, and isn't counted as lost.
 
 The claims are on `parse` in unidiff.stet, on the types `File`, `Hunk` and `Line` and their functions
-in reader/, and in proved.stet. reader/landmarks.stet defines what's counted.
+in reader/, in follow/, and in proved.stet. reader/landmarks.stet defines what's counted.
 
 ## What's only tested
 - That valid patches are accepted, and that a refusal has the right line and problem.
@@ -103,9 +167,11 @@ in reader/, and in proved.stet. reader/landmarks.stet defines what's counted.
   proved to be counted, but it's only tested that its change of mode, creation, deletion, rename or
   copy is reported under its own path or refused.
 - Reporting a line that's left over after a hunk's counts, and telling it from prose.
-- That a large patch doesn't take quadratic time.
+- That the steps are a real history's commits, so that a line which is followed reaches its own text.
+- That a large patch doesn't take quadratic time, and that questions about one are quick.
 
 The tests include generated diffs and paths, a plain reader that has to agree on about 110,000 short
 texts (tests/model.tests), a plain rule for when a git header's names agree (tests/names_model.tests),
-the output of real git and GNU diff on random folders (test/real_tools.py), and patches of a million
-lines, hunks or files (test/large.py).
+a plain way to follow a line (tests/following_model.tests), the output of real git and GNU diff on
+random folders and histories (test/real_tools.py), patches of a million lines, hunks or files
+(test/large.py), and a million questions on large patches (test/large_questions.py).

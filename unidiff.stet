@@ -1,4 +1,4 @@
-// Reads unified diffs into files, hunks and numbered lines.
+// Reads unified diffs into files, hunks and numbered lines, and follows a line through one.
 //
 //     patch = unidiff.parse(text)
 //     for file in patch.files { … }

@@ -1,6 +1,6 @@
 // Follows a line through all of a patch's steps.
 
-import /reader/files { File }
+import ../reader/files { File }
 import ./numbering { Direction, Numbering, carries, drops }
 import ./routes { Route, exit_path, next_hop, next_step, step_hop }
 import ./steps { Step, are_steps, entry_path, is_step, split_into_steps }

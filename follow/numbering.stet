@@ -1,8 +1,8 @@
 // Where one file's hunks take each of its lines.
 
-import /reader/files { File }
-import /reader/hunks { Hunk, Line, line_is_in_ranges, new_count, old_count }
-import /reader/ranges { Range }
+import ../reader/files { File }
+import ../reader/hunks { Hunk, Line, line_is_in_ranges, new_count, old_count }
+import ../reader/ranges { Range }
 
 // Forward is from a file's old version to its new one.
 pub type Direction = forward | back

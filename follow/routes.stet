@@ -1,7 +1,7 @@
 // Links each file to the next one that its lines meet, so that a question spends no time on the
 // steps that don't name its path.
 
-import /reader/files { File }
+import ../reader/files { File }
 import ./numbering { Direction }
 import ./steps { Step, entry_path, is_step }
 

@@ -1,6 +1,6 @@
 // Divides a patch into steps, such as commits. A step's files all change at once.
 
-import /reader/files { File }
+import ../reader/files { File }
 import ./numbering { Direction }
 
 // The step has the patch's files from first up to end.
