@@ -8,8 +8,8 @@ import ./landmarks {
   pass_line,
 }
 import ./names {
-  Label, Paths, lists_labels, lists_rename, parse_label, rename_folder, split_git_names,
-  split_renamed_names, without_git_prefixes, without_usual_prefixes,
+  Label, Paths, lists_labels, lists_labels_as_git, lists_rename, parse_label, rename_folder,
+  split_git_names, split_renamed_names, without_git_prefixes, without_usual_prefixes,
 }
 import ./ranges { HunkHeader, Range, parse_hunk_header }
 
@@ -181,10 +181,12 @@ fn git_change(git: GitHeader, labels: Labels?) -> FileChange fails Problem {
   }
 
   // The labels may be another file's, if its diff comes straight after a header that has no hunks.
+  // But git writes labels of its own for a file that isn't empty, and those mustn't be refused.
   has_own_mode = git.old_mode is not none or git.new_mode is not none
   if has_own_mode
       and labels is some(Labels { old_label, new_label })
-      and not lists_labels(git.names, old_label, new_label, git.has_contents()) {
+      and not lists_labels(git.names, old_label, new_label)
+      and not (git.has_contents() and lists_labels_as_git(git.names, old_label, new_label)) {
     fail Problem.conflicting_header
   }
 

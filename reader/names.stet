@@ -117,9 +117,8 @@ pub fn split_renamed_names(text: [u8], source: [u8], target: [u8]) -> (List<u8>,
 }
 
 // Whether a "diff --git" line can be split so that it has the labels' names, or their paths under
-// other prefixes. Only /dev/null stands for any name. has_contents says that git would have written
-// labels of its own below this line.
-pub fn lists_labels(text: [u8], old_label: Label, new_label: Label, has_contents: Bool) -> Bool {
+// other prefixes. Only /dev/null stands for any name.
+pub fn lists_labels(text: [u8], old_label: Label, new_label: Label) -> Bool {
   (is_any_old, is_any_new) = (old_label.name == null_device, new_label.name == null_device)
   paths = without_git_prefixes(old_label.name, new_label.name)
 
@@ -131,14 +130,13 @@ pub fn lists_labels(text: [u8], old_label: Label, new_label: Label, has_contents
     })
   }
 
-  if twins.any(((old_name, new_name)) => {
-    fits_labels(old_name, new_name, old_label, new_label, paths)
-  }) {
-    return true
-  }
+  twins.any(((old_name, new_name)) => fits_labels(old_name, new_name, old_label, new_label, paths))
+}
 
-  // A prefix such as "b/x b/x b/" can make false twins, and what git writes mustn't be refused.
-  has_contents and has_split(text, paths, (old_name, new_name) => {
+// Whether the line can be split into the labels' own names, as git writes one path under two
+// prefixes that end in a slash. A prefix such as "b/x x/" can give another split one path twice.
+pub fn lists_labels_as_git(text: [u8], old_label: Label, new_label: Label) -> Bool {
+  has_split(text, without_git_prefixes(old_label.name, new_label.name), (old_name, new_name) => {
     has_label_names(old_name, new_name, old_label, new_label)
       and base_name(old_name) == base_name(new_name)
   })
@@ -196,8 +194,7 @@ pub fn lists_rename(text: [u8], source: [u8], target: [u8], folder: [u8]?) -> Bo
 // Trying every space would take quadratic time, so this tries one for each way that names can fit.
 fn has_split(text: [u8], paths: Paths, fits: fn([u8], [u8]) -> Bool) -> Bool {
   Paths { old_path, new_path } = paths
-  old_ending = concat(["/", old_path, " "])
-  spaces: [Int?; 8] = [
+  spaces: [Int?; 6] = [
     space_between_twins(text),
     space_after_quoted(text),
     space_before_quoted(text),
@@ -205,11 +202,21 @@ fn has_split(text: [u8], paths: Paths, fits: fn([u8], [u8]) -> Bool) -> Bool {
     old_path.size,
     text.size - new_path.size - 1,
     text.size - new_path.size - 3,
-    // The old name has a prefix. At most one split shows a submodule, so two are enough to try.
+  ]
+
+  if any_fits(text, spaces, fits) { return true }
+
+  // The old name has a prefix. At most one split shows a submodule, so two are enough to try.
+  old_ending = concat(["/", old_path, " "])
+  after_old_path: [Int?; 2] = [
     text.find_bytes(old_ending).map(at => at + old_ending.size - 1),
     text.strip_suffix(new_path)?.find_last_bytes(old_ending).map(at => at + old_ending.size - 1),
   ]
 
+  any_fits(text, after_old_path, fits)
+}
+
+fn any_fits(text: [u8], spaces: [Int?], fits: fn([u8], [u8]) -> Bool) -> Bool {
   spaces.any(space => {
     space is some(at)
       and split_at(text, at) is some((old_name, new_name))
