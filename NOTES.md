@@ -1,15 +1,12 @@
 # Notes
 
 ## Open questions
-- **Should rule 9 give way for prefixes that have both a space and several folders?** Beside
-  `/dev/null`, only the split that gives one path twice is meant to do. But if git deletes `x` with
-  `--dst-prefix='b/x b/x b/'`, it writes `diff --git a/x b/x b/x b/x`, and rule 9 forbids refusing
-  that. It's taken that rule 9 stands, so a header that git could have written is still read by its
-  `---` or `+++` name. That strains rule 8: `git diff -D` of the file `x b/x`, with a plain diff that
-  deletes `x` straight after it, has the very same bytes. The alternative is to refuse both.
-- **Is a number past the end of a deleted file gone, or unknown?** It's taken to be gone, like every
-  other line of that file, even if the hunks show that the file was shorter. The same goes for a
-  created file, going back.
+- **What should a line do when dropping folders gives two files of one step the same path?** With a
+  count of 1, `x/f` and `y/f` are both `f`, and they stay in one step. Following either could give a
+  place to a line that the other removes, against rule 11, and two lines could land on one place,
+  against rule 10. It's taken that those rules stand, so such a line is unknown, as "Following a line"
+  sets out. The alternative is to begin a new step there. That would suit `v1/f` to `v2/f` with
+  `v2/f` to `v3/f` straight after it, but would take two unrelated files for one.
 
 ## Rules that must always hold
 1. Printing a patch that was accepted gives back its text, byte for byte.
@@ -30,6 +27,9 @@
     lines land on one place.
 11. A line is never given a place by a step that removes it or, going back, adds it.
 12. No question about a line crashes or hangs.
+13. With a count of 0 folders to drop, every answer is the one that the paths give as they were read.
+14. With a count of 1, `diff -ruN old new` of two folders of text files takes each line that it keeps
+    to that same line in the new folder, under its path inside the project.
 
 ## Other rules
 - A diff has to start in the first column. One that's indented, quoted with `>` or colored is
@@ -70,7 +70,8 @@
 - Beside `/dev/null`, if such a header's `diff --git` line can be split to give one path twice, no
   other split will do. The one exception, for rule 9, is a header that git could have written: it has
   an `index` line that isn't an empty file's, and a split that has the `---` or `+++` name exactly,
-  and whose two names are the same after their last slashes.
+  and whose two names are the same after their last slashes. It's read by that name, even though two
+  joined diffs can have the same bytes, which rule 8 would refuse.
 - In any other git header, the `---` and `+++` names win over those on the `diff --git` line.
 - A rename's or a copy's paths gain any folder that both of its names have after their first, which is
   how git writes one in a submodule. Anything else in front of them that ends in a slash is a prefix.
@@ -80,10 +81,16 @@
 - A hunk's header is refused if its line numbers don't fit in an Int.
 
 ### Following a line
+- A caller may give a count, from 0 up, of leading folders to drop from every old and new path that
+  the reader reports. It's 0 by default. Dropping one removes everything through the first run of
+  slashes, and a path with too few folders loses all that it has.
+- Steps are found from the whole paths. The other rules here use the shortened ones, and so do
+  answers. The path in a question is never shortened.
 - A number below 1 is unknown, whatever its path. So is a line that any step would move past the
   largest Int, even if a later step would bring it back.
 - Every line of a deleted file is gone, and going back so is every line of a created one, binary or
-  not. Any other binary file is unknown. Any other file with no hunks keeps its numbers.
+  not. That includes a number past the file's end. Any other binary file is unknown. Any other file
+  with no hunks keeps its numbers.
 - A line in a hunk goes where the hunk says.
 - The stretch above the first hunk, or between two, maps line for line if it's as long in the old
   file as in the new. Otherwise all of it is unknown.
@@ -95,5 +102,9 @@
   back, it follows the file that has its path as the new path, even a copy.
 - If the step has no such file, the line stays put. But it's unknown if its path is some file's new
   path or, going back, the old path of a file that isn't a copy.
+- If the step has two or more such files, the line is unknown.
+- Going forward, a line that its file keeps is unknown if another file in the step has the same new
+  path, since it couldn't come back. One that its file removes is still gone. Going back, lines may
+  reach one old path from several files, as they do from copies.
 - Forward takes the steps in the text's order, and back in reverse. The first gone or unknown is the
   answer.
