@@ -1,10 +1,11 @@
 // Laws about what a caller sees. This file is only here for its proofs.
 
 import ./follow/line_map {
-  after_steps, file_decides, last_steps_are_undone, patch_files, steps_are_taken_in_turn,
-  steps_in_order,
+  after_steps, dropped_folders, file_decides, last_steps_are_undone, patch_files,
+  steps_are_taken_in_turn, steps_in_order,
 }
 import ./follow/numbering { Direction, adds, removes }
+import ./follow/paths { FolderCount, without_folders }
 import ./reader/files { added_number, allows_part, removed_number }
 import ./reader/hunks { line_is_in_ranges, new_count, old_count }
 import ./unidiff { File, Hunk, Line, LineMap }
@@ -159,7 +160,7 @@ pub proof fn lost_lines_have_no_place(
   spec halfway = after_steps(lines, steps[..position], 0, direction, :place(path, number))
 
   require halfway is :place(near_path, near_number)
-    and loses(patch_files(lines)[file], direction, near_path, near_number)
+    and loses(patch_files(lines)[file], dropped_folders(lines), direction, near_path, near_number)
 
   spec answer = if direction == :forward {
     lines.forward(path, number)
@@ -176,14 +177,20 @@ pub proof fn lost_lines_have_no_place(
 }
 
 // What a copy leaves out is still in its source.
-spec fn loses(file: File, direction: Direction, path: [u8], number: Int) -> Bool {
+spec fn loses(
+  file: File,
+  folders: FolderCount,
+  direction: Direction,
+  path: [u8],
+  number: Int,
+) -> Bool {
   match (direction, file.change) {
-    (:forward, :deleted(old_path)) => old_path == path
+    (:forward, :deleted(old_path)) => without_folders(old_path, folders) == path
     (:forward, :modified(old_path, _) | :renamed(old_path, _)) =>
-      old_path == path and removes(file.hunks, number)
-    (:back, :created(new_path)) => new_path == path
+      without_folders(old_path, folders) == path and removes(file.hunks, number)
+    (:back, :created(new_path)) => without_folders(new_path, folders) == path
     (:back, :modified(_, new_path) | :renamed(_, new_path) | :copied(_, new_path)) =>
-      new_path == path and adds(file.hunks, number)
+      without_folders(new_path, folders) == path and adds(file.hunks, number)
     else => false
   }
 }

@@ -11,7 +11,8 @@ pub module
 // Patches come from strangers.
 must not panic
 
-import ./follow/line_map { map_lines, patch_files }
+import ./follow/line_map { dropped_folders, map_lines, patch_files }
+import ./follow/paths
 import ./reader/commentary { read_commentary }
 import ./reader/cursor { Cursor }
 import ./reader/errors
@@ -29,6 +30,7 @@ pub type Line = hunks.Line
 pub type LineChange = hunks.LineChange
 pub type Error = errors.Error
 pub type Problem = errors.Problem
+pub type FolderCount = paths.FolderCount
 pub type LineMap = line_map.LineMap
 pub type Destination = line_map.Destination
 
@@ -82,10 +84,14 @@ pub fn Patch.print(self) -> List<u8> {
 
 // Prepares to follow lines through the patch. That takes time in proportion to its size, so keep
 // the result for all your questions.
-pub fn Patch.line_map(self) -> LineMap {
-  claim identical(patch_files(result), @files)
+//
+// Lines are followed under the files' paths without their first drop_folders folders, so 1 makes
+// both old/src/f and new/src/f into src/f. Prefixes such as a/ and b/ are already gone, and don't
+// count. The path in a question is never shortened.
+pub fn Patch.line_map(self, drop_folders: FolderCount = 0) -> LineMap {
+  claim identical(patch_files(result), @files) and dropped_folders(result) == drop_folders
   claim never panics
   claim terminates
 
-  map_lines(@files)
+  map_lines(@files, drop_folders)
 }

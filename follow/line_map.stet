@@ -2,8 +2,9 @@
 
 import ../reader/files { File }
 import ./numbering { Direction, Numbering, carries, drops }
-import ./routes { Route, exit_path, next_hop, next_step, step_hop }
-import ./steps { Step, are_steps, entry_path, is_step, split_into_steps }
+import ./paths { FolderCount, ShortPaths }
+import ./routes { Hop, Route, is_shared, merges, next_hop, next_step, step_hop }
+import ./steps { Step, are_steps, is_step, split_into_steps }
 
 // Where a line ends up.
 pub type Destination =
@@ -18,27 +19,33 @@ pub type Destination =
 // A patch that's been prepared for questions about its lines. It borrows the patch.
 pub type LineMap {
   files: [File],
+  folders: ProofOnly<FolderCount>,
   steps: ProofOnly<List<Step>>,
+  paths: List<ShortPaths>,
   numberings: List<Numbering>,
   forward_route: Route,
   back_route: Route,
 }
   claim are_steps(@files, @steps)
-  claim @numberings.size == @files.size
+  claim @paths.size == @files.size and @numberings.size == @files.size
+  claim every at, file in @files { @paths[at] == ShortPaths(file, @folders) }
   claim every at, file in @files { identical(@numberings[at].file, file) }
-  claim @forward_route.is_for(@files, @steps, :forward)
-  claim @back_route.is_for(@files, @steps.reversed(), :back)
+  claim @forward_route.is_for(@paths, @steps, :forward)
+  claim @back_route.is_for(@paths, @steps.reversed(), :back)
 
-pub fn map_lines(files: [File]) -> LineMap {
-  claim identical(patch_files(result), files)
+pub fn map_lines(files: [File], folders: FolderCount) -> LineMap {
+  claim identical(patch_files(result), files) and dropped_folders(result) == folders
 
   steps = split_into_steps(files)
+  paths = files.map(file => ShortPaths(file, folders))
   LineMap {
     files,
+    folders: proof_only(folders),
     steps: proof_only(steps),
     numberings: files.map(file => Numbering(file)),
-    forward_route: Route(files, steps, :forward),
-    back_route: Route(files, steps.reversed(), :back),
+    forward_route: Route(paths, steps, :forward),
+    back_route: Route(paths, steps.reversed(), :back),
+    paths,
   }
 }
 
@@ -70,21 +77,25 @@ fn LineMap.follow(self, direction: Direction, start_path: [u8], start_number: In
   route = if direction == :forward { @forward_route } else { @back_route }
   var path = start_path, number = start_number, hop = route.first_hop(start_path)
   while hop is :through(file) {
-    invariant hop == next_hop(@files, steps, position, direction, path)
-    invariant after_steps(self, steps, position, direction, :place(path, number))
-      == journey(self, direction, start_path, start_number)
+    invariant hop is :lost or hop == next_hop(@paths, steps, position, direction, path)
+    invariant journey(self, direction, start_path, start_number)
+      == if hop is :lost {
+        Destination.unknown
+      } else {
+        after_steps(self, steps, position, direction, :place(path, number))
+      }
+
     decreases steps.size - position
 
     proof other_steps_change_nothing(self, steps, position, direction, path, number)
-    spec position = next_step(@files, steps, position, direction, path) + 1
-    numbering = @numberings[file]
-    match numbering.follow(direction, number) {
+    spec position = next_step(@paths, steps, position, direction, path) + 1
+    match @numberings[file].follow(direction, number) {
       :kept(far_number) => number = far_number
       :gone => return :gone(file, number)
       :unknown => return :unknown
     }
 
-    path = exit_path(numbering.file, direction)
+    path = @paths[file].exit(direction)
     hop = route.next_hops[file]
   }
 
@@ -95,6 +106,8 @@ fn LineMap.follow(self, direction: Direction, start_path: [u8], start_number: In
 // The claims above are written in terms of these definitions.
 
 pub spec fn patch_files(lines: LineMap) -> [File] { lines.files }
+
+pub spec fn dropped_folders(lines: LineMap) -> FolderCount { lines.folders }
 
 pub spec fn steps_in_order(lines: LineMap, direction: Direction) -> [Step] {
   if direction == :forward { lines.steps } else { lines.steps.reversed() }
@@ -136,11 +149,12 @@ spec fn after_step(
 ) -> Destination {
   :place(path, number) = start else return start
   if number < 1 { return :unknown }
-  match step_hop(lines.files, step, direction, path) {
+  match step_hop(lines.paths, step, direction, path) {
     :stays => start
     :lost => :unknown
     :through(file) => match lines.numberings[file].follow(direction, number) {
-      :kept(far_number) => :place(exit_path(lines.files[file], direction), far_number)
+      :kept(_) if merges(lines.paths, step, direction, file) => :unknown
+      :kept(far_number) => :place(lines.paths[file].exit(direction), far_number)
       :gone => :gone(file, number)
       :unknown => :unknown
     }
@@ -158,10 +172,10 @@ proof fn other_steps_change_nothing(
 ) {
   require 0 <= position <= steps.size and number >= 1
 
-  spec next = next_step(lines.files, steps, position, direction, path)
+  spec next = next_step(lines.paths, steps, position, direction, path)
   claim after_steps(lines, steps, position, direction, :place(path, number))
     == after_steps(lines, steps, next, direction, :place(path, number))
-  claim next == steps.size or step_hop(lines.files, steps[next], direction, path) is not :stays
+  claim next == steps.size or step_hop(lines.paths, steps[next], direction, path) is not :stays
 
   decreases steps.size - position
 
@@ -204,17 +218,23 @@ proof fn step_is_undone(lines: LineMap, step: Step, start: Destination) {
 
   if start is :place(path, number)
       and end is :place(far_path, far_number)
-      and step_hop(lines.files, step, :forward, path) is :through(file) {
+      and step_hop(lines.paths, step, :forward, path) is :through(file) {
     prove carries(lines.files[file], :back, far_number, number)
-    hop_is_through(lines.files, step, :back, file, far_path)
+    hop_is_through(lines.paths, step, :back, file, far_path)
   }
 }
 
-proof fn hop_is_through(files: [File], step: Step, direction: Direction, file: Size, path: [u8]) {
-  require is_step(files, step.first, step.end) and step.first <= file < step.end
-  require entry_path(files[file], direction) == path
+proof fn hop_is_through(
+  files: [ShortPaths],
+  step: Step,
+  direction: Direction,
+  file: Size,
+  path: [u8],
+) {
+  require step.first <= file < step.end <= files.size and files[file].entry(direction) == path
 
-  claim step_hop(files, step, direction, path) == :through(file)
+  claim step_hop(files, step, direction, path)
+    == if is_shared(files, step, direction, path) { Hop.lost } else { :through(file) }
 }
 
 // No later step gives a place to a line whose file drops it, or is binary.
@@ -230,14 +250,22 @@ pub proof fn file_decides(
 
   require position < steps.size and steps[position].first <= file < steps[position].end
   require file < patch_files(lines).size and number >= 1
-  require entry_path(patch_files(lines)[file], direction) == path
+  require ShortPaths(patch_files(lines)[file], dropped_folders(lines)).entry(direction) == path
 
   spec end = after_steps(lines, steps, position, direction, :place(path, number))
   spec followed = patch_files(lines)[file]
-  claim if drops(followed, direction, number) { end == :gone(file, number) }
+  claim if drops(followed, direction, number) {
+    end
+      == if is_shared(lines.paths, steps[position], direction, path) {
+        Destination.unknown
+      } else {
+        :gone(file, number)
+      }
+  }
+
   claim if followed.is_binary { end is not :place(_, _) }
 
-  hop_is_through(lines.files, steps[position], direction, file, path)
+  hop_is_through(lines.paths, steps[position], direction, file, path)
 }
 
 // A line takes the first few steps, and then the rest from wherever those left it.

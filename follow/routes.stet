@@ -1,15 +1,15 @@
 // Links each file to the next one that its lines meet, so that a question spends no time on the
 // steps that don't name its path.
 
-import ../reader/files { File }
 import ./numbering { Direction }
-import ./steps { Step, entry_path, is_step }
+import ./paths { ShortPaths }
+import ./steps { Step }
 
 // What happens next to the lines at some path.
 pub type Hop =
   // They follow this one of the patch's files.
   | through(file: Size)
-  // A step names the path, but only on its far side.
+  // A step names the path only on its far side, or can't tell it from another file's.
   | lost
   // No step that's left names the path.
   | stays
@@ -22,7 +22,7 @@ pub type Route {
 }
 
 // The steps are in the order that a line takes them.
-pub fn Route.new(files: [File], steps: [Step], direction: Direction) -> Route {
+pub fn Route.new(files: [ShortPaths], steps: [Step], direction: Direction) -> Route {
   proved require are_apart(files, steps)
   claim result.is_for(files, steps, direction)
 
@@ -30,15 +30,18 @@ pub fn Route.new(files: [File], steps: [Step], direction: Direction) -> Route {
   for position, step in reverse steps {
     invariant are_first_hops(first_hops, files, steps, position, direction)
 
+    // Lines that went forward to a shared path couldn't come back.
+    merged: Set<[u8]> = if direction == :forward { shared_paths(files, step, :back) } else { Set() }
+
     // So far, first_hops only covers the steps after this one.
     for at in step.first..step.end {
       invariant are_next_hops(next_hops, files, steps, position + 1, direction)
       invariant every done in step.first..at {
-        next_hops[done]
-          == next_hop(files, steps, position + 1, direction, exit_path(files[done], direction))
+        next_hops[done] == hop_after(files, steps, position, direction, done)
       }
 
-      next_hops[at] = first_hops.get(exit_path(files[at], direction)) else :stays
+      path = files[at].exit(direction)
+      next_hops[at] = if merged.has(path) { :lost } else { first_hops.get(path) else :stays }
     }
 
     put_first(edit first_hops, files, step, direction)
@@ -48,10 +51,10 @@ pub fn Route.new(files: [File], steps: [Step], direction: Direction) -> Route {
 }
 
 // Puts a step ahead of those that the hops already cover.
-fn put_first(edit hops: Map<[u8], Hop>, files: [File], step: Step, direction: Direction) {
+fn put_first(edit hops: Map<[u8], Hop>, files: [ShortPaths], step: Step, direction: Direction) {
   from files
 
-  proved require is_step(files, step.first, step.end)
+  proved require step.first <= step.end <= files.size
   claim every path: [u8] {
     hop = step_hop(files, step, direction, path)
     hops.get(path) == if hop is :stays { (old hops).get(path) } else { some(hop) }
@@ -59,60 +62,85 @@ fn put_first(edit hops: Map<[u8], Hop>, files: [File], step: Step, direction: Di
 
   for at in step.first..step.end {
     invariant every path: [u8] {
-      is_named = any i in step.first..at { entry_path(files[i], direction.reversed()) == path }
+      is_named = any i in step.first..at { files[i].entry(direction.reversed()) == path }
       hops.get(path) == if is_named { some(Hop.lost) } else { (old hops).get(path) }
     }
 
-    if entry_path(files[at], direction.reversed()) is some(path) { hops[path] = :lost }
+    if files[at].entry(direction.reversed()) is some(path) { hops[path] = :lost }
   }
 
   spec marked = hops
+  shared = shared_paths(files, step, direction)
   for at in step.first..step.end {
     invariant every i in step.first..at {
-      if entry_path(files[i], direction) is some(path) { hops.get(path) == :through(i) }
+      if files[i].entry(direction) is some(path) {
+        hops.get(path) == if shared.has(path) { Hop.lost } else { :through(i) }
+      }
     }
 
     invariant every path: [u8] {
       hops.get(path) == marked.get(path)
-        or any i in step.first..at { entry_path(files[i], direction) == path }
+        or any i in step.first..at { files[i].entry(direction) == path }
     }
 
-    if entry_path(files[at], direction) is some(path) { hops[path] = :through(at) }
+    if files[at].entry(direction) is some(path) {
+      hops[path] = if shared.has(path) { :lost } else { :through(at) }
+    }
   }
+}
+
+// The paths at which a line would have several of the step's files to follow. Steps are found from
+// whole paths, so dropping folders can leave some.
+fn shared_paths(files: [ShortPaths], step: Step, direction: Direction) -> Set<[u8]> {
+  proved require step.first <= step.end <= files.size
+  claim every path: [u8] { result.has(path) == is_shared(files, step, direction, path) }
+
+  var seen = Set<[u8]>(), shared = Set<[u8]>()
+  for at in step.first..step.end {
+    if files[at].entry(direction) is some(path) and not seen.add(path) { shared.add(path) }
+  }
+
+  shared
 }
 
 pub fn Route.first_hop(self, path: [u8]) -> Hop { @first_hops.get(path) else :stays }
 
-// The path that a file gives to the lines that it keeps. One that's only on the near side keeps
-// none.
-pub fn exit_path(file: File, direction: Direction) -> [u8] {
-  claim if direction == :forward and file.new_path() is some(path) { result == path }
-  claim if direction == :back and file.old_path() is some(path) { result == path }
-
-  if direction == :back and file.old_path() is some(path) { path } else { file.path() }
-}
-
 // The claims above are written in terms of these definitions.
 
 // What one step does with the lines at a path.
-pub spec fn step_hop(files: [File], step: Step, direction: Direction, path: [u8]) -> Hop {
+pub spec fn step_hop(files: [ShortPaths], step: Step, direction: Direction, path: [u8]) -> Hop {
   claim if result is :through(at) {
-    step.first <= at < step.end and at < files.size and entry_path(files[at], direction) == path
+    step.first <= at < step.end and at < files.size and files[at].entry(direction) == path
   }
 
   if not step.first <= step.end <= files.size { return :stays }
+  if is_shared(files, step, direction, path) { return :lost }
   own = files[step.first..step.end]
-  if own.find_where(file => entry_path(file, direction) == path) is some(at) {
+  if own.find_where(file => file.entry(direction) == path) is some(at) {
     return :through(step.first + at)
   }
 
-  if own.any(file => entry_path(file, direction.reversed()) == path) { :lost } else { :stays }
+  if own.any(file => file.entry(direction.reversed()) == path) { :lost } else { :stays }
+}
+
+pub spec fn is_shared(files: [ShortPaths], step: Step, direction: Direction, path: [u8]) -> Bool {
+  step.end <= files.size and any at in step.first..step.end {
+    files[at].entry(direction) == path
+      and any earlier in step.first..at { files[earlier].entry(direction) == path }
+  }
+}
+
+// Whether this file takes its lines forward to a path that another file in the step has too.
+pub spec fn merges(files: [ShortPaths], step: Step, direction: Direction, at: Size) -> Bool {
+  require at < files.size
+
+  direction == :forward and is_shared(files, step, :back, files[at].exit(:forward))
 }
 
 // The position of the first step, from this one on, that names the path. It's steps.size if none
 // does.
 pub spec fn next_step(
-  files: [File],
+  files: [ShortPaths],
   steps: [Step],
   position: Int,
   direction: Direction,
@@ -130,7 +158,7 @@ pub spec fn next_step(
 }
 
 pub spec fn next_hop(
-  files: [File],
+  files: [ShortPaths],
   steps: [Step],
   position: Int,
   direction: Direction,
@@ -142,14 +170,28 @@ pub spec fn next_hop(
   if found == steps.size { :stays } else { step_hop(files, steps[found], direction, path) }
 }
 
-pub spec fn Route.is_for(self, files: [File], steps: [Step], direction: Direction) -> Bool {
+// The hop that comes after a file of the step at this position.
+spec fn hop_after(
+  files: [ShortPaths],
+  steps: [Step],
+  position: Int,
+  direction: Direction,
+  at: Size,
+) -> Hop {
+  require 0 <= position < steps.size and at < files.size
+
+  if merges(files, steps[position], direction, at) { return :lost }
+  next_hop(files, steps, position + 1, direction, files[at].exit(direction))
+}
+
+pub spec fn Route.is_for(self, files: [ShortPaths], steps: [Step], direction: Direction) -> Bool {
   are_first_hops(@first_hops, files, steps, 0, direction)
     and are_next_hops(@next_hops, files, steps, 0, direction)
 }
 
 spec fn are_first_hops(
   hops: Map<[u8], Hop>,
-  files: [File],
+  files: [ShortPaths],
   steps: [Step],
   position: Int,
   direction: Direction,
@@ -163,7 +205,7 @@ spec fn are_first_hops(
 
 spec fn are_next_hops(
   hops: [Hop],
-  files: [File],
+  files: [ShortPaths],
   steps: [Step],
   position: Int,
   direction: Direction,
@@ -172,15 +214,15 @@ spec fn are_next_hops(
 
   hops.size == files.size and every i in position..steps.size {
     steps[i].end <= files.size and every at in steps[i].first..steps[i].end {
-      hops[at] == next_hop(files, steps, i + 1, direction, exit_path(files[at], direction))
+      hops[at] == hop_after(files, steps, i, direction, at)
     }
   }
 }
 
 // No file is in two of the steps.
-spec fn are_apart(files: [File], steps: [Step]) -> Bool {
+spec fn are_apart(files: [ShortPaths], steps: [Step]) -> Bool {
   every i, step in steps {
-    is_step(files, step.first, step.end)
+    step.first <= step.end <= files.size
       and every j in 0..i { steps[j].end <= step.first or step.end <= steps[j].first }
   }
 }

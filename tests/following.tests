@@ -3,24 +3,24 @@
 import unidiff { LineMap }
 import ./helpers { accepted }
 
-fn moving(verb: Str, source: Str, target: Str) -> Text {
+pub fn moving(verb: Str, source: Str, target: Str) -> Text {
   "diff --git a/{source} b/{target}\nsimilarity index 90%\n{verb} from {source}\n{verb} to {target}\n"
 }
 
-fn renaming(source: Str, target: Str) -> Text { moving("rename", source, target) }
+pub fn renaming(source: Str, target: Str) -> Text { moving("rename", source, target) }
 
-const top_hunk = "@@ -0,0 +1 @@\n+top\n"
+pub const top_hunk = "@@ -0,0 +1 @@\n+top\n"
 
 fn adding_top(old_path: Str, new_path: Str) -> Text {
   "--- a/{old_path}\n+++ b/{new_path}\n{top_hunk}"
 }
 
-fn expect_both_ways(lines: LineMap, before: (Str, Int), after: (Str, Int)) {
+pub fn expect_both_ways(lines: LineMap, before: (Str, Int), after: (Str, Int)) {
   expect lines.forward(before.0, before.1) == :place(after.0, after.1)
   expect lines.back(after.0, after.1) == :place(before.0, before.1)
 }
 
-fn expect_unknown(lines: LineMap, path: Str, number: Int) {
+pub fn expect_unknown(lines: LineMap, path: Str, number: Int) {
   expect lines.forward(path, number) == :unknown
   expect lines.back(path, number) == :unknown
 }
