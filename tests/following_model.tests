@@ -2,6 +2,7 @@
 // works from what was drawn, takes every step in turn, and shares no code with the package.
 
 import random
+import unidiff { FolderCount }
 import ./helpers { accepted }
 
 type Kind = modified | renamed | copied | created | deleted
@@ -20,9 +21,7 @@ data Entry {
   lacks_newline: Bool,
 }
 
-const paths: List<Text> = ["x", "y", "z"]
-
-fn draw_entry(edit rng: random.Rng) -> Entry {
+fn draw_entry(edit rng: random.Rng, paths: [Text]) -> Entry {
   kind = Kind.all[rng.below(Kind.all.size)]
   old_path = paths[rng.below(paths.size)]
   pieces = List.filled_by(rng.below(4), _ => draw_piece(edit rng, kind))
@@ -119,10 +118,11 @@ fn Entry.has_old(self, path: Str) -> Bool { @kind != :created and @old_path == p
 fn Entry.has_new(self, path: Str) -> Bool { @kind != :deleted and @new_path == path }
 
 fn Entry.clashes(self, other: Entry) -> Bool {
-  paths.any(path => @has_new(path) and other.has_new(path))
+  (@has_new(other.new_path) and other.has_new(@new_path))
     or (@kind != :copied
       and other.kind != :copied
-      and paths.any(path => @has_old(path) and other.has_old(path)))
+      and @has_old(other.old_path)
+      and other.has_old(@old_path))
 }
 
 // The positions of each step's entries.
@@ -137,21 +137,48 @@ fn steps_of(entries: [Entry]) -> List<List<Int>> {
   steps
 }
 
-fn take_step(entries: [Entry], step: [Int], is_forward: Bool, path: Str, number: Int) -> Answer {
-  as_old = step.first_where(at => entries[at].has_old(path) and entries[at].kind != :copied)
-  as_new = step.first_where(at => entries[at].has_new(path))
-  (followed, other) = if is_forward { (as_old, as_new) } else { (as_new, as_old) }
-  if followed is some(at) { return entries[at].follow(at, is_forward, number) }
-  if other is none { :place(path, number) } else { :unknown }
+// Goes along the path a byte at a time. A folder ends at the last of its slashes.
+fn shortened(path: Str, folders: Int) -> Text {
+  var start = 0, left = folders
+  for at, byte in path.bytes {
+    if left > 0 and byte == '/' and path.get(at + 1) != '/' {
+      start = at + 1
+      left -= 1
+    }
+  }
+
+  path[start..]
 }
 
-fn plain_answer(entries: [Entry], is_forward: Bool, start_path: Str, start_number: Int) -> Answer {
+fn Entry.without(self, folders: Int) -> Entry {
+  Entry { ..self, old_path: shortened(@old_path, folders), new_path: shortened(@new_path, folders) }
+}
+
+fn take_step(entries: [Entry], step: [Int], is_forward: Bool, path: Str, number: Int) -> Answer {
+  as_old = step.filter(at => entries[at].has_old(path) and entries[at].kind != :copied)
+  as_new = step.filter(at => entries[at].has_new(path))
+  (followed, other) = if is_forward { (as_old, as_new) } else { (as_new, as_old) }
+  if followed.is_empty() and other.is_empty() { return :place(path, number) }
+  [own] = followed else return :unknown
+  answer = entries[own].follow(own, is_forward, number)
+  is_merged = step.any(at => at != own and entries[at].has_new(entries[own].new_path))
+  if is_forward and is_merged and answer is :place(_, _) { :unknown } else { answer }
+}
+
+fn plain_answer(
+  entries: [Entry],
+  folders: Int,
+  is_forward: Bool,
+  start_path: Str,
+  start_number: Int,
+) -> Answer {
   if start_number < 1 { return :unknown }
   steps = if is_forward { steps_of(entries) } else { steps_of(entries).reversed() }
+  short_entries = entries.map(entry => entry.without(folders))
   var answer: Answer = :place(start_path, start_number)
   for step in steps {
     :place(path, number) = answer else break
-    answer = take_step(entries, step, is_forward, path, number)
+    answer = take_step(short_entries, step, is_forward, path, number)
   }
 
   answer
@@ -159,31 +186,43 @@ fn plain_answer(entries: [Entry], is_forward: Bool, start_path: Str, start_numbe
 
 const numbers: List<Int> = [-1, 0, 1, 2, 3, 4, 5, 6, 7, 9, 12, 20, Int.max_value() - 1]
 
-test "every answer is the plain version's, and every place leads back" (seed: u64) {
-  var rng = random.new(seed)
-  for _ in 0..10 {
-    entries = List.filled_by(1 + rng.below(6), _ => draw_entry(edit rng))
-    text = entries.map(entry => entry.text()).join("")
-    patch = accepted(text)
-    lines = patch.line_map()
-    for path in paths {
-      for number in numbers {
-        for is_forward in [true, false] {
-          found = if is_forward { lines.forward(path, number) } else { lines.back(path, number) }
-          answer: Answer = match found {
-            :place(far_path, far_number) => :place(far_path.utf8_lossy(), far_number)
-            :gone(file, at) => :gone(file, at)
-            :unknown => :unknown
-          }
-
-          question = (text, is_forward, path, number)
-          expect (question, answer) == (question, plain_answer(entries, is_forward, path, number))
+// Draws a patch that names some of the paths, and asks about each of them, whole and shortened.
+fn check_drawn_patch(edit rng: random.Rng, paths: [Text], folders: FolderCount) {
+  entries = List.filled_by(1 + rng.below(6), _ => draw_entry(edit rng, paths))
+  text = entries.map(entry => entry.text()).join("")
+  patch = accepted(text)
+  lines = patch.line_map(folders)
+  for path in Set.of(paths.flat_map(whole => [whole, shortened(whole, folders)])) {
+    for number in numbers {
+      for is_forward in [true, false] {
+        found = if is_forward { lines.forward(path, number) } else { lines.back(path, number) }
+        answer: Answer = match found {
+          :place(far_path, far_number) => :place(far_path.utf8_lossy(), far_number)
+          :gone(file, at) => :gone(file, at)
+          :unknown => :unknown
         }
 
-        if lines.forward(path, number) is :place(new_path, new_number) {
-          expect (text, lines.back(new_path, new_number)) == (text, :place(path, number))
-        }
+        question = (text, folders, is_forward, path, number)
+        expect (question, answer)
+          == (question, plain_answer(entries, folders, is_forward, path, number))
+      }
+
+      if lines.forward(path, number) is :place(new_path, new_number) {
+        expect (text, lines.back(new_path, new_number)) == (text, :place(path, number))
       }
     }
+  }
+}
+
+test "every answer is the plain version's, and every place leads back" (seed: u64) {
+  var rng = random.new(seed)
+  for _ in 0..10 { check_drawn_patch(edit rng, ["x", "y", "z"], 0) }
+}
+
+test "that holds with folders dropped, which can give several files one path" (seed: u64) {
+  var rng = random.new(seed)
+  counts: List<FolderCount> = [0, 1, 1, 2, Int.max_value()]
+  for folders in counts {
+    check_drawn_patch(edit rng, ["x", "p/x", "q//x", "p/y", "q/y", "p/q/x"], folders)
   }
 }
