@@ -1,8 +1,9 @@
-// Follows lines through the patch that its argument names. Each line of standard input is a
-// question, such as "forward 8 schema.sql" or "back 1 README.txt".
+// Follows lines through the patch that its first argument names. A second says how many leading
+// folders to drop from the patch's paths. Each line of standard input is a question, such as
+// "forward 8 schema.sql" or "back 1 README.txt".
 
 import io
-import unidiff { Destination, LineMap }
+import unidiff { Destination, FolderCount, LineMap }
 
 fn ask(lines: LineMap, question: [u8]) -> Destination? {
   (direction, rest) = question.cut(' ')
@@ -21,15 +22,24 @@ fn describe(destination: Destination) -> Text {
   }
 }
 
+// The patch's name, and how many folders to drop.
+fn read_arguments() -> (Path, FolderCount)? {
+  match Env.args() {
+    [name] => ("{name}", 0)
+    [name, count] => ("{name}", try FolderCount.of(try count.to_int()))
+    else => none
+  }
+}
+
 fn main() -> u8 {
-  [name] = Env.args() else {
-    Log.line("usage: follow PATCH < QUESTIONS")
+  (name, folders) = read_arguments() else {
+    Log.line("usage: follow PATCH [FOLDERS] < QUESTIONS")
     return 2
   }
 
-  text = io.read("{name}")
+  text = io.read(name)
   patch = unidiff.parse(text)
-  lines = patch.line_map()
+  lines = patch.line_map(drop_folders: folders)
   questions = io.read_stdin()
   for question in questions.split('\n') {
     if question.is_empty() { continue }

@@ -182,14 +182,14 @@ def places(tree):
 
 
 # Each line of the first tree is at its place in the last, or is gone as the line that it last was.
-def check_journeys(follow, log, direction, trees):
+def check_journeys(follow, log, direction, trees, folders=0):
     questions, answers = "", ""
     history = [places(tree) for tree in trees]
     for line, (number, name) in history[0].items():
         questions += f"{direction} {number} {name}\n"
         number, name = [found[line] for found in history if line in found][-1]
         answers += f"line {number} of {name}\n" if line in history[-1] else f"gone as line {number}\n"
-    found = subprocess.check_output([follow, log], input=questions.encode()).decode()
+    found = subprocess.check_output([follow, log, str(folders)], input=questions.encode()).decode()
     assert re.sub(r" of files\[\d+\]", "", found) == answers, direction
 
 
@@ -206,8 +206,8 @@ def check_following(follow, folder, rng):
         check_journeys(follow, log, "back", trees[::-1])
 
 
-def diff(folder, options):
-    command = ["diff", *options.split(), "a", "b"]
+def diff(folder, options, names=("a", "b")):
+    command = ["diff", *options.split(), *names]
     return subprocess.run(command, cwd=folder, env=ENV, stdout=subprocess.PIPE).stdout
 
 
@@ -221,6 +221,57 @@ def check_diff(demo, folder, before, after):
             assert found.get(name, "") == after.get(name, ""), (options, name)
     for options in "-ruNw", "-rNb -U1", "-ruNZ":
         check_but_for_whitespace(demo, diff(folder, options), before, after)
+
+
+# diff knows no renames, so a file that takes a new name gets new lines, even if it had that name once.
+def without_renames(trees):
+    since = {}
+    for version, tree in enumerate(trees):
+        since = {name: since.get(name, version) for name in tree}
+        yield {name: [f"{since[name]} {line}" for line in lines] for name, lines in tree.items()}
+
+
+def check_following_folders(follow, folder, rng):
+    trees = list(without_renames(random_history(rng)))
+    log, series = folder / "log", b""
+    for before, after in zip(trees, trees[1:]):
+        write_tree(folder / "old", {name: "".join(lines) for name, lines in before.items()})
+        write_tree(folder / "new", {name: "".join(lines) for name, lines in after.items()})
+        series += diff(folder, "-ruN", ("old", "new"))
+    absolute = diff(folder, "-ruN", (folder / "old", folder / "new"))
+    for patch, versions, folders in [
+        (diff(folder, "-ruN", ("old", "new")), trees[-2:], 1),
+        (diff(folder, "-rN -U0", ("./old/", "./new//")), trees[-2:], 2),
+        (absolute, trees[-2:], len(folder.parts) + 1),
+        (series, trees, 1),
+    ]:
+        log.write_bytes(patch)
+        check_journeys(follow, log, "forward", versions, folders)
+        check_journeys(follow, log, "back", versions[::-1], folders)
+
+
+# Here lines repeat and look like a patch's own, and files may be empty or lack their last newline.
+# Those lines that diff doesn't remove have to go, in order, to those that it doesn't add.
+def check_kept_lines(follow, folder, before, after):
+    write_tree(folder / "old", before)
+    write_tree(folder / "new", after)
+    log = folder / "log"
+    log.write_bytes(diff(folder, "-ruN", ("old", "new")))
+    questions, answers = "", ""
+    for name in before:
+        old_lines, new_lines = lines_of(before[name]), lines_of(after.get(name, ""))
+        formats = "-N --horizon-lines=3 --old-line-format=- --new-line-format=+ --unchanged-line-format=="
+        marks = diff(folder, formats, (f"old/{name}", f"new/{name}")).decode()
+        old_number = new_number = 0
+        for mark in marks:
+            old_number += mark != "+"
+            new_number += mark != "-"
+            if mark == "=":
+                assert old_lines[old_number - 1] == new_lines[new_number - 1]
+                questions += f"forward {old_number} {name}\n"
+                answers += f"line {new_number} of {name}\n"
+        assert (old_number, new_number) == (len(old_lines), len(new_lines))
+    assert subprocess.check_output([follow, log, "1"], input=questions.encode()).decode() == answers
 
 
 # diff -N dates a missing file at the epoch, but this one is real.
@@ -248,8 +299,12 @@ def main(rounds):
             folder.mkdir()
             check_line_history(demo, folder, random.Random(seed))
             shutil.rmtree(folder)
+            for check in check_following, check_following_folders:
+                folder.mkdir()
+                check(follow, folder, random.Random(seed))
+                shutil.rmtree(folder)
             folder.mkdir()
-            check_following(follow, folder, random.Random(seed))
+            check_kept_lines(follow, folder, *random_trees(random.Random(seed)))
             shutil.rmtree(folder)
 
 
