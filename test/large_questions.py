@@ -53,14 +53,28 @@ def cases():
     ]
 
 
+# These also have a count of folders to drop.
+def cases_with_folders():
+    top = lambda old, new: f"--- {old}\n+++ {new}\n@@ -0,0 +1 @@\n+top\n"
+    moves_down = lambda n: both_ways(f"f{n}", 1, f"f{n}", 2)
+    yield "two folders", "".join(top(f"old/f{n}", f"new/f{n}") for n in NUMBERS), moves_down, 1
+    unknown = lambda n: [(f"forward {n} f", "unknown"), (f"back {n} f", "unknown")]
+    yield "one path for all files", "".join(top(f"{n}/f", f"{n}/f") for n in NUMBERS), unknown, 1
+    merging = "".join(moving("rename", f"old/f{n}", f"{n}/f") for n in NUMBERS)
+    yield "one new path for all files", merging, lambda n: [(f"forward 1 f{n}", "unknown")] * 2, 1
+    deep = top("old/" * MANY + "f", "new" + "/" * MANY + "f")
+    for folders in MANY, 2**63 - 1:
+        yield f"a count of {folders}", deep, lambda n: both_ways("f", n, "f", n + 1), folders
+
+
 with tempfile.TemporaryDirectory() as scratch:
     demo, saved = Path(scratch, "follow"), Path(scratch, "patch")
     subprocess.run(["stet", "build", "demo/follow.stet", "-o", demo], check=True)
-    for title, patch, pairs_for in cases():
+    for title, patch, pairs_for, folders in [*((*case, 0) for case in cases()), *cases_with_folders()]:
         saved.write_text(patch)
         pairs = [pair for n in NUMBERS for pair in pairs_for(n)]
         questions, answers = ("".join(f"{line}\n" for line in lines) * ROUNDS for lines in zip(*pairs))
         start = time.monotonic()
-        found = subprocess.check_output([demo, saved], input=questions, text=True, timeout=30)
+        found = subprocess.check_output([demo, saved, str(folders)], input=questions, text=True, timeout=30)
         print(f"{title}: {len(pairs) * ROUNDS} questions in {time.monotonic() - start:.2f} s")
         assert found == answers, title
