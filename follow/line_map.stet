@@ -43,8 +43,8 @@ pub fn map_lines(files: [File], folders: FolderCount) -> LineMap {
     folders: proof_only(folders),
     steps: proof_only(steps),
     numberings: files.map(file => Numbering(file)),
-    forward_route: Route(paths, steps, :forward),
-    back_route: Route(paths, steps.reversed(), :back),
+    forward_route: Route(paths, steps, :forward, may_share: folders > 0),
+    back_route: Route(paths, steps.reversed(), :back, may_share: folders > 0),
     paths,
   }
 }

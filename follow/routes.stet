@@ -21,9 +21,16 @@ pub type Route {
   pub readonly next_hops: List<Hop>,
 }
 
-// The steps are in the order that a line takes them.
-pub fn Route.new(files: [ShortPaths], steps: [Step], direction: Direction) -> Route {
+// The steps are in the order that a line takes them. Whole paths are never shared, so may_share
+// saves looking for those that are.
+pub fn Route.new(
+  files: [ShortPaths],
+  steps: [Step],
+  direction: Direction,
+  may_share: Bool,
+) -> Route {
   proved require are_apart(files, steps)
+  proved require may_share or every step in steps { shares_nothing(files, step) }
   claim result.is_for(files, steps, direction)
 
   var first_hops = Map<[u8], Hop>(), next_hops = List.filled(files.size, Hop.stays)
@@ -31,7 +38,9 @@ pub fn Route.new(files: [ShortPaths], steps: [Step], direction: Direction) -> Ro
     invariant are_first_hops(first_hops, files, steps, position, direction)
 
     // Lines that went forward to a shared path couldn't come back.
-    merged: Set<[u8]> = if direction == :forward { shared_paths(files, step, :back) } else { Set() }
+    may_merge = may_share and direction == :forward
+    merged: Set<[u8]> = if may_merge { shared_paths(files, step, :back) } else { Set() }
+    shared: Set<[u8]> = if may_share { shared_paths(files, step, direction) } else { Set() }
 
     // So far, first_hops only covers the steps after this one.
     for at in step.first..step.end {
@@ -44,17 +53,24 @@ pub fn Route.new(files: [ShortPaths], steps: [Step], direction: Direction) -> Ro
       next_hops[at] = if merged.has(path) { :lost } else { first_hops.get(path) else :stays }
     }
 
-    put_first(edit first_hops, files, step, direction)
+    put_first(edit first_hops, files, step, direction, shared)
   }
 
   Route { first_hops, next_hops }
 }
 
 // Puts a step ahead of those that the hops already cover.
-fn put_first(edit hops: Map<[u8], Hop>, files: [ShortPaths], step: Step, direction: Direction) {
+fn put_first(
+  edit hops: Map<[u8], Hop>,
+  files: [ShortPaths],
+  step: Step,
+  direction: Direction,
+  shared: Set<[u8]>,
+) {
   from files
 
   proved require step.first <= step.end <= files.size
+  proved require every path: [u8] { shared.has(path) == is_shared(files, step, direction, path) }
   claim every path: [u8] {
     hop = step_hop(files, step, direction, path)
     hops.get(path) == if hop is :stays { (old hops).get(path) } else { some(hop) }
@@ -70,7 +86,6 @@ fn put_first(edit hops: Map<[u8], Hop>, files: [ShortPaths], step: Step, directi
   }
 
   spec marked = hops
-  shared = shared_paths(files, step, direction)
   for at in step.first..step.end {
     invariant every i in step.first..at {
       if files[i].entry(direction) is some(path) {
@@ -127,6 +142,12 @@ pub spec fn is_shared(files: [ShortPaths], step: Step, direction: Direction, pat
   step.end <= files.size and any at in step.first..step.end {
     files[at].entry(direction) == path
       and any earlier in step.first..at { files[earlier].entry(direction) == path }
+  }
+}
+
+pub spec fn shares_nothing(files: [ShortPaths], step: Step) -> Bool {
+  every path: [u8] {
+    not is_shared(files, step, :forward, path) and not is_shared(files, step, :back, path)
   }
 }
 
