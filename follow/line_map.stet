@@ -3,8 +3,8 @@
 import ../reader/files { File }
 import ./numbering { Direction, Numbering, carries, drops }
 import ./paths { FolderCount, ShortPaths }
-import ./routes { Hop, Route, is_shared, merges, next_hop, next_step, step_hop }
-import ./steps { Step, are_steps, is_step, split_into_steps }
+import ./routes { Hop, Route, is_shared, merges, next_hop, next_step, shares_nothing, step_hop }
+import ./steps { Step, are_steps, entry_path, is_step, split_into_steps }
 
 // Where a line ends up.
 pub type Destination =
@@ -74,21 +74,24 @@ fn LineMap.follow(self, direction: Direction, start_path: [u8], start_number: In
 
   spec steps = steps_in_order(self, direction)
   spec var position = 0
+  spec var is_merged = false
   route = if direction == :forward { @forward_route } else { @back_route }
   var path = start_path, number = start_number, hop = route.first_hop(start_path)
   while hop is :through(file) {
-    invariant hop is :lost or hop == next_hop(@paths, steps, position, direction, path)
-    invariant journey(self, direction, start_path, start_number)
-      == if hop is :lost {
-        Destination.unknown
-      } else {
-        after_steps(self, steps, position, direction, :place(path, number))
-      }
+    invariant hop
+      == if is_merged { Hop.lost } else { next_hop(@paths, steps, position, direction, path) }
+    invariant if is_merged {
+      journey(self, direction, start_path, start_number) == :unknown
+    }
 
+    invariant is_merged
+      or after_steps(self, steps, position, direction, :place(path, number))
+        == journey(self, direction, start_path, start_number)
     decreases steps.size - position
 
     proof other_steps_change_nothing(self, steps, position, direction, path, number)
     spec position = next_step(@paths, steps, position, direction, path) + 1
+    spec is_merged = merges(@paths, steps[position - 1], direction, file)
     match @numberings[file].follow(direction, number) {
       :kept(far_number) => number = far_number
       :gone => return :gone(file, number)
@@ -159,6 +162,19 @@ spec fn after_step(
       :unknown => :unknown
     }
   }
+}
+
+// With no folder dropped, lines follow the paths as they were read, and none of those is shared.
+pub proof fn whole_paths_are_followed(lines: LineMap, direction: Direction) {
+  require dropped_folders(lines) == 0
+
+  claim every at, file in lines.files {
+    far_path = if direction == :forward { file.new_path() } else { file.old_path() }
+    lines.paths[at].entry(direction) == entry_path(file, direction)
+      and (far_path is none or far_path == lines.paths[at].exit(direction))
+  }
+
+  claim every step in steps_in_order(lines, direction) { shares_nothing(lines.paths, step) }
 }
 
 // A line can skip to the next step that names its path.

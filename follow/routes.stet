@@ -112,6 +112,14 @@ fn shared_paths(files: [ShortPaths], step: Step, direction: Direction) -> Set<[u
 
   var seen = Set<[u8]>(), shared = Set<[u8]>()
   for at in step.first..step.end {
+    invariant every path: [u8] {
+      seen.has(path) == any i in step.first..at { files[i].entry(direction) == path }
+    }
+
+    invariant every path: [u8] {
+      shared.has(path) == is_shared(files, Step { first: step.first, end: at }, direction, path)
+    }
+
     if files[at].entry(direction) is some(path) and not seen.add(path) { shared.add(path) }
   }
 
