@@ -236,21 +236,7 @@ proof fn step_is_undone(lines: LineMap, step: Step, start: Destination) {
       and end is :place(far_path, far_number)
       and step_hop(lines.paths, step, :forward, path) is :through(file) {
     prove carries(lines.files[file], :back, far_number, number)
-    hop_is_through(lines.paths, step, :back, file, far_path)
   }
-}
-
-proof fn hop_is_through(
-  files: [ShortPaths],
-  step: Step,
-  direction: Direction,
-  file: Size,
-  path: [u8],
-) {
-  require step.first <= file < step.end <= files.size and files[file].entry(direction) == path
-
-  claim step_hop(files, step, direction, path)
-    == if is_shared(files, step, direction, path) { Hop.lost } else { :through(file) }
 }
 
 // No later step gives a place to a line whose file drops it, or is binary.
@@ -280,8 +266,6 @@ pub proof fn file_decides(
   }
 
   claim if followed.is_binary { end is not :place(_, _) }
-
-  hop_is_through(lines.paths, steps[position], direction, file, path)
 }
 
 // A line takes the first few steps, and then the rest from wherever those left it.

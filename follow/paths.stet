@@ -59,8 +59,6 @@ pub fn without_folders(path: [u8], count: FolderCount) -> [u8] {
 
   var rest = path
   for dropped in 0..count {
-    invariant rest.size <= path.size and rest == path[path.size - rest.size..]
-    invariant rest.size == path.size or ends_folder(path, path.size - rest.size)
     invariant folders_before(path, path.size - rest.size) == dropped
 
     slash = rest.find('/') else break
