@@ -88,13 +88,44 @@ Given demo/sample.patch, it prints:
 | `:gone(file, number)` | `patch.files[file]` removes the line or, going back, adds it, and has it at that number. Its commit's message is the nearest `commentary` at or before that file |
 | `:unknown` | The patch doesn't say, or there can be no such line |
 
-Paths are as the reader reports them, and a line whose path the patch doesn't name stays put. A patch
-is taken as a series of steps, such as commits, and a step's files all change at once. NOTES.md has
-the rules, and demo/follow.stet answers questions from standard input.
+Paths are as the reader reports them, unless you drop folders, and a line whose path the patch doesn't
+name stays put. A patch is taken as a series of steps, such as commits, and a step's files all change
+at once. NOTES.md has the rules, and demo/follow.stet answers questions from standard input.
 
 Preparing takes time in proportion to the patch, so do it once. A question then costs one lookup of
 its path, and a binary search in each step that names the line's file. A million questions on a patch
 of 100,000 files, hunks or lines take about half a second.
+
+### Dropping leading folders
+`diff -ruN old new` calls a file `old/src/menu.txt` and `new/src/menu.txt`. To follow its lines as
+`src/menu.txt`, say how many leading folders to drop from the patch's paths:
+
+```stet
+import io
+import patches/unidiff
+
+fn main() {
+  text = io.read_stdin()
+  patch = unidiff.parse(text)
+  lines = patch.line_map(drop_folders: 1)
+  if lines.forward("src/menu.txt", 2) is :place(path, number) {
+    Console.print("src/menu.txt:2 is now {path.utf8_lossy()}:{number}")
+  }
+}
+```
+
+Given demo/folders.patch, it prints:
+
+    src/menu.txt:2 is now src/menu.txt:3
+
+- The count is a `FolderCount`, which is any Int from 0 up, and is 0 by default. Check one that comes
+  from outside with `unidiff.FolderCount.of(number)`. It makes no question slower.
+- **`patch -p` counts `a/` and `b/`, and this doesn't,** since the reader has already taken them off.
+  So where `patch` needs `-p1`, use 0 for `git diff` or `diff -ruN a b`, and 1 for `diff -ruN old new`.
+- A folder is everything through the first run of slashes, so with 1, `./f`, `/f` and `new//f` all
+  become `f`. A path with too few folders loses all that it has.
+- Answers give the shortened paths. The path in a question is never shortened, and the patch's `files`
+  keep their whole paths.
 
 ## Limits
 - If the counts of a file's last hunk stop just before an empty line, the rest of that hunk is taken
@@ -106,6 +137,10 @@ of 100,000 files, hunks or lines take about half a second.
   field, such as "index the orders" or "Binary files are skipped", is read as that field or refused.
 - A prefix can't always be told from a folder, so the reader doesn't vouch for what another tool will
   do with a forged patch.
+- A header that git could have written is read, even if two joined diffs have the same bytes. That can
+  hide a file's deletion or creation. `git diff -D` writes no hunks when it deletes the file `x b/x`,
+  so with a plain diff that deletes `x` straight after it, only `x` is reported. It takes a path that
+  has a space and repeats the other file's name, and an empty line between the diffs prevents it.
 
 When you follow a line:
 - Joined diffs need a line between them, and an empty one will do. Without it, the second one's first
@@ -115,7 +150,11 @@ When you follow a line:
 - Changes that a patch leaves out can't always be noticed. Missing hunks only show if they change the
   length of a stretch above another hunk. A file that's left out seems unchanged, and so does a binary
   one in plain diff's output.
-- A patch seldom says how long a file is, so a number past its end usually gets an answer too.
+- A patch seldom says how long a file is, so a number past its end usually gets an answer too. In a
+  deleted file it's gone, and going back so is one in a created file.
+- Dropping too many folders can give different files one path, as 1 does to `x/f` and `y/f`. In one
+  step, their lines are then unknown, and so are lines that would go forward to such a path. In
+  different steps they're taken for one file, with no warning, and `diff -r` gives each file a step.
 
 ## What's proved
 For every patch that `parse` accepts:
@@ -138,7 +177,7 @@ For every patch that `parse` accepts:
 - **A line with no newline** is in its file's last hunk, and is that hunk's last old line or its last
   new one.
 
-For every line that's followed through such a patch:
+For every line that's followed through such a patch, with any count of folders to drop:
 - **If it goes forward to a place, it comes back from there to where it began,** so no two lines land
   on one place.
 - **It's never given a place by a step that removes it** or, going back, adds it, nor by any step
@@ -146,6 +185,8 @@ For every line that's followed through such a patch:
 - **The answer is the one that NOTES.md's rules give,** for the files, paths and hunks that were read.
   That covers where each step ends, which file the line follows there, and where that file takes it.
   So a line is only unknown if those rules say so.
+- **A path loses just that many folders,** or all that it has. With a count of 0, lines follow the
+  paths as they were read, and the rules for files that share a path never apply.
 
 For every input, `parse`, `added_lines()`, `removed_lines()`, `line_map()`, `forward` and `back` never
 panic, and always end. That doesn't cover running out of memory.
@@ -168,6 +209,7 @@ in reader/, in follow/, and in proved.stet. reader/landmarks.stet defines what's
   copy is reported under its own path or refused.
 - Reporting a line that's left over after a hunk's counts, and telling it from prose.
 - That the steps are a real history's commits, so that a line which is followed reaches its own text.
+- That with a count of 1, each line that `diff -ruN old new` keeps reaches that line in the new folder.
 - That a large patch doesn't take quadratic time, and that questions about one are quick.
 
 The tests include generated diffs and paths, a plain reader that has to agree on about 110,000 short

@@ -6,9 +6,9 @@ import tempfile
 import textwrap
 from pathlib import Path
 
-EXAMPLE = r"```stet\n(.*?)```\n\nGiven demo/sample.patch, it prints:\n\n(.*?\n)\n"
+EXAMPLE = r"```stet\n(.*?)```\n\nGiven (demo/\w+\.patch), it prints:\n\n(.*?\n)\n"
 
-readme, sample = Path("README.md").read_text(), Path("demo/sample.patch").read_text()
+readme = Path("README.md").read_text()
 examples = re.findall(EXAMPLE, readme, re.S)
 assert len(examples) == readme.count("```stet") > 0
 
@@ -16,8 +16,8 @@ with tempfile.TemporaryDirectory() as scratch:
     program = Path(scratch, "program")
     subprocess.run(["stet", "new", program, "tool", "empty"], check=True)
     subprocess.run(["stet", "add", Path.cwd(), "patches/unidiff"], cwd=program, check=True)
-    for source, printed in examples:
+    for source, sample, printed in examples:
         (program / "src/main.stet").write_text(source)
         subprocess.run(["stet", "build", "src/main.stet", "--dev", "-o", "tmp/main"], cwd=program, check=True)
-        found = subprocess.check_output([program / "tmp/main"], input=sample, text=True)
+        found = subprocess.check_output([program / "tmp/main"], input=Path(sample).read_text(), text=True)
         assert found == textwrap.dedent(printed), found
