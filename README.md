@@ -162,13 +162,13 @@ For every patch that `parse` accepts:
   those are what the patch says. Each is one whole line of the patch.
 - **A hunk is what its header declares.** Its ranges are the decimal numbers in its `@@` line. It has
   exactly that many old and new lines, numbered one by one from those starts.
-- **No hunk is lost.** The patch has as many hunks as the text has lines that begin with `@@ -`, so
-  none is hidden in commentary, in a header or in another hunk.
+- **No hunk's header is missed.** The patch has as many hunks as the text has lines that begin with
+  `@@ -`, so none is hidden in commentary, in a file's header or in another hunk.
 - **No git file is lost,** even if it has no hunks. The patch has as many files with a `diff --git`
   header as the text has such lines that are followed by one of git's fields, or by `---` and `+++`.
   Every other file begins with `---`, and has a hunk.
-- **No line is reported twice.** A file's hunks are in order and don't overlap, and its old and new
-  line numbers only rise.
+- **No `File` reports a line twice.** Its hunks are in order and don't overlap, and its old and new
+  line numbers only rise. A path that appears twice is two files, which aren't compared.
 - **A file that's reported as created has only added lines,** and a deleted one only removed lines.
   They're numbered from 1 with no gap, except in a created file whose header begins with `diff --git`
   and has no `new file mode` line, since `git log -L` gives such a file in part.
@@ -180,23 +180,26 @@ For every patch that `parse` accepts:
 For every line that's followed through such a patch, with any count of folders to drop:
 - **If it goes forward to a place, it comes back from there to where it began,** so no two lines land
   on one place.
-- **It's never given a place by a step that removes it** or, going back, adds it, nor by any step
-  after that one.
-- **The answer is the one that NOTES.md's rules give,** for the files, paths and hunks that were read.
-  That covers where each step ends, which file the line follows there, and where that file takes it.
-  So a line is only unknown if those rules say so.
+- **Once a step removes it, it gets no place.** Going back, the same holds once a step adds it.
+- **The answer is the one that NOTES.md's rules give.** That covers where each step ends, which file
+  the line follows there, and where that file takes it. So a line is only unknown if those rules say so.
 - **A path loses just that many folders,** or all that it has. With a count of 0, lines follow the
-  paths as they were read, and the rules for files that share a path never apply.
+  paths as they were read.
 
 For every input, `parse`, `added_lines()`, `removed_lines()`, `line_map()`, `forward` and `back` never
 panic, and always end. That doesn't cover running out of memory.
 
 ### Where the proofs stop
 - They don't say which texts are accepted, so a `parse` that refused everything would meet them.
-  Three of its steps are proved not to refuse what's valid: reading a hunk's header, reading a line
+  Three parts of it are proved not to refuse what's valid: reading a hunk's header, reading a line
   that has a mark, and comparing two hunks' order.
-- The reader never sees the files themselves. Unless a file has to be given whole, its line numbers
-  are only as true as its hunks' headers.
+- The reader never sees the files themselves, so line numbers are only as true as the hunks' headers.
+  Wrong counts aren't always noticed. If they're too small, a hunk's last lines can be taken for prose.
+  If they're too large, the next `---` and `+++` lines of a plain diff can be taken for content, and
+  that file's hunks are then reported under the file before it.
+- Following a line is proved for the paths and steps as they were read, and reading paths is only
+  tested. A line can get a wrong place, even a removed line, if a path keeps part of its prefix, if a
+  message quotes a diff, or if there's commentary between two files of one commit.
 - A diff that doesn't start in the first column is commentary, and isn't counted as lost.
 
 The claims are on `parse` in unidiff.stet, on the types `File`, `Hunk` and `Line` and their functions
