@@ -71,3 +71,84 @@ but the last two come with no warning.
 
 NOTES.md's open question was tried too. `v1/f` to `v2/f` with `v2/f` to `v3/f` straight after it, as
 two runs of `diff -u` write them, gives unknown with a count of 1, and not a wrong place.
+
+## 2027-01-07, second review, at 38276c5
+Two more bugs were found, both in reading headers that git writes. The code is as it was for the review
+above, so its bug is still open.
+
+### What was tried
+It used the two demos, and a scratch program that adds the package and prints modes, headings and kept
+lines, with git 2.39 and GNU diff 3.8.
+- 7,600 diffs and logs of random histories with swapped, copied and rewritten files and symbolic links,
+  under `-M`, `-C`, `-B`, `-D` and `-R`. Every line was followed both ways, and each that got a place
+  reached its own text. In the 4,000 diffs, modes, headings and lines agreed with the files.
+- 32,000 runs of `diff` and `git diff` with mixed options that ignore whitespace or lines, on files with
+  and without a last newline. One `diff -B -I` was refused, for hunks that really overlap.
+- About 36,000 git diffs of one file under 13 pairs of prefixes, with and without a submodule's folder.
+  Paths were right under eight. Four more, of two folders or with one empty, were only checked for
+  refusals, which gave item 7 below. With `/` as the prefix, git's own headers are wrong.
+- Merges, conflicts in progress, `-z`, `--word-diff`, `log -L` with odd names, SHA-256, a series with
+  CR LF, pasted patches, and series that mix styles.
+- 28 inputs of up to 17 MB that were built to be slow, such as names that nearly match. None took 1 s.
+
+### Bug 1: `git show --remerge-diff` loses a binary file, and reports other files twice
+Commit `x` and `f`, which have some dozens of lines, a short `d` and a binary `pic`. On two branches,
+change one line of `x`, one of `f` and all of `pic` in different ways. Change `d` on one and delete it
+on the other. Merge them, and settle it by taking one side of each file, deleting `d` and renaming `x`
+to `y`. Then read `git show --remerge-diff`, an ordinary two-way diff with headers such as:
+
+    diff --git a/pic b/pic
+    remerge warning: Cannot merge binary files: pic (afa46bd (c) vs. 287719c (c))
+    remerge CONFLICT (content): Merge conflict in pic
+    index fbdb77c..28eacf2 100644
+    Binary files a/pic and b/pic differ
+
+| | Right, and what it gives without the `remerge` lines | What the program gives, with no error |
+|-|-|-|
+| `pic` | modified, and binary | no file at all |
+| `d` | deleted | deleted twice, first with no hunks |
+| `x` | renamed to `y`, with a hunk | renamed with no hunks, and then modified from `x` to `y` |
+| `f` | modified, with mode 100644 | modified, with no modes |
+| Forward, `pic` 1 | unknown | `pic` 1 |
+| Forward, `x` 1 | `y` 1 | unknown |
+| Back, `y` 1 | `x` 1 | unknown |
+
+Rule 6 says that a git file with no hunks is never passed off as commentary, and `pic` is. A review
+tool would hide just the file that the merge's author chose by hand. A file whose mode changes is
+reported twice too. Refusing the patch would at least warn, as it does for a combined diff. The claim
+that no git file is lost still holds, since it doesn't count this header. `git apply --numstat` misreads
+it in the same way.
+
+### Bug 2: `git log -L` of a file whose name ends in a time is reported under another path
+Commit the numbers 1 to 5 as `run 2026-05-01 10:00:00 +0200`, change line 2 in a second commit, and
+read `git log -L2,2:'run 2026-05-01 10:00:00 +0200'`. Git writes no tab after the name there.
+
+The file should be modified and created under its own path, by rule 8, as it is with `git log -p`. The
+program reports both as `run`, with no error. With `-1`, the file's removed line 2 is said to stay put,
+and isn't gone. A name with a tab in it is cut at the tab in the same way. Such names are rare.
+
+### For the owner to decide
+These follow the written rules, or lie in a gap that's already named, and aren't in the list above. All
+but the last two come with no warning.
+
+1. **With `-z`, a commit's first git header can be missed,** since it follows a NUL and so isn't in the
+   first column. Tools often ask for that, as in `git diff --raw -z -p`, `--numstat -z -p` or
+   `git log --oneline -z -p`. A pure rename there is lost. An edited copy of `m` becomes a modified
+   file, so `m` 5 goes to `copy` 6, though `m` is unchanged.
+2. **No count suits a series that mixes styles,** as a folder of quilt patches may. Join
+   `diff -ruN pkg.orig pkg` and `diff -ruN a b`, each of which adds a top line to `src/f`. `patch -p1`
+   takes line 5 to 7, but a count of 0 or 1 gives 6, and 2 gives 5. Nor does one suit folders of
+   different depths, as in `diff -ruN ../pkg.orig .`, or git's prefixes when only one is empty.
+3. **A pasted git patch gives a name with a space some more at its end.** Once tabs are spaces,
+   `--- a/my notes` is read with two spaces after it, and the lines of `my notes` stay put.
+   `git apply` and `patch` can't find the file either, but they say so.
+4. **`git diff --word-diff` is accepted if each line of its hunks is indented** and the counts are
+   equal. Every line is then kept, so the file has no added or removed lines.
+5. **A merge's combined diff isn't refused if it only has binary files.** It has no `@@@`, so it's
+   accepted as having no files.
+6. **An empty new file with `---` and `+++` lines and no hunk makes the whole patch be refused.**
+   `git apply` accepts that header. It was written by hand here, and git itself wasn't seen to write it.
+7. **So does a file that has no hunks and a space in its name, under prefixes of two folders.** With
+   `v1/old/` and `v2/new/`, `chmod +x 'my run.sh'` gives "the file's name can't be read", though
+   `git apply -p2` reads it. It can happen with one empty prefix too. That's a bug if rule 9 is meant
+   to cover names that are hard to split.
