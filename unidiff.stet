@@ -16,10 +16,10 @@ import ./follow/paths
 import ./reader/commentary { read_commentary }
 import ./reader/cursor { Cursor }
 import ./reader/errors
-import ./reader/files { file_bytes, is_from_git, read_file, write_file }
+import ./reader/files { commentaries_hide_nothing, file_bytes, is_from_git, read_file, write_file }
 import ./reader/headers
 import ./reader/hunks
-import ./reader/landmarks { count_before, is_between_lines }
+import ./reader/landmarks { count_before, hides_nothing, is_between_lines }
 import ./reader/ranges
 
 pub type File = files.File
@@ -55,6 +55,13 @@ pub fn parse(text: [u8]) -> Patch fails Error {
     result.files.count(is_from_git) == count_before(text, :git_file, text.size)
   }
 
+  // Nor is one that's colored, or in a text that's marked as UTF-16.
+  claim if succeeds {
+    commentaries_hide_nothing(text, result.files)
+      and hides_nothing(text, text.size - result.trailer.size, text.size)
+  }
+
+  claim if succeeds { text.be16(0) is not some(0xfffe | 0xfeff) }
   claim never panics
   claim terminates
 
@@ -63,6 +70,7 @@ pub fn parse(text: [u8]) -> Patch fails Error {
     invariant input.text == text and found.flat_map(file_bytes) == text[..input.at]
     invariant found.sum(file => file.hunks.size) == count_before(text, :hunk, input.at)
     invariant found.count(is_from_git) == count_before(text, :git_file, input.at)
+    invariant commentaries_hide_nothing(text, found)
     decreases text.size - input.at
 
     commentary = read_commentary(edit input)

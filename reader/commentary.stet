@@ -5,7 +5,7 @@ import ./cursor { Cursor }
 import ./errors { Error }
 import ./headers { starts_file }
 import ./hunks { no_newline_mark, starts_combined_hunk }
-import ./landmarks { has_passed, is_between_lines, is_first_column, pass_line }
+import ./landmarks { has_passed, hides_nothing, is_between_lines, is_first_column, pass_line }
 
 const byte_order_mark = "\u{feff}"
 
@@ -14,6 +14,7 @@ pub fn read_commentary(edit input: Cursor) -> [u8] fails Error {
   proved require is_between_lines(input)
   claim if succeeds { input.has_read(old input, result) }
   claim if succeeds { has_passed(input, old input, git_files: 0, hunks: 0) }
+  claim if succeeds { hides_nothing(input.text, old input.at, input.at) }
   claim if succeeds {
     input.is_done() or (starts_file(input) and is_first_column(input.text, input.at))
   }

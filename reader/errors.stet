@@ -18,6 +18,10 @@ pub type Problem =
   | hunk_without_file
   // A merge's diff against several parents, which has more than one old file.
   | combined_diff
+  // A hunk or a git header begins on this line, behind a terminal's color codes.
+  | colored_diff
+  // The text begins with UTF-16's byte order mark.
+  | utf16_text
   // The hunk whose header is on this line lacks this many of the lines that it declares.
   | too_few_lines(old_missing: Int, new_missing: Int)
   // This line is one more than its hunk declares.
@@ -45,6 +49,8 @@ fn describe(problem: Problem) -> LogLine {
     :bad_hunk_header => "expected a hunk header, such as @@ -1,3 +1,4 @@"
     :hunk_without_file => "the hunk doesn't follow a file's header or another hunk"
     :combined_diff => "a merge's combined diff isn't a unified diff"
+    :colored_diff => "the diff is colored"
+    :utf16_text => "the text is UTF-16"
     :too_few_lines(old_missing, new_missing) => {
       "the hunk lacks {old_missing} old and {new_missing} new of the lines that it declares"
     }

@@ -5,7 +5,9 @@ import ./cursor { Cursor }
 import ./errors { Error, Problem }
 import ./headers { FileChange, FileHeader, read_header, starts_file }
 import ./hunks { Hunk, Line, hunk_bytes, read_hunk, starts_hunk, write_hunk }
-import ./landmarks { has_passed, is_between_lines, is_first_column, lacks_new_file_mode }
+import ./landmarks {
+  has_passed, hides_nothing, is_between_lines, is_first_column, lacks_new_file_mode,
+}
 
 pub type File {
   // The text between the previous file and this one, such as a commit message.
@@ -199,6 +201,15 @@ pub fn write_file(edit out: List<u8>, file: File) {
 
 pub spec fn file_bytes(file: File) -> List<u8> {
   file.commentary + file.header + file.hunks.flat_map(hunk_bytes)
+}
+
+// The files are those that the text begins with.
+pub spec fn commentaries_hide_nothing(text: [u8], files: [File]) -> Bool {
+  last = files.last() else return true
+  earlier = files[..files.size - 1]
+  start = earlier.flat_map(file_bytes).size
+  commentaries_hide_nothing(text, earlier)
+    and hides_nothing(text, start, start + last.commentary.size)
 }
 
 pub spec fn added_number(line: Line) -> Int? {

@@ -47,6 +47,37 @@ pub spec fn continues_git_header(text: [u8], at: Int) -> Bool {
     or (rest.starts_with("--- ") and text[line_after(text, at)..].starts_with("+++ "))
 }
 
+// Whether this stretch of the text can be commentary without hiding a change.
+pub spec fn hides_nothing(text: [u8], start: Int, end: Int) -> Bool {
+  opaque
+  every at in start..end { not is_hidden_at(text, at) }
+}
+
+spec fn is_hidden_at(text: [u8], at: Int) -> Bool {
+  is_first_column(text, at) and (is_colored(text, "diff --git ", at) or is_colored(text, "@@", at))
+}
+
+// Whether the text has color codes at this position, and then the mark.
+pub spec fn is_colored(text: [u8], mark: [u8], at: Int) -> Bool {
+  any end in 0..text.size {
+    are_color_codes(text, at, end) and appears_at(text, mark, end)
+  }
+}
+
+// Whether these bytes are one code or more, each of ESC, "[", any digits and semicolons, and "m".
+pub spec fn are_color_codes(text: [u8], start: Int, end: Int) -> Bool {
+  0 <= start < end <= text.size
+    and text[start] == 0x1b
+    and text[end - 1] == 'm'
+    and every at in start + 1..end {
+      match text[at - 1] {
+        0x1b => text[at] == '['
+        'm' => text[at] == 0x1b
+        else => text[at] is '0'..='9' | ';' | 'm'
+      }
+    }
+}
+
 // Whether no line that begins between these positions is git's "new file mode" line.
 pub spec fn lacks_new_file_mode(text: [u8], start: Int, end: Int) -> Bool {
   every at in start..end {

@@ -117,6 +117,12 @@ def check_but_for_whitespace(demo, patch, before, after):
         assert squeezed(lines_of(found.get(name, ""))) == squeezed(lines_of(after.get(name, ""))), name
 
 
+# The patch is refused, unless nothing has changed.
+def check_colored(demo, patch, has_changes):
+    run = subprocess.run([demo], input=patch, capture_output=True)
+    assert (run.returncode, b"the diff is colored" in run.stderr) == (int(has_changes), has_changes), patch
+
+
 def check_git(demo, folder, before, after):
     git(folder, "init -q")
     for tree in before, after:
@@ -124,6 +130,8 @@ def check_git(demo, folder, before, after):
         commit(folder)
     for command in GIT_COMMANDS:
         assert apply(demo, git(folder, command), before) == after, command
+    for command in "diff HEAD~", "show --stat --patch":
+        check_colored(demo, git(folder, f"{command} --color=always"), before != after)
     for options in "-w", "-b -U1", "--ignore-cr-at-eol":
         check_but_for_whitespace(demo, git(folder, f"diff HEAD~ {options}"), before, after)
 
@@ -219,6 +227,7 @@ def check_diff(demo, folder, before, after):
         # diff -N writes nothing for an empty file that's created or deleted.
         for name in NAMES:
             assert found.get(name, "") == after.get(name, ""), (options, name)
+    check_colored(demo, diff(folder, "-ruN --color=always"), diff(folder, "-ruN") != b"")
     for options in "-ruNw", "-rNb -U1", "-ruNZ":
         check_but_for_whitespace(demo, diff(folder, options), before, after)
 

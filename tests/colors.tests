@@ -60,3 +60,22 @@ test "a line in a hunk is content, whatever bytes it holds" {
   [file] = accepted(text).files else panic("expected one file")
   expect file.path() == "f" and file.added_lines() == [1, 2]
 }
+
+test "a colored line is reported wherever it comes, whatever its codes" (
+  first: List<u8>,
+  others: List<List<u8>>,
+) {
+  codes = ([first] + others).map(numbers => "{esc}[{numbers.map(n => "{n}").join(";")}m").join("")
+  above = each(
+    "",
+    "Hi\n\u{feff}",
+    "--- x\n+++ x\n",
+    "--- x\n+++ x\n@@ -0,0 +1 @@\n+a\n",
+    "diff --git a/x b/x\nindex 1..2\n",
+    "diff --git a/x b/x\n--- a/x\n+++ b/x\n",
+    "diff --git a/x b/x\nGIT binary patch\nliteral 2\n",
+  )
+
+  line = each("diff --git a/y b/y", "@@ -1 +1 @@", "@@@ -1 -1 +1 @@@", "@@")
+  expect verdict(above + codes + line) == "line {above.count("\n") + 1}: the diff is colored"
+}

@@ -21,6 +21,7 @@ table Fixed  | text: Str {
   new_file   | "new file mode 100644"
   bad_header | "@@ ... @@"
   combined   | "@@@ -1 -1 +1 @@@"
+  colored    | "\u{1b}[36m@@ -1 +1 @@"
 }
 
 // One version's part of a hunk.
@@ -91,6 +92,7 @@ fn Model.read_files(edit self) -> List<SeenFile> {
 
     if @sees_start(0, ["@@ -"]) { fail error_at(@at, :hunk_without_file) }
     if @sees(0, [:combined]) { fail error_at(@at, :combined_diff) }
+    if @sees(0, [:colored]) { fail error_at(@at, :colored_diff) }
     prose_size += 1
     @at += 1
   }
@@ -147,6 +149,7 @@ fn Model.read_file(edit self, prose_size: Int) -> SeenFile {
 fn Model.read_hunk(edit self) -> SeenHunk {
   header = @at
   if @sees(0, [:combined]) { fail error_at(header, :combined_diff) }
+  if @sees(0, [:colored]) { fail error_at(header, :colored_diff) }
   some(:header(before, after)) = @tokens.get(header) else fail error_at(header, :bad_hunk_header)
   @at += 1
   var lines = List<SeenLine>(), old_left = before.count, new_left = after.count
