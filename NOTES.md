@@ -30,10 +30,14 @@
 13. With a count of 0 folders to drop, every answer is the one that the paths give as they were read.
 14. With a count of 1, `diff -ruN old new` of two folders of text files takes each line that it keeps
     to that same line in the new folder, under its path inside the project.
+15. A hunk or a git file in git's or diff's usual colors is never passed off as commentary.
 
 ## Other rules
-- A diff has to start in the first column. One that's indented, quoted with `>` or colored is
-  commentary, as are context diffs and plain diff's `Only in` and `Binary files` lines.
+- A diff has to start in the first column. One that's indented or quoted with `>` is commentary, as are
+  context diffs and plain diff's `Only in` and `Binary files` lines.
+- A line that begins with one or more color codes and then `diff --git ` or `@@` is refused as colored.
+  A code is ESC, `[`, any digits and semicolons, and `m`. Other colored prose is commentary.
+- A text that begins with the bytes FF FE or FE FF is refused on line 1, as UTF-16.
 - A merge's combined diff (`@@@`, or more for more parents) is refused.
 - A line of prose that begins with `@@ -` is refused, as a hunk without a file.
 - `---` and `+++` lines with no `diff --git` above them are prose, unless a hunk follows or the text

@@ -51,6 +51,9 @@ so check one before you open it: it may be absolute or contain `..`.
 reader/errors.stet. A text with no diff in it is accepted, and has no files. NOTES.md says how
 doubtful input is read.
 
+A colored diff is refused, so ask for one with `--color=never`. So is a text that begins with UTF-16's
+byte order mark, which you can convert to UTF-8 first.
+
 ## Following a line
 `patch.line_map()` prepares a `LineMap`, which borrows the patch. Ask it where a line went with
 `forward(path, number)`, or where one came from with `back(path, number)`. This moves some comments
@@ -167,6 +170,8 @@ For every patch that `parse` accepts:
 - **No git file is lost,** even if it has no hunks. The patch has as many files with a `diff --git`
   header as the text has such lines that are followed by one of git's fields, or by `---` and `+++`.
   Every other file begins with `---`, and has a hunk.
+- **No colored diff is taken for commentary.** No line there begins with color codes and then
+  `diff --git ` or `@@`. Nor does the text begin with UTF-16's byte order mark.
 - **No `File` reports a line twice.** Its hunks are in order and don't overlap, and its old and new
   line numbers only rise. A path that appears twice is two files, which aren't compared.
 - **A file that's reported as created has only added lines,** and a deleted one only removed lines.

@@ -65,6 +65,10 @@ pub fn parse(text: [u8]) -> Patch fails Error {
   claim never panics
   claim terminates
 
+  if text.starts_with([0xff, 0xfe]) or text.starts_with([0xfe, 0xff]) {
+    fail Error { line_number: 1, problem: :utf16_text }
+  }
+
   var input = Cursor.new(text), found = List<File>()
   loop {
     invariant input.text == text and found.flat_map(file_bytes) == text[..input.at]

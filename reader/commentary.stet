@@ -1,6 +1,7 @@
 // The text around a patch's files. It can say anything, as long as it isn't a piece of a hunk that
 // the caller would otherwise never hear of.
 
+import ./colors { starts_colored_diff }
 import ./cursor { Cursor }
 import ./errors { Error }
 import ./headers { starts_file }
@@ -22,6 +23,7 @@ pub fn read_commentary(edit input: Cursor) -> [u8] fails Error {
   start = input.at
   while not input.is_done() {
     invariant has_passed(input, old input, git_files: 0, hunks: 0) and is_between_lines(input)
+    invariant hides_nothing(input.text, start, input.at)
 
     spec line_start = input
     input.skip_prefix(byte_order_mark)
@@ -32,6 +34,7 @@ pub fn read_commentary(edit input: Cursor) -> [u8] fails Error {
     if starts_file(input) { break }
     if input.starts_with("@@ -") { fail input.error(:hunk_without_file) }
     if starts_combined_hunk(input) { fail input.error(:combined_diff) }
+    if starts_colored_diff(input) { fail input.error(:colored_diff) }
     input.skip_line()
   }
 

@@ -1,5 +1,6 @@
 // The lines that git puts above a file's names. For some changes they're all that there is.
 
+import ./colors { starts_colored_diff }
 import ./cursor { Cursor, line_after }
 import ./errors { Error }
 import ./landmarks {
@@ -114,7 +115,9 @@ fn skip_binary_data(edit input: Cursor) {
     input.skip_line()
     proof pass_line(input, block_start)
     spec data_start = input
-    while not input.peek().is_empty() and not input.peek().has(' ') {
+    while not input.peek().is_empty()
+        and not input.peek().has(' ')
+        and not starts_colored_diff(input) {
       invariant input.follows(data_start) and is_between_lines(input)
       invariant every at in data_start.at..input.at { input.text[at] != ' ' }
 

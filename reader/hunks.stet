@@ -1,5 +1,6 @@
 // A hunk and its lines.
 
+import ./colors { starts_colored_diff }
 import ./cursor { Cursor }
 import ./errors { Error }
 import ./landmarks { has_passed, is_between_lines, pass_line, pass_without_spaces }
@@ -105,6 +106,7 @@ pub fn read_hunk(edit input: Cursor) -> Hunk fails Error {
   proof pass_without_spaces(input, old input)
   header_start = input
   if starts_combined_hunk(input) { fail input.error(:combined_diff) }
+  if starts_colored_diff(input) { fail input.error(:colored_diff) }
   parsed = parse_hunk_header(input.peek()) else fail input.error(:bad_hunk_header)
   input.skip_line()
   header = input.since(start)
