@@ -13,12 +13,14 @@ from pathlib import Path
 
 NAMES = ["x", "a/x", "b/x", "two words", "x b/y", "café", 'quo"te', "tab\there", "back\\slash"]
 LINES = ["", " ", "a", "a\r", "-- a/x", "++ b/x", "- ", "@@ -1 +1 @@", "\\ x", "diff --git a/x b/x"]
+URL_PREFIXES = "--src-prefix=src:// --dst-prefix=dst://"
 GIT_COMMANDS = [
     "diff HEAD~",
     "diff HEAD~ -U0 --no-renames",
     "diff HEAD~ -U1 --no-prefix",
     "diff HEAD~ --src-prefix=i/ --dst-prefix=w/ -C --find-copies-harder",
     "diff HEAD~ --src-prefix=original/ --dst-prefix=new/",
+    f"diff HEAD~ {URL_PREFIXES}",
     "-c core.quotePath=false -c diff.suppressBlankEmpty=true show --stat --patch",
     "format-patch -1 --stdout",
     "format-patch -1 --stdout --attach",
@@ -146,7 +148,7 @@ def check_submodule(demo, folder, before, after):
         commit(inner)
         commit(folder)
     before, after = ({f"{inner.name}/{name}": text for name, text in tree.items()} for tree in (before, after))
-    for options in "", "--no-prefix":
+    for options in "", "--no-prefix", URL_PREFIXES:
         assert apply(demo, git(folder, f"diff HEAD~ --submodule=diff {options}"), before) == after, options
 
 
@@ -208,7 +210,12 @@ def check_following(follow, folder, rng):
         write_tree(folder, {name: "".join(lines) for name, lines in tree.items()})
         commit(folder)
     log = folder / "log"
-    for command in "log -p --reverse", "log -p --reverse -U0 --oneline", "format-patch --stdout":
+    for command in [
+        "log -p --reverse",
+        "log -p --reverse -U0 --oneline",
+        f"log -p --reverse {URL_PREFIXES}",
+        "format-patch --stdout",
+    ]:
         log.write_bytes(git(folder, f"{command} -M HEAD~{len(trees) - 1}.."))
         check_journeys(follow, log, "forward", trees)
         check_journeys(follow, log, "back", trees[::-1])

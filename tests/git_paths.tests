@@ -21,6 +21,9 @@ table Prefixes | before: Str | after: Str {
   mnemonic     | "i/"        | "w/"
   shrinking    | "original/" | "new/"
   growing      | "old/"      | "proposed/"
+  like_urls    | "src://"    | "dst://"
+  long_first   | "a////"     | "b/"
+  long_second  | "b/"        | "a////"
 }
 
 const changing = "@@ -1 +1 @@\n-a\n+b\n"
@@ -39,6 +42,16 @@ test "a file that stays in its place loses just its prefixes" (pieces: List<Piec
     == :created(path.bytes)
   expect change_of("{top}--- {old_name}\t\n+++ /dev/null\n@@ -1 +0,0 @@\n-a\n")
     == :deleted(path.bytes)
+}
+
+test "so does a plain diff's, however many slashes they have" (pieces: List<Piece>) {
+  path = path_of("x", pieces)
+  old_name = "a{"/".repeat(each(1..4))}{path}"
+  new_name = "b{"/".repeat(each(1..4))}{path}"
+  expect change_of("--- {old_name}\n+++ {new_name}\n{changing}")
+    == :modified(path.bytes, path.bytes)
+  expect change_of("--- /dev/null\n+++ {new_name}\n@@ -0,0 +1 @@\n+a\n") == :created(path.bytes)
+  expect change_of("--- {old_name}\n+++ /dev/null\n@@ -1 +0,0 @@\n-a\n") == :deleted(path.bytes)
 }
 
 // In a submodule, git puts its folder in the names, but not in the lines that give the paths.
@@ -108,8 +121,8 @@ test "git's own names agree under any prefixes that end in a slash" (
   new_prefix: List<Piece>?,
   pieces: List<Piece>,
 ) {
-  before = old_prefix.map(parts => path_of("a", parts) + "/") else ""
-  after = new_prefix.map(parts => path_of("b", parts) + "/") else ""
+  before = old_prefix.map(parts => path_of("a", parts) + each("/", "//")) else ""
+  after = new_prefix.map(parts => path_of("b", parts) + each("/", "//")) else ""
   (path, target) = (path_of("x", pieces), path_of("y", pieces))
   top = "diff --git {before}{path} {after}{path}\n"
   (old_label, new_label) = ("--- {before}{path}\t\n", "+++ {after}{path}\t\n")

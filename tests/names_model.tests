@@ -29,11 +29,18 @@ fn splits_of(line: Str) -> List<Names> {
   splits
 }
 
+// A folder ends with all of its slashes.
+fn after_folder(name: Str) -> Text? {
+  var rest = try name.cut('/').1
+  while rest.starts_with("/") { rest = rest[1..] }
+  rest
+}
+
 // What's left if the names differ in no more than their first folder.
 fn Names.common(self) -> Text? {
   if @before == @after { return @before }
-  rest = try @before.cut('/').1
-  if @after.cut('/').1 == rest { rest } else { none }
+  rest = try after_folder(@before)
+  if after_folder(@after) == rest { rest } else { none }
 }
 
 fn Names.paths(self) -> Names {
@@ -43,8 +50,12 @@ fn Names.paths(self) -> Names {
   is_swapped = @before.starts_with("b/") and @after.starts_with("a/")
   if not is_usual and not is_swapped { return self }
   Names {
-    before: if @before == null { null } else { @before[2..] },
-    after: if @after == null { null } else { @after[2..] },
+    before: if @before == null {
+      null
+    } else {
+      after_folder(@before) else panic("it has a prefix")
+    },
+    after: if @after == null { null } else { after_folder(@after) else panic("it has a prefix") },
   }
 }
 
@@ -67,7 +78,9 @@ fn Names.folder_of(self, rename: Names) -> Text? {
   some(folders.common() else "")
 }
 
-const words: List<Text> = ["x", "y", "a/x", "b/x", "a/y", "b/y", "i/x", "a/s/x", "b/s/x", "b/s/y"]
+const words: List<Text> = [
+  "x", "y", "a/x", "b/x", "a/y", "b/y", "i/x", "a/s/x", "b/s/x", "b/s/y", "a//x", "b///y", "b//s/y",
+]
 
 fn draw_name(edit rng: random.Rng) -> Text {
   List.filled_by(1 + rng.below(3), _ => words[rng.below(words.size)]).join(" ")
@@ -84,7 +97,7 @@ fn draw_names(edit rng: random.Rng) -> Names {
 
 // The name itself, or one that has gained or lost something at its start.
 fn near(edit rng: random.Rng, name: Str) -> Text {
-  path = name.cut('/').1 else name
+  path = after_folder(name) else name
   choices: List<Text> = [
     name,
     name,
@@ -92,6 +105,8 @@ fn near(edit rng: random.Rng, name: Str) -> Text {
     "a/{path}",
     "b/{path}",
     "w/{path}",
+    "a//{path}",
+    "b//{path}",
     "b/{name}",
     name.cut(' ').1 else name,
   ]
