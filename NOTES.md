@@ -31,6 +31,7 @@
 14. With a count of 1, `diff -ruN old new` of two folders of text files takes each line that it keeps
     to that same line in the new folder, under its path inside the project.
 15. A hunk or a git file in git's or diff's usual colors is never passed off as commentary.
+16. The prefixes `src://` and `dst://` give the same files and answers as `src/` and `dst/`.
 
 ## Other rules
 - A diff has to start in the first column. One that's indented or quoted with `>` is commentary, as are
@@ -63,7 +64,8 @@
   `(nonexistent)`, or is empty in the file's only hunk and alone in being dated at the epoch. It's
   refused if that side has lines, or if the other side's hunks leave a gap that rule 3 doesn't allow.
 - A plain diff's names lose `a/` and `b/` only as a pair, in which `/dev/null` can stand for either.
-  Git's names also lose any first folder that's all they differ in.
+  Git's names also lose any first folder that's all they differ in. A prefix that's lost takes its
+  whole run of slashes with it.
 - A git header with no hunks runs on through every line that begins like one of its fields, and
   through `---` and `+++`.
 - A git header that has a mode line of its own (old, new, new file or deleted file), or is a rename or

@@ -43,8 +43,8 @@ since a patch needn't be UTF-8.
 | `Line` | `change`, `old_number()`, `new_number()`, `text` without its mark or LF, and `has_newline` |
 | `LineChange` | `:kept(old_number, new_number)`, `:removed(old_number)` or `:added(new_number)` |
 
-Paths are unquoted, and lose prefixes such as `a/` and `b/`. Otherwise they're what the patch says,
-so check one before you open it: it may be absolute or contain `..`.
+Paths are unquoted, and lose prefixes such as `a/` and `b/`, or git's `src://` and `dst://`. Otherwise
+they're what the patch says, so check one before you open it: it may be absolute or contain `..`.
 
 `parse` fails at the first thing that's wrong, with an `Error` that has a `line_number` and a
 `problem`, and prints as in `line 12: the hunk overlaps the one before it`. The problems are listed in

@@ -198,10 +198,10 @@ fn has_split(text: [u8], paths: Paths, fits: fn([u8], [u8]) -> Bool) -> Bool {
     space_between_twins(text),
     space_after_quoted(text),
     space_before_quoted(text),
-    // The old name has no prefix, or the new one has none, a/ or b/.
+    // The old name has no prefix, or the new one has none, or a or b and its slashes.
     old_path.size,
     text.size - new_path.size - 1,
-    text.size - new_path.size - 3,
+    text.strip_suffix(new_path).map(before => before.trim_end_chars("/").size - 2),
   ]
 
   if any_fits(text, spaces, fits) { return true }
@@ -243,10 +243,9 @@ fn space_between_twins(text: [u8]) -> Int? {
   if separates_twins(text, text.size / 2) { return text.size / 2 }
 
   // What follows the first prefix is "PATH PREFIX/PATH", whose middle lies between the two paths.
-  (old_prefix, after_prefix) = text.cut('/')
-  rest = try after_prefix
-  path = try rest[rest.size / 2..].cut('/').1
-  space = old_prefix.size + 1 + path.size
+  rest = try after_prefix(text)
+  path = try after_prefix(rest[rest.size / 2..])
+  space = text.size - rest.size + path.size
   if separates_twins(text, space) { space } else { none }
 }
 
@@ -262,8 +261,16 @@ fn find_only(text: [u8], part: [u8]) -> Int? {
 // The path that two names have in common, if they differ in no more than their first folder.
 fn shared_path(old_name: [u8], new_name: [u8]) -> [u8]? {
   if old_name == new_name { return old_name }
-  path = try old_name.cut('/').1
-  if new_name.cut('/').1 == path { path } else { none }
+  path = try after_prefix(old_name)
+  if after_prefix(new_name) == path { path } else { none }
+}
+
+// What follows a name's first folder, which takes its whole run of slashes with it.
+fn after_prefix(name: [u8]) -> [u8]? { name[name.skip(try name.find('/'), "/")..] }
+
+// The same, if the name begins with this prefix.
+fn without_prefix(name: [u8], prefix: [u8]) -> [u8]? {
+  if name.starts_with(prefix) { after_prefix(name) } else { none }
 }
 
 // The folder that a rename's source and target are relative to, which is empty unless they're in a
@@ -273,7 +280,7 @@ pub fn rename_folder(old_name: [u8], new_name: [u8], source: [u8], target: [u8])
   new_folders = try folders_before(new_name, target)
   folder = shared_path(old_folders, new_folders) else return []
 
-  // That's only the end of a prefix such as src://.
+  // A submodule's folder is never absolute, so that's a prefix which both names have.
   if folder.starts_with("/") { [] } else { copy folder }
 }
 
@@ -294,8 +301,8 @@ pub fn without_git_prefixes(old_name: [u8], new_name: [u8]) -> Paths {
     return Paths { old_path: path, new_path: path }
   }
 
-  if old_name.strip_prefix("b/") is some(old_path)
-      and new_name.strip_prefix("a/") is some(new_path) {
+  if without_prefix(old_name, "b/") is some(old_path)
+      and without_prefix(new_name, "a/") is some(new_path) {
     return Paths { old_path, new_path }
   }
 
@@ -304,8 +311,8 @@ pub fn without_git_prefixes(old_name: [u8], new_name: [u8]) -> Paths {
 
 // Removes a/ and b/, unless one of the names shows that the patch doesn't use them as prefixes.
 pub fn without_usual_prefixes(old_name: [u8], new_name: [u8]) -> Paths {
-  old_rest = if old_name == null_device { old_name } else { old_name.strip_prefix("a/") }
-  new_rest = if new_name == null_device { new_name } else { new_name.strip_prefix("b/") }
+  old_rest = if old_name == null_device { old_name } else { without_prefix(old_name, "a/") }
+  new_rest = if new_name == null_device { new_name } else { without_prefix(new_name, "b/") }
   if old_rest is some(old_path) and new_rest is some(new_path) {
     return Paths { old_path, new_path }
   }
