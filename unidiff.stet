@@ -55,7 +55,7 @@ pub fn parse(text: [u8]) -> Patch fails Error {
     result.files.count(is_from_git) == count_before(text, :git_file, text.size)
   }
 
-  // Nor is one that's colored, or in a text that's marked as UTF-16.
+  // Nor is one that follows a NUL, or is colored, or is in a text that's marked as UTF-16.
   claim if succeeds {
     commentaries_hide_nothing(text, result.files)
       and hides_nothing(text, text.size - result.trailer.size, text.size)

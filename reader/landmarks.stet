@@ -16,9 +16,12 @@ pub spec fn count_before(text: [u8], landmark: Landmark, end: Int) -> Int {
 spec fn is_at(text: [u8], landmark: Landmark, at: Int) -> Bool {
   is_first_column(text, at) and match landmark {
     :hunk => appears_at(text, "@@ -", at)
-    :git_file =>
-      appears_at(text, "diff --git ", at) and continues_git_header(text, line_after(text, at))
+    :git_file => begins_git_header(text, at)
   }
+}
+
+spec fn begins_git_header(text: [u8], at: Int) -> Bool {
+  appears_at(text, "diff --git ", at) and continues_git_header(text, line_after(text, at))
 }
 
 // Whether the lines from this position on make the "diff --git" line above them more than prose.
@@ -54,7 +57,25 @@ pub spec fn hides_nothing(text: [u8], start: Int, end: Int) -> Bool {
 }
 
 spec fn is_hidden_at(text: [u8], at: Int) -> Bool {
-  is_first_column(text, at) and (is_colored(text, "diff --git ", at) or is_colored(text, "@@", at))
+  is_hidden_after_nul(text, at)
+    or (is_first_column(text, at)
+      and (is_colored(text, "diff --git ", at) or is_colored(text, "@@", at)))
+}
+
+// Of several git headers after the NULs of one line, only the last counts.
+pub spec fn is_hidden_after_nul(text: [u8], at: Int) -> Bool {
+  text.get(at - 1) == 0
+    and (is_colored(text, "diff --git ", at)
+      or (begins_git_header(text, at) and not has_later_mark(text, at)))
+}
+
+// Whether the rest of this line has another NUL and "diff --git ".
+spec fn has_later_mark(text: [u8], at: Int) -> Bool {
+  require 0 <= at <= text.size
+
+  any later in at + 1..line_after(text, at) {
+    text[later - 1] == 0 and appears_at(text, "diff --git ", later)
+  }
 }
 
 // Whether the text has color codes at this position, and then the mark.

@@ -21,6 +21,8 @@ GIT_COMMANDS = [
     "diff HEAD~ --src-prefix=i/ --dst-prefix=w/ -C --find-copies-harder",
     "diff HEAD~ --src-prefix=original/ --dst-prefix=new/",
     f"diff HEAD~ {URL_PREFIXES}",
+    "diff HEAD~ --raw -z -p -C --find-copies-harder",
+    "diff HEAD~ --numstat -z -p",
     "-c core.quotePath=false -c diff.suppressBlankEmpty=true show --stat --patch",
     "format-patch -1 --stdout",
     "format-patch -1 --stdout --attach",
@@ -132,7 +134,7 @@ def check_git(demo, folder, before, after):
         commit(folder)
     for command in GIT_COMMANDS:
         assert apply(demo, git(folder, command), before) == after, command
-    for command in "diff HEAD~", "show --stat --patch":
+    for command in "diff HEAD~", "show --stat --patch", "show --oneline -z -U0":
         check_colored(demo, git(folder, f"{command} --color=always"), before != after)
     for options in "-w", "-b -U1", "--ignore-cr-at-eol":
         check_but_for_whitespace(demo, git(folder, f"diff HEAD~ {options}"), before, after)
@@ -213,6 +215,8 @@ def check_following(follow, folder, rng):
     for command in [
         "log -p --reverse",
         "log -p --reverse -U0 --oneline",
+        "log -p --reverse --oneline -z",
+        "log -p --reverse --raw -z",
         f"log -p --reverse {URL_PREFIXES}",
         "format-patch --stdout",
     ]:

@@ -17,6 +17,8 @@ table Fixed  | text: Str {
   old_null   | "--- /dev/null"
   new_null   | "+++ /dev/null"
   git        | "diff --git a/x b/x"
+  nul_git    | "Hi\u{0}diff --git a/x b/x"
+  added_git  | "+a\u{0}diff --git a/x b/x"
   mode       | "old mode 100644"
   new_file   | "new file mode 100644"
   bad_header | "@@ ... @@"
@@ -65,11 +67,12 @@ fn Model.sees_names(self, ahead: Int) -> Bool {
   @sees(ahead, [:old_name, :old_null]) and @sees(ahead + 1, [:new_name, :new_null])
 }
 
-fn Model.sees_file(self, ahead: Int) -> Bool {
-  if @sees(ahead, [:git]) {
-    return @sees(ahead + 1, [:mode, :new_file]) or @sees_names(ahead + 1)
-  }
+fn Model.sees_git_rest(self, ahead: Int) -> Bool {
+  @sees(ahead, [:mode, :new_file]) or @sees_names(ahead)
+}
 
+fn Model.sees_file(self, ahead: Int) -> Bool {
+  if @sees(ahead, [:git]) { return @sees_git_rest(ahead + 1) }
   @sees_names(ahead) and (@sees_start(ahead + 2, ["@@"]) or @sees_end(ahead + 2))
 }
 
@@ -84,7 +87,7 @@ fn error_at(index: Int, problem: Problem) -> Error { Error { line_number: index 
 fn Model.read_files(edit self) -> List<SeenFile> {
   var files = List<SeenFile>(), prose_size = 0
   while not @sees_end(0) {
-    if @sees_file(0) {
+    if @sees_file(0) or (@sees(0, [:nul_git, :added_git]) and @sees_git_rest(1)) {
       files.push(@read_file(prose_size))
       prose_size = 0
       continue
@@ -102,7 +105,7 @@ fn Model.read_files(edit self) -> List<SeenFile> {
 
 fn Model.read_file(edit self, prose_size: Int) -> SeenFile {
   start = @at
-  is_git = @sees(0, [:git])
+  is_git = @sees(0, [:git, :nul_git, :added_git])
   var says_new_file = false
   if is_git {
     @at += 1
