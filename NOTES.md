@@ -32,10 +32,15 @@
     to that same line in the new folder, under its path inside the project.
 15. A hunk or a git file in git's or diff's usual colors is never passed off as commentary.
 16. The prefixes `src://` and `dst://` give the same files and answers as `src/` and `dst/`.
+17. A line in a hunk is content, whatever bytes it holds.
 
 ## Other rules
 - A diff has to start in the first column. One that's indented or quoted with `>` is commentary, as are
   context diffs and plain diff's `Only in` and `Binary files` lines.
+- In commentary, `diff --git ` straight after a NUL is read as it is in the first column, and the text
+  through that NUL is commentary. If it's colored, it's refused. If a line has several, the last is
+  the header, for rule 8, since `git diff --raw -z` can list a path that begins with `diff --git `.
+  The line numbers of errors count only LFs.
 - A line that begins with one or more color codes and then `diff --git ` or `@@` is refused as colored.
   A code is ESC, `[`, any digits and semicolons, and `m`. Other colored prose is commentary.
 - A text that begins with the bytes FF FE or FE FF is refused on line 1, as UTF-16.

@@ -51,6 +51,8 @@ they're what the patch says, so check one before you open it: it may be absolute
 reader/errors.stet. A text with no diff in it is accepted, and has no files. NOTES.md says how
 doubtful input is read.
 
+Git's output with `-z` is read too, where a commit's first header follows a NUL.
+
 A colored diff is refused, so ask for one with `--color=never`. So is a text that begins with UTF-16's
 byte order mark, which you can convert to UTF-8 first.
 
@@ -168,10 +170,12 @@ For every patch that `parse` accepts:
 - **No hunk's header is missed.** The patch has as many hunks as the text has lines that begin with
   `@@ -`, so none is hidden in commentary, in a file's header or in another hunk.
 - **No git file is lost,** even if it has no hunks. The patch has as many files with a `diff --git`
-  header as the text has such lines that are followed by one of git's fields, or by `---` and `+++`.
-  Every other file begins with `---`, and has a hunk.
+  header in the first column as the text has such lines that are followed by one of git's fields, or
+  by `---` and `+++`. Nor is a header that follows a NUL left in commentary, unless its line has a
+  later one. A file that doesn't begin with `diff --git` begins with `---`, and has a hunk.
 - **No colored diff is taken for commentary.** No line there begins with color codes and then
-  `diff --git ` or `@@`. Nor does the text begin with UTF-16's byte order mark.
+  `diff --git ` or `@@`, or has the former after a NUL and color codes. Nor does the text begin with
+  UTF-16's byte order mark.
 - **No `File` reports a line twice.** Its hunks are in order and don't overlap, and its old and new
   line numbers only rise. A path that appears twice is two files, which aren't compared.
 - **A file that's reported as created has only added lines,** and a deleted one only removed lines.
@@ -205,7 +209,7 @@ panic, and always end. That doesn't cover running out of memory.
 - Following a line is proved for the paths and steps as they were read, and reading paths is only
   tested. A line can get a wrong place, even a removed line, if a path keeps part of its prefix, if a
   message quotes a diff, or if there's commentary between two files of one commit.
-- A diff that doesn't start in the first column is commentary, and isn't counted as lost.
+- A diff that starts anywhere else in a line is commentary, and isn't counted as lost.
 
 The claims are on `parse` in unidiff.stet, on the types `File`, `Hunk` and `Line` and their functions
 in reader/, in follow/, and in proved.stet. reader/landmarks.stet defines what's counted.

@@ -16,7 +16,9 @@ import ./follow/paths
 import ./reader/commentary { read_commentary }
 import ./reader/cursor { Cursor }
 import ./reader/errors
-import ./reader/files { commentaries_hide_nothing, file_bytes, is_from_git, read_file, write_file }
+import ./reader/files {
+  commentaries_hide_nothing, file_bytes, is_git_in_first_column, read_file, write_file,
+}
 import ./reader/headers
 import ./reader/hunks
 import ./reader/landmarks { count_before, hides_nothing, is_between_lines }
@@ -52,7 +54,7 @@ pub fn parse(text: [u8]) -> Patch fails Error {
 
   // Nor is a file that has no hunks, such as one that git renames.
   claim if succeeds {
-    result.files.count(is_from_git) == count_before(text, :git_file, text.size)
+    result.files.count(is_git_in_first_column) == count_before(text, :git_file, text.size)
   }
 
   // Nor is one that follows a NUL, or is colored, or is in a text that's marked as UTF-16.
@@ -73,7 +75,7 @@ pub fn parse(text: [u8]) -> Patch fails Error {
   loop {
     invariant input.text == text and found.flat_map(file_bytes) == text[..input.at]
     invariant found.sum(file => file.hunks.size) == count_before(text, :hunk, input.at)
-    invariant found.count(is_from_git) == count_before(text, :git_file, input.at)
+    invariant found.count(is_git_in_first_column) == count_before(text, :git_file, input.at)
     invariant commentaries_hide_nothing(text, found)
     decreases text.size - input.at
 

@@ -18,8 +18,15 @@ pub fn starts_colored_diff(input: Cursor) -> Bool {
   rest.starts_with("diff --git ") or rest.starts_with("@@")
 }
 
+// The same for just a git header, which can also follow a NUL.
+pub fn starts_colored_git_header(input: Cursor) -> Bool {
+  claim result or not is_colored(input.text, "diff --git ", input.at)
+
+  after_colors(input.text, input.at)?.starts_with("diff --git ") == true
+}
+
 // What follows the color codes at this position, or none if there aren't any.
-fn after_colors(text: [u8], start: Size) -> [u8]? {
+inline fn after_colors(text: [u8], start: Size) -> [u8]? {
   require start <= text.size
   claim every end in 0..text.size {
     if are_color_codes(text, start, end) and text[end] != 0x1b { result == text[end..] }

@@ -1,12 +1,16 @@
 // The text around a patch's files. It can say anything, as long as it isn't a piece of a hunk that
 // the caller would otherwise never hear of.
 
-import ./colors { starts_colored_diff }
-import ./cursor { Cursor }
+import ./colors { starts_colored_diff, starts_colored_git_header }
+import ./cursor { Cursor, line_after }
 import ./errors { Error }
+import ./git { git_mark }
 import ./headers { starts_file }
 import ./hunks { no_newline_mark, starts_combined_hunk }
-import ./landmarks { has_passed, hides_nothing, is_between_lines, is_first_column, pass_line }
+import ./landmarks {
+  has_passed, hides_nothing, is_colored, is_between_lines, is_first_column, is_hidden_after_nul,
+  pass_line,
+}
 
 const byte_order_mark = "\u{feff}"
 
@@ -17,7 +21,8 @@ pub fn read_commentary(edit input: Cursor) -> [u8] fails Error {
   claim if succeeds { has_passed(input, old input, git_files: 0, hunks: 0) }
   claim if succeeds { hides_nothing(input.text, old input.at, input.at) }
   claim if succeeds {
-    input.is_done() or (starts_file(input) and is_first_column(input.text, input.at))
+    input.is_done()
+      or (starts_file(input) and is_first_column(input.text, input.at) == (result.last() != 0))
   }
 
   start = input.at
@@ -35,10 +40,59 @@ pub fn read_commentary(edit input: Cursor) -> [u8] fails Error {
     if input.starts_with("@@ -") { fail input.error(:hunk_without_file) }
     if starts_combined_hunk(input) { fail input.error(:combined_diff) }
     if starts_colored_diff(input) { fail input.error(:colored_diff) }
-    input.skip_line()
+    spec prose_start = input
+    has_header = skip_prose(edit input)
+    proof pass_line(input, prose_start)
+    if has_header { break }
   }
 
   input.since(start)
+}
+
+// Moves past a line, unless a git header follows one of its NULs. Then it stops there and returns
+// true. The last such header is the real one, since `git diff --raw -z` lists paths between NULs.
+fn skip_prose(edit input: Cursor) -> Bool fails Error {
+  spec text = old input.text
+  spec start = old input.at
+
+  claim input.follows(old input)
+  claim if succeeds {
+    every at in start + 1..input.at { not is_hidden_after_nul(text, at) }
+  }
+
+  claim if succeeds and result {
+    starts_file(input) and start < input.at < line_after(text, start) and text[input.at - 1] == 0
+  }
+
+  claim if succeeds and not result { input.at == line_after(text, start) }
+
+  var header: Cursor? = none
+  while input.skip_through_nul() {
+    invariant input.follows(old input) and every at in start..input.at { text[at] != '\n' }
+    invariant if header is some(last) {
+      last.text == text
+        and start < last.at <= input.at
+        and text[last.at - 1] == 0
+        and last.starts_with(git_mark)
+    }
+
+    invariant every at in start + 1..input.at + 1 {
+      if text[at - 1] == 0 {
+        not is_colored(text, "diff --git ", at)
+          and if appears_at(text, "diff --git ", at) { header is some(last) and at <= last.at }
+      }
+    }
+
+    decreases text.size - input.at
+
+    if starts_colored_git_header(input) { fail input.error(:colored_diff) }
+    if input.starts_with(git_mark) { header = input }
+  }
+
+  last = header else return false
+  if not starts_file(last) { return false }
+  input = last
+  true
 }
 
 // Fails if the line after a file's last hunk looks like more of that hunk.

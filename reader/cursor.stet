@@ -2,6 +2,8 @@
 
 import ./errors { Error, Problem }
 
+const lf_or_nul = ascii_set("\n\u{0}")
+
 pub type Cursor { pub readonly text: [u8], pub readonly at: Size } where at <= text.size
 
 pub fn Cursor.new(text: [u8]) -> Cursor { Cursor { text, at: 0 } }
@@ -29,6 +31,18 @@ pub fn Cursor.skip_line(edit self) {
   claim @at == line_after(@text, old @at)
 
   _ = @next_line()
+}
+
+// Moves past the line's next NUL and returns true, or past the whole line if it has none.
+pub fn Cursor.skip_through_nul(edit self) -> Bool {
+  claim @follows(old self) and (@at > old @at or @is_done())
+  claim every at in old @at..@at - 1 { @text[at] is not '\n' | 0 }
+  claim result == (@at > old @at and @text[@at - 1] == 0)
+  claim result or @is_done() or @text[@at - 1] == '\n'
+
+  end = @at + @text[@at..].find_in_or_end(lf_or_nul)
+  @at = min(end + 1, @text.size)
+  @text.get(end) == 0
 }
 
 // Moves past a prefix if it comes next, even though that's only part of a line.

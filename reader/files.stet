@@ -86,10 +86,15 @@ pub fn File.removed_lines(self) -> List<Int> {
 
 // Reads the file whose header comes next.
 pub fn read_file(edit input: Cursor, commentary: [u8]) -> File fails Error {
-  proved require starts_file(input) and is_first_column(input.text, input.at)
+  proved require starts_file(input)
+  proved require is_first_column(input.text, input.at) == (commentary.last() != 0)
   claim if succeeds {
-    has_passed(input, old input, git_files: Int(is_from_git(result)), hunks: result.hunks.size)
-      and is_between_lines(input)
+    has_passed(
+      input,
+      old input,
+      git_files: Int(is_git_in_first_column(result)),
+      hunks: result.hunks.size,
+    ) and is_between_lines(input)
   }
 
   claim if succeeds {
@@ -220,7 +225,9 @@ pub spec fn removed_number(line: Line) -> Int? {
   if line.change is :removed(number) { number } else { none }
 }
 
-pub spec fn is_from_git(file: File) -> Bool { file.header.starts_with("diff --git ") }
+pub spec fn is_git_in_first_column(file: File) -> Bool {
+  file.header.starts_with("diff --git ") and file.commentary.last() != 0
+}
 
 spec fn are_in_order(hunks: [Hunk]) -> Bool {
   every j, later in hunks {

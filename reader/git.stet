@@ -70,12 +70,14 @@ pub fn starts_git_field(input: Cursor) -> Bool { next_field(input) is not none }
 
 // Reads a "diff --git" line and the fields below it.
 pub fn read_git_header(edit input: Cursor) -> GitHeader fails Error {
-  proved require input.starts_with(git_mark) and is_first_column(input.text, input.at)
+  spec counted = Int(is_first_column(old input.text, old input.at))
+
+  proved require input.starts_with(git_mark)
   proved require continues_git_header(input.text, line_after(input.text, input.at))
   claim input.follows(old input)
   claim if not (old input).is_done() { input.at > old input.at }
   claim if succeeds {
-    has_passed(input, old input, git_files: 1, hunks: 0) and is_between_lines(input)
+    has_passed(input, old input, git_files: counted, hunks: 0) and is_between_lines(input)
   }
 
   claim if succeeds and not result.is_created and not result.is_binary {
@@ -88,7 +90,7 @@ pub fn read_git_header(edit input: Cursor) -> GitHeader fails Error {
   input.skip_line()
   proof pass_line(input, old input)
   while next_field(input) is some(field) {
-    invariant has_passed(input, old input, git_files: 1, hunks: 0) and is_between_lines(input)
+    invariant has_passed(input, old input, git_files: counted, hunks: 0) and is_between_lines(input)
     invariant header.is_created or lacks_new_file_mode(input.text, start.at, input.at)
 
     spec line_start = input

@@ -73,11 +73,12 @@ fn starts_labels(input: Cursor) -> Bool {
 // Reads the header that starts_file found, up to the file's first hunk.
 pub fn read_header(edit input: Cursor) -> FileHeader fails Error {
   spec is_git = (old input).starts_with(git_mark)
+  spec is_counted = is_git and is_first_column(old input.text, old input.at)
 
-  proved require starts_file(input) and is_first_column(input.text, input.at)
+  proved require starts_file(input)
   claim input.follows(old input)
   claim if succeeds {
-    has_passed(input, old input, git_files: Int(is_git), hunks: 0) and is_between_lines(input)
+    has_passed(input, old input, git_files: Int(is_counted), hunks: 0) and is_between_lines(input)
   }
 
   claim if succeeds {

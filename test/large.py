@@ -20,6 +20,9 @@ def cases():
     yield "a late error", NAMES + hunks + HUNK, 1, 0
     yield "files", f"diff --git a/x b/x\nindex 1..2\n{NAMES}{HUNK}" * MANY, 0, 3 * MANY
     yield "prose like headers", "--- x\n+++ x\ndiff --git a b\nno\n" * MANY, 0, 0
+    yield "headers after NULs", "Hi\0diff --git a/x b/x\nold mode 1\n" * MANY, 0, MANY
+    yield "many on one line", "\0diff --git a/x b/x\0\x1b[1m" * MANY + "\nno\n", 0, 0
+    yield "color codes", "\x1b[1m" * (LONG // 4) + "@@\n", 1, 0
     yield "empty lines", NAMES + HUNK + "\n" * LONG, 0, 3
     yield "one line", f"{NAMES}@@ -0,0 +1 @@\n+" + "a" * LONG, 0, 2
     yield "spaces in a name", "diff --git " + "a b/" * (LONG // 4) + "\nold mode 1\n", 1, 0
