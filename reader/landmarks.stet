@@ -25,7 +25,7 @@ spec fn begins_git_header(text: [u8], at: Int) -> Bool {
 }
 
 // Whether the lines from this position on make the "diff --git" line above them more than prose.
-// These are all the fields that `git apply` reads, including those that git no longer writes.
+// These are all the fields that `git apply` reads or git writes. Neither has all of the other's.
 pub spec fn continues_git_header(text: [u8], at: Int) -> Bool {
   opaque
 
@@ -45,6 +45,7 @@ pub spec fn continues_git_header(text: [u8], at: Int) -> Bool {
     or rest.starts_with("index ")
     or rest.starts_with("similarity index ")
     or rest.starts_with("dissimilarity index ")
+    or rest.starts_with("remerge ")
     or rest.starts_with("Binary file")
     or rest.starts_with("GIT binary patch")
     or (rest.starts_with("--- ") and text[line_after(text, at)..].starts_with("+++ "))

@@ -30,9 +30,11 @@ GIT_COMMANDS = [
 ENV = {"PATH": os.environ["PATH"], "GIT_CONFIG_NOSYSTEM": "1", "TZ": "EST5"}
 
 
-def git(folder, command):
+def git(folder, command, codes=(0,)):
     identity = ["-c", "user.name=Ann", "-c", "user.email=ann@example.com"]
-    return subprocess.check_output(["git", *identity, *command.split()], cwd=folder, env=ENV)
+    run = subprocess.run(["git", *identity, *command.split()], cwd=folder, env=ENV, stdout=subprocess.PIPE)
+    assert run.returncode in codes, command
+    return run.stdout
 
 
 def commit(folder):
@@ -152,6 +154,26 @@ def check_submodule(demo, folder, before, after):
     before, after = ({f"{inner.name}/{name}": text for name, text in tree.items()} for tree in (before, after))
     for options in "", "--no-prefix", URL_PREFIXES:
         assert apply(demo, git(folder, f"diff HEAD~ --submodule=diff {options}"), before) == after, options
+
+
+# Two branches change a folder, and their merge is settled with a third version. Its diff is read as it
+# would be with another field that says nothing in place of each of git's notes.
+def check_remerge(demo, folder, rng):
+    git(folder, "init -q")
+    before, after = random_trees(rng)
+    for switch, tree in ("-c base", before), ("-c two", after), ("base", random_trees(rng)[1]):
+        git(folder, f"switch -q {switch}")
+        write_tree(folder, {**tree, "picture": f"\0{switch}"})
+        commit(folder)
+    git(folder, "merge -q two", codes=(1,))
+    write_tree(folder, {name: edited(rng, text) for name, text in after.items()} | {"picture": "\0"})
+    commit(folder)
+    patch = git(folder, "show --remerge-diff")
+    plain, notes = re.subn(rb"(?m)^remerge .*", b"similarity index 50%", patch)
+    listing = subprocess.check_output([demo], input=patch)
+    assert notes > 0 and b"modified picture (binary)\n" in listing
+    assert listing == subprocess.check_output([demo], input=plain)
+    assert len(re.findall(rb"(?m)^\w", listing)) == len(re.findall(rb"(?m)^diff --git ", patch))
 
 
 # The last commit in the history of some ranges of lines creates the file in part.
@@ -316,9 +338,10 @@ def main(rounds):
                 folder.mkdir()
                 check(demo, folder, *random_trees(random.Random(seed)))
                 shutil.rmtree(folder)
-            folder.mkdir()
-            check_line_history(demo, folder, random.Random(seed))
-            shutil.rmtree(folder)
+            for check in check_line_history, check_remerge:
+                folder.mkdir()
+                check(demo, folder, random.Random(seed))
+                shutil.rmtree(folder)
             for check in check_following, check_following_folders:
                 folder.mkdir()
                 check(follow, folder, random.Random(seed))

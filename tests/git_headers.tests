@@ -90,6 +90,19 @@ test "a header means the same with either spelling of a rename's lines" {
   }
 }
 
+test "a header means the same with a merge's note anywhere in it, whatever that says" {
+  for a in fields {
+    for b in fields + ["Binary files a/x and b/x differ"] {
+      meaning = meaning_of([a, b])
+      for words in fields {
+        note = "remerge {words}"
+        expect (a, b, meaning_of([note, a, b]), meaning_of([a, note, b]))
+          == (a, b, meaning, meaning)
+      }
+    }
+  }
+}
+
 test "spaces after a mode or a hash are ignored" {
   expect file_of("diff --git a/x b/x\nold mode 100644 \n").old_mode == 0o100644
   expect file_of("diff --git a/x b/x\nindex 1..2 \n").old_mode is none

@@ -21,6 +21,7 @@ table Fixed  | text: Str {
   added_git  | "+a\u{0}diff --git a/x b/x"
   mode       | "old mode 100644"
   new_file   | "new file mode 100644"
+  remerge    | "remerge CONFLICT"
   bad_header | "@@ ... @@"
   combined   | "@@@ -1 -1 +1 @@@"
   colored    | "\u{1b}[36m@@ -1 +1 @@"
@@ -68,7 +69,7 @@ fn Model.sees_names(self, ahead: Int) -> Bool {
 }
 
 fn Model.sees_git_rest(self, ahead: Int) -> Bool {
-  @sees(ahead, [:mode, :new_file]) or @sees_names(ahead)
+  @sees(ahead, [:mode, :new_file, :remerge]) or @sees_names(ahead)
 }
 
 fn Model.sees_file(self, ahead: Int) -> Bool {
@@ -109,7 +110,7 @@ fn Model.read_file(edit self, prose_size: Int) -> SeenFile {
   var says_new_file = false
   if is_git {
     @at += 1
-    while @sees(0, [:mode, :new_file]) {
+    while @sees(0, [:mode, :new_file, :remerge]) {
       if @sees(0, [:new_file]) { says_new_file = true }
       @at += 1
     }
