@@ -86,6 +86,8 @@
 - In any other git header, the `---` and `+++` names win over those on the `diff --git` line.
 - A rename's or a copy's paths gain any folder that both of its names have after their first, which is
   how git writes one in a submodule. Anything else in front of them that ends in a slash is a prefix.
+- In a git header, a line that begins with `remerge ` is a field that says nothing about the file. A
+  header with no other fields is a modified file with no hunks.
 - `rename old` and `rename new` mean just what `rename from` and `rename to` do.
 - A git header that gives two different values for one mode or path is refused. The mode on its
   `index` line only counts for a version that exists and has no mode of its own.

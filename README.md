@@ -51,7 +51,8 @@ they're what the patch says, so check one before you open it: it may be absolute
 reader/errors.stet. A text with no diff in it is accepted, and has no files. NOTES.md says how
 doubtful input is read.
 
-Git's output with `-z` is read too, where a commit's first header follows a NUL.
+Git's output with `-z` is read too, where a commit's first header follows a NUL. So is
+`git show --remerge-diff`, whose notes on conflicts stay in each file's `header`.
 
 A colored diff is refused, so ask for one with `--color=never`. So is a text that begins with UTF-16's
 byte order mark, which you can convert to UTF-8 first.

@@ -58,6 +58,7 @@ table Field     | prefix: Str {
   index         | "index "
   dissimilarity | "dissimilarity index "
   similarity    | "similarity index "
+  remerge       | "remerge "
   binary_note   | "Binary file"
   binary_patch  | "GIT binary patch"
 }
@@ -158,7 +159,7 @@ fn GitHeader.set_field(edit self, field: Field, value: Cursor, start: Cursor) fa
       settle(edit @index_mode, mode, start)
     }
     :binary_note | :binary_patch => @is_binary = true
-    :dissimilarity | :similarity => {}
+    :dissimilarity | :similarity | :remerge => {}
   }
 
   if field is :rename_from | :rename_to | :rename_old | :rename_new { @is_renamed = true }
