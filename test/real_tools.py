@@ -32,7 +32,8 @@ ENV = {"PATH": os.environ["PATH"], "GIT_CONFIG_NOSYSTEM": "1", "TZ": "EST5"}
 
 def git(folder, command, codes=(0,)):
     identity = ["-c", "user.name=Ann", "-c", "user.email=ann@example.com"]
-    run = subprocess.run(["git", *identity, *command.split()], cwd=folder, env=ENV, stdout=subprocess.PIPE)
+    words = command.split() if isinstance(command, str) else command
+    run = subprocess.run(["git", *identity, *words], cwd=folder, env=ENV, stdout=subprocess.PIPE)
     assert run.returncode in codes, command
     return run.stdout
 
@@ -182,15 +183,16 @@ def check_line_history(demo, folder, rng):
     lines = [f"line {number}\n" for number in range(1, 41)]
     ends = sorted(rng.sample(range(1, 41), rng.choice([2, 4, 6])))
     ranges = list(zip(ends[::2], ends[1::2]))
-    for tree in {"x": "".join(lines)}, {"x": "".join(lines).replace(lines[ends[0] - 1], "changed\n")}:
+    name = rng.choice([*NAMES, "run 2026-05-01 10:00:00 +0200"])
+    for tree in {name: "".join(lines)}, {name: "".join(lines).replace(lines[ends[0] - 1], "changed\n")}:
         write_tree(folder, tree)
         commit(folder)
-    log = git(folder, "log " + " ".join(f"-L{first},{last}:x" for first, last in ranges))
+    log = git(folder, ["log", *(f"-L{first},{last}:{name}" for first, last in ranges)])
     listing = subprocess.check_output([demo], input=log).decode()
     # Some versions of git leave the later ranges out of that commit.
     written = re.findall(r"^\+line (\d+)$", log.decode(), re.M)
     added = "".join(f"  +{number} line {number}\n" for number in written)
-    assert listing == f"modified x\n  -{ends[0]} line {ends[0]}\n  +{ends[0]} changed\ncreated x\n{added}", listing
+    assert listing == f"modified {name}\n  -{ends[0]} line {ends[0]}\n  +{ends[0]} changed\ncreated {name}\n{added}", listing
 
 
 # No two lines are alike and none changes its order, so a line's text shows where it went. A file is

@@ -145,3 +145,38 @@ test "they agree even if another split gives one path twice" {
   header = "diff --git x b/x x/x\ndeleted file mode 100644\nindex 7898192..0000000\n"
   expect change_of("{header}--- x\n+++ /dev/null\n@@ -1 +0,0 @@\n-a\n") == :deleted("x")
 }
+
+// These can make a name's end look like a note.
+table Ending | text: Str {
+  letter     | "x"
+  space      | " "
+  tab        | "\t"
+  folder     | " b/x"
+  time       | " 2026-05-01 10:00:00 +0200"
+  tab_time   | "\t1970-01-01 00:00:00 +0000"
+  missing    | "\t(nonexistent)"
+}
+
+// `git log -L` writes nothing after a name, and doesn't quote it.
+test "a name is all that the first line has of it, whatever follows it below" (
+  endings: List<Ending>,
+  other_endings: List<Ending>,
+) {
+  path = "x" + endings.map(ending => ending.text).join("")
+  other = "y" + other_endings.map(ending => ending.text).join("")
+  for note in ["", "\t", "\t(revision 5)", "\t2027-01-07 09:30:00 +0100"] {
+    (old_label, new_label) = ("--- a/{path}{note}\n", "+++ b/{path}{note}\n")
+    for mode in ["", "old mode 100644\n"] {
+      top = "diff --git a/{path} b/{path}\n{mode}"
+      expect change_of("{top}{old_label}{new_label}{changing}") == :modified(path.bytes, path.bytes)
+      expect change_of("{top}--- /dev/null\n{new_label}@@ -0,0 +1 @@\n+a\n") == :created(path.bytes)
+      expect change_of("{top}{old_label}+++ /dev/null\n@@ -1 +0,0 @@\n-a\n") == :deleted(path.bytes)
+    }
+
+    // That's how it writes a rename.
+    expect change_of("diff --git a/{path} b/{other}\n{old_label}+++ b/{other}{note}\n{changing}")
+      == :modified(path.bytes, other.bytes)
+    expect change_of("diff --git a/{path} b/{path}\n--- {path}{note}\n+++ {path}{note}\n{changing}")
+      == :modified(path.bytes, path.bytes)
+  }
+}
