@@ -71,6 +71,9 @@
 - A plain diff's names lose `a/` and `b/` only as a pair, in which `/dev/null` can stand for either.
   Git's names also lose any first folder that's all they differ in. A prefix that's lost takes its
   whole run of slashes with it.
+- A bare name on a `---` or `+++` line ends at its first tab, or else before a closing time. But in a
+  git header, it runs on to the line's end, closing time or last tab if the `diff --git` line then has
+  both names. So a time that's only on the `---` and `+++` lines is a date.
 - A git header with no hunks runs on through every line that begins like one of its fields, and
   through `---` and `+++`.
 - A git header that has a mode line of its own (old, new, new file or deleted file), or is a rename or

@@ -8,8 +8,8 @@ import ./landmarks {
   pass_line,
 }
 import ./names {
-  Label, Paths, lists_labels, lists_labels_as_git, lists_rename, parse_label, rename_folder,
-  split_git_names, split_renamed_names, without_git_prefixes, without_usual_prefixes,
+  Label, Paths, label_readings, lists_labels, lists_labels_as_git, lists_rename, parse_label,
+  rename_folder, split_git_names, split_renamed_names, without_git_prefixes, without_usual_prefixes,
 }
 import ./ranges { HunkHeader, Range, parse_hunk_header }
 
@@ -104,7 +104,12 @@ pub fn read_header(edit input: Cursor) -> FileHeader fails Error {
   }
 
   git = read_git_header(edit input)
-  labels = if not git.is_binary and starts_labels(input) { read_labels(edit input) } else { none }
+  labels = if not git.is_binary and starts_labels(input) {
+    with_whole_names(read_labels(edit input), git.names)
+  } else {
+    none
+  }
+
   change = git_change(git, labels) catch problem { fail start.error(problem) }
   FileHeader {
     old_mode: git.old_mode else if change is :created(_) { none } else { git.index_mode },
@@ -143,6 +148,22 @@ fn read_label(edit input: Cursor, mark: [u8]) -> Label fails Error {
   input.skip_line()
   proof pass_line(input, old input)
   label
+}
+
+// `git log -L` doesn't mark where a name ends, so what looks like a note may be part of it. The
+// names on the "diff --git" line decide.
+fn with_whole_names(take labels: Labels, names: [u8]) -> Labels {
+  if not labels.old_label.may_go_on(names) and not labels.new_label.may_go_on(names) {
+    return labels
+  }
+
+  for old_label in label_readings(labels.old_label.text) {
+    for new_label in label_readings(labels.new_label.text) {
+      if lists_labels(names, old_label, new_label) { return Labels { old_label, new_label } }
+    }
+  }
+
+  labels
 }
 
 // Returns none if neither version of the file exists.

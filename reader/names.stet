@@ -49,8 +49,9 @@ table escaped_byte(letter: u8) -> u8? {
   else => none
 }
 
-// What a "--- " or "+++ " line says. The note is usually a time or a revision.
-pub data Label { name: List<u8>, note: [u8] }
+// What a "--- " or "+++ " line says. The note is usually a time or a revision, and the text is the
+// name and the note as they were written.
+pub data Label { name: List<u8>, note: [u8], text: [u8] }
 
 const null_device = "/dev/null"
 
@@ -67,11 +68,36 @@ pub fn parse_label(text: [u8]) -> Label? {
   if text.starts_with("\"") {
     (name, rest) = try cut_quoted(text)
     if rest.first() is some(next) and not next.is_space() { return none }
-    return Label { name, note: rest.trim() }
+    return Label { name, note: rest.trim(), text }
   }
 
-  end = text.find('\t') else time_start(text) else text.size
-  Label { name: copy text[..end], note: text[end..].trim() }
+  cut_label(text, text.find('\t') else time_start(text) else text.size)
+}
+
+fn cut_label(text: [u8], end: Size) -> Label {
+  require end <= text.size
+
+  Label { name: copy text[..end], note: text[end..].trim(), text }
+}
+
+// Whether the name was cut at a tab or a time that this "diff --git" line has too.
+pub fn Label.may_go_on(self, names: [u8]) -> Bool {
+  if @text.starts_with("\"") { return false }
+  next = @text.get(@name.size) else return false
+  if next == '\t' { names.has('\t') } else { names.contains(@note) }
+}
+
+// Each way to read a label's text, from the longest name down to the usual one.
+pub fn label_readings(text: [u8]) -> List<Label> {
+  usual = parse_label(text) else return []
+  if text.starts_with("\"") { return [usual] }
+  ends: [Int?; 3] = [text.size, time_start(text), text.find_last('\t')]
+  var readings = List<Label>()
+  for end in ends {
+    if end is some(at) and usual.name.size < at { readings.push(cut_label(text, at)) }
+  }
+
+  readings + [usual]
 }
 
 // Where the spaces before a closing time begin. Pasting a patch often turns its tabs into spaces.

@@ -36,6 +36,8 @@ def cases():
     yield "labels that nearly fit", f"{top}old mode 1\n--- a/{run}a\t\n+++ b/{run}y\t\n{HUNK}", 1, 0
     twins = f"diff --git a/{run}x b/{run}x\ndeleted file mode 1\nindex 1..0\n"
     yield "a piece of a path", f"{twins}--- a/{run}a\t\n+++ /dev/null\n@@ -1 +0,0 @@\n-a\n", 1, 0
+    tabs = run.replace("/", "\t")
+    yield "tabs in a name", f"diff --git a/{tabs} b/{tabs}\n--- a/{tabs}\t1\n+++ b/{tabs}\t2\n{HUNK}", 0, 3
     yield "created files", "diff --git a/x b/x\nnew file mode 1\n--- /dev/null\n+++ b/x\n@@ -0,0 +1 @@\n+a\n" * MANY, 0, 2 * MANY
     yield "escapes in a name", '--- x\n+++ "' + "\\101" * (LONG // 4) + f'"\n{HUNK}', 0, 3
 
