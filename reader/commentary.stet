@@ -67,7 +67,7 @@ fn skip_prose(edit input: Cursor) -> Bool fails Error {
   claim if succeeds and not result { input.at == line_after(text, start) }
 
   var header: Cursor? = none
-  while input.skip_through_nul() {
+  while input.skip_through_nuls() {
     invariant input.follows(old input) and every at in start..input.at { text[at] != '\n' }
     invariant if header is some(last) {
       last.text == text

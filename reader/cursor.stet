@@ -33,16 +33,20 @@ pub fn Cursor.skip_line(edit self) {
   _ = @next_line()
 }
 
-// Moves past the line's next NUL and returns true, or past the whole line if it has none.
-pub fn Cursor.skip_through_nul(edit self) -> Bool {
+// Moves past the line's next run of NULs and returns true, or past the whole line if it has none.
+pub fn Cursor.skip_through_nuls(edit self) -> Bool {
   claim @follows(old self) and (@at > old @at or @is_done())
-  claim every at in old @at..@at - 1 { @text[at] is not '\n' | 0 }
+  claim every at in old @at..@at - 1 {
+    @text[at] != '\n' and (@text[at] != 0 or @text[at + 1] == 0)
+  }
+
   claim result == (@at > old @at and @text[@at - 1] == 0)
   claim result or @is_done() or @text[@at - 1] == '\n'
 
   end = @at + @text[@at..].find_in_or_end(lf_or_nul)
-  @at = min(end + 1, @text.size)
-  @text.get(end) == 0
+  has_nul = @text.get(end) == 0
+  @at = if has_nul { @text.skip(end, "\u{0}") } else { min(end + 1, @text.size) }
+  has_nul
 }
 
 // Moves past a prefix if it comes next, even though that's only part of a line.

@@ -292,11 +292,16 @@ fn shared_path(old_name: [u8], new_name: [u8]) -> [u8]? {
 }
 
 // What follows a name's first folder, which takes its whole run of slashes with it.
-fn after_prefix(name: [u8]) -> [u8]? { name[name.skip(try name.find('/'), "/")..] }
+fn after_prefix(name: [u8]) -> [u8]? { without_slashes(try name.cut('/').1) }
 
 // The same, if the name begins with this prefix.
 fn without_prefix(name: [u8], prefix: [u8]) -> [u8]? {
-  if name.starts_with(prefix) { after_prefix(name) } else { none }
+  without_slashes(try name.strip_prefix(prefix))
+}
+
+// There are seldom any, and testing for one is quicker than trimming.
+fn without_slashes(rest: [u8]) -> [u8] {
+  if rest.starts_with("/") { rest.trim_start_chars("/") } else { rest }
 }
 
 // The folder that a rename's source and target are relative to, which is empty unless they're in a
