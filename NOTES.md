@@ -1,12 +1,11 @@
 # Notes
 
 ## Open questions
-- **What should a line do when dropping folders gives two files of one step the same path?** With a
-  count of 1, `x/f` and `y/f` are both `f`, and they stay in one step. Following either could give a
-  place to a line that the other removes, against rule 11, and two lines could land on one place,
-  against rule 10. It's taken that those rules stand, so such a line is unknown, as "Following a line"
-  sets out. The alternative is to begin a new step there. That would suit `v1/f` to `v2/f` with
-  `v2/f` to `v3/f` straight after it, but would take two unrelated files for one.
+- **Does rule 16 cover names that keep their prefixes?** A plain diff only loses `a/` and `b/`, and
+  `git diff --no-index old new` keeps any others, since its names differ in more than a first folder.
+  It's taken that such names stay as they were written, so one is `src://old/f` where `src/` gives
+  `src/old/f`. The answers are the same once a folder is dropped. The alternative is to rewrite slashes
+  inside a path, which would change what's read from other patches.
 
 ## Rules that must always hold
 1. Printing a patch that was accepted gives back its text, byte for byte.
@@ -100,8 +99,9 @@
 - A caller may give a count, from 0 up, of leading folders to drop from every old and new path that
   the reader reports. It's 0 by default. Dropping one removes everything through the first run of
   slashes, and a path with too few folders loses all that it has.
-- Steps are found from the whole paths. The other rules here use the shortened ones, and so do
-  answers. The path in a question is never shortened.
+- Steps are found from the whole paths, so two files that shorten to one path don't begin a new step.
+  The other rules here use the shortened paths, and so do answers. The path in a question is never
+  shortened.
 - A number below 1 is unknown, whatever its path. So is a line that any step would move past the
   largest Int, even if a later step would bring it back.
 - Every line of a deleted file is gone, and going back so is every line of a created one, binary or

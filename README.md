@@ -141,6 +141,10 @@ Given demo/folders.patch, it prints:
 - Prose and diffstats need an empty line above them. Straight after a hunk, a line that begins with a
   space, `+` or `-` is refused. Straight after a git header with no hunks, one that begins like a
   field, such as "index the orders" or "Binary files are skipped", is read as that field or refused.
+- Only a line that begins with `remerge ` is read as a merge's note. If a note runs over several lines,
+  as it does for a name that has an LF, the header ends there. That file can then be reported twice,
+  or not as binary.
+- UTF-16 with no byte order mark isn't noticed, and has no files.
 - A prefix can't always be told from a folder, so the reader doesn't vouch for what another tool will
   do with a forged patch.
 - A header that git could have written is read, even if two joined diffs have the same bytes. That can
@@ -220,12 +224,14 @@ in reader/, in follow/, and in proved.stet. reader/landmarks.stet defines what's
 - Reading names, modes and kinds of change in a file's header, and a hunk's heading. So a git file is
   proved to be counted, but it's only tested that its change of mode, creation, deletion, rename or
   copy is reported under its own path or refused.
+- That a header which follows a NUL is read as it is in the first column, and that `src://` and `dst://`
+  give what `src/` and `dst/` do.
 - Reporting a line that's left over after a hunk's counts, and telling it from prose.
 - That the steps are a real history's commits, so that a line which is followed reaches its own text.
 - That with a count of 1, each line that `diff -ruN old new` keeps reaches that line in the new folder.
 - That a large patch doesn't take quadratic time, and that questions about one are quick.
 
-The tests include generated diffs and paths, a plain reader that has to agree on about 110,000 short
+The tests include generated diffs and paths, a plain reader that has to agree on about 150,000 short
 texts (tests/model.tests), a plain rule for when a git header's names agree (tests/names_model.tests),
 a plain way to follow a line (tests/following_model.tests), the output of real git and GNU diff on
 random folders and histories (test/real_tools.py), patches of a million lines, hunks or files
