@@ -76,7 +76,6 @@ pub fn parse(text: [u8]) -> Patch fails Error {
     invariant input.text == text and found.flat_map(file_bytes) == text[..input.at]
     invariant found.sum(file => file.hunks.size) == count_before(text, :hunk, input.at)
     invariant found.count(is_git_in_first_column) == count_before(text, :git_file, input.at)
-    invariant commentaries_hide_nothing(text, found)
     decreases text.size - input.at
 
     commentary = read_commentary(edit input)

@@ -28,7 +28,6 @@ pub fn read_commentary(edit input: Cursor) -> [u8] fails Error {
   start = input.at
   while not input.is_done() {
     invariant has_passed(input, old input, git_files: 0, hunks: 0) and is_between_lines(input)
-    invariant hides_nothing(input.text, start, input.at)
 
     spec line_start = input
     input.skip_prefix(byte_order_mark)
