@@ -135,7 +135,9 @@ pub fn split_git_names(text: [u8]) -> (List<u8>, List<u8>)? {
 pub fn split_renamed_names(text: [u8], source: [u8], target: [u8]) -> (List<u8>, List<u8>)? {
   if text.has('"') { return split_git_names(text) }
 
-  // With the source in place of the target, both names have the same path.
+  // With the source in place of the target, both names have the same path, unless just one is
+  // absolute.
+  if source.starts_with("/") != target.starts_with("/") { return none }
   before_target = try text.strip_suffix(target)
   space = try space_between_twins(concat([before_target, source]))
   if space >= before_target.size { return none }

@@ -34,3 +34,7 @@ test "a plain diff's a/ and b/ take their slashes too" {
 test "an absolute path with no prefix stays absolute" {
   expect change_of("--- /srv/f\n+++ /srv/f\n{top_hunk}") == :modified("/srv/f", "/srv/f")
 }
+
+test "a rename's absolute path doesn't lend its slash to a prefix" {
+  expect change_of("diff --git a/x a/y\nrename from /x\nrename to y\n") == :renamed("/x", "y")
+}
