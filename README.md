@@ -214,7 +214,8 @@ panic, and always end. That doesn't cover running out of memory.
 - Following a line is proved for the paths and steps as they were read, and reading paths is only
   tested. A line can get a wrong place, even a removed line, if a path keeps part of its prefix, if a
   message quotes a diff, or if there's commentary between two files of one commit.
-- A diff that starts anywhere else in a line is commentary, and isn't counted as lost.
+- A diff that doesn't start in the first column is commentary, and isn't counted as lost, unless it's
+  a git header straight after a NUL.
 
 The claims are on `parse` in unidiff.stet, on the types `File`, `Hunk` and `Line` and their functions
 in reader/, in follow/, and in proved.stet. reader/landmarks.stet defines what's counted.
