@@ -1,4 +1,5 @@
 import unidiff
+import ../tests/helpers { no_newline }
 
 fn outcomes(text: Str, direction: Direction, numbers: [Int]) -> List<Outcome> {
   patch = unidiff.parse(text)
@@ -7,7 +8,6 @@ fn outcomes(text: Str, direction: Direction, numbers: [Int]) -> List<Outcome> {
 }
 
 const names = "--- a/f\n+++ b/f\n"
-const no_newline = "\\ No newline at end of file\n"
 
 test "a line goes where its hunk says, and the others keep their distance" {
   text = "{names}@@ -3,3 +3,4 @@\n c\n-d\n+D\n+E\n e\n@@ -10,2 +10,0 @@\n-j\n-k\n"

@@ -1,4 +1,5 @@
 import unidiff
+import ../tests/helpers { copying, renaming }
 
 // How many files each step has.
 fn sizes(pieces: [Text]) -> List<Int> {
@@ -6,14 +7,6 @@ fn sizes(pieces: [Text]) -> List<Int> {
   patch = unidiff.parse(text)
   split_into_steps(patch.files).map(step => step.end - step.first)
 }
-
-fn moving(verb: Str, source: Str, target: Str) -> Text {
-  "diff --git a/{source} b/{target}\n{verb} from {source}\n{verb} to {target}\n"
-}
-
-fn renaming(source: Str, target: Str) -> Text { moving("rename", source, target) }
-
-fn copying(source: Str, target: Str) -> Text { moving("copy", source, target) }
 
 const creating_x = "diff --git a/x b/x\nnew file mode 100644\n"
 const deleting_x = "diff --git a/x b/x\ndeleted file mode 100644\n"

@@ -1,5 +1,5 @@
 import unidiff { Error }
-import ./helpers { accepted, error_of }
+import ./helpers { accepted, error_of, no_newline }
 
 const one_file = "--- x\n+++ x\n@@ -1 +1 @@\n-a\n+b\n"
 
@@ -60,7 +60,7 @@ test "a line left over after a hunk's counts is reported" {
 }
 
 test "a second mark for a missing newline is reported" {
-  text = one_file + "\\ No newline at end of file\n".repeat(2)
+  text = one_file + no_newline.repeat(2)
   expect error_of(text) == Error { line_number: 7, problem: :misplaced_no_newline }
 }
 

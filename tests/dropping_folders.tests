@@ -1,13 +1,10 @@
 // Follows lines under paths that have lost their leading folders.
 
 import unidiff { FolderCount }
-import ./following { expect_both_ways, expect_unknown, moving, renaming, top_hunk }
-import ./helpers { accepted }
-
-fn top(old_name: Str, new_name: Str) -> Text { "--- {old_name}\n+++ {new_name}\n{top_hunk}" }
+import ./helpers { accepted, adding_top, copying, expect_both_ways, expect_unknown, renaming }
 
 test "a line is followed under its path inside the project" {
-  text = top("old/src/f", "new/src/f")
+  text = adding_top("old/src/f", "new/src/f")
   patch = accepted(text)
   lines = patch.line_map(drop_folders: 1)
   expect_both_ways(lines, ("src/f", 5), ("src/f", 6))
@@ -17,7 +14,7 @@ test "a line is followed under its path inside the project" {
 }
 
 test "no folder is dropped unless a count is given" {
-  text = top("old/src/f", "new/src/f")
+  text = adding_top("old/src/f", "new/src/f")
   patch = accepted(text)
   lines = if each(true, false) { patch.line_map() } else { patch.line_map(0) }
   expect_both_ways(lines, ("old/src/f", 5), ("new/src/f", 6))
@@ -25,14 +22,14 @@ test "no folder is dropped unless a count is given" {
 }
 
 test "a count may be larger than any path needs" {
-  text = top("old/src/f", "new/src/f")
+  text = adding_top("old/src/f", "new/src/f")
   patch = accepted(text)
   count: FolderCount = each(2, 9223372036854775807)
   expect_both_ways(patch.line_map(count), ("f", 5), ("f", 6))
 }
 
 test "a series that starts from the same folder each time joins up" {
-  text = "Index: pkg/f\n{top("pkg.orig/f", "pkg/f")}".repeat(2)
+  text = "Index: pkg/f\n{adding_top("pkg.orig/f", "pkg/f")}".repeat(2)
   patch = accepted(text)
   lines = patch.line_map(1)
   expect_both_ways(lines, ("f", 1), ("f", 3))
@@ -41,7 +38,7 @@ test "a series that starts from the same folder each time joins up" {
 }
 
 test "so does one whose folders are releases" {
-  text = "Release 2\n{top("v1/f", "v2/f")}Release 3\n{top("v2/g", "v3/g")}"
+  text = "Release 2\n{adding_top("v1/f", "v2/f")}Release 3\n{adding_top("v2/g", "v3/g")}"
   patch = accepted(text)
   lines = patch.line_map(1)
   expect_both_ways(lines, ("f", 5), ("f", 6))
@@ -73,7 +70,7 @@ test "and so do two that swap names" {
 }
 
 test "a/ and b/ aren't counted" {
-  text = top("a/lib/f", "b/lib/f")
+  text = adding_top("a/lib/f", "b/lib/f")
   patch = accepted(text)
   lines = patch.line_map(1)
   expect_both_ways(lines, ("f", 5), ("f", 6))
@@ -81,16 +78,19 @@ test "a/ and b/ aren't counted" {
 }
 
 test "each name loses what folders it has" {
-  (dotted, absolute) = (top("./f", "new//f"), top("/srv/old/d/f", "/srv/new/d/f"))
-  uneven = top("f.orig", "new/f")
+  (dotted, absolute) = (adding_top("./f", "new//f"), adding_top("/srv/old/d/f", "/srv/new/d/f"))
+  uneven = adding_top("f.orig", "new/f")
   expect_both_ways(accepted(dotted).line_map(1), ("f", 5), ("f", 6))
   expect_both_ways(accepted(absolute).line_map(3), ("d/f", 5), ("d/f", 6))
   expect_both_ways(accepted(uneven).line_map(1), ("f.orig", 5), ("f", 6))
 }
 
 test "a line that has several files to follow in one step is unknown" {
-  removing = "--- y/f\n+++ y/f\n@@ -5 +4,0 @@\n-e\n"
-  text = top("x/f", "x/f") + removing + each("", top("z/f", "z/f")) + top("x/g", "x/g")
+  shrinking = "--- y/f\n+++ y/f\n@@ -5 +4,0 @@\n-e\n"
+  text = adding_top("x/f", "x/f")
+    + shrinking
+    + each("", adding_top("z/f", "z/f"))
+    + adding_top("x/g", "x/g")
   patch = accepted(text)
   lines = patch.line_map(1)
   expect_unknown(lines, "f", each(1, 5, 6))
@@ -98,8 +98,10 @@ test "a line that has several files to follow in one step is unknown" {
 }
 
 test "dropping folders doesn't begin a step" {
-  (joined, apart) =
-    (top("v1/f", "v2/f") + top("v2/f", "v3/f"), "{top("v1/f", "v2/f")}\n{top("v2/f", "v3/f")}")
+  (joined, apart) = (
+    adding_top("v1/f", "v2/f") + adding_top("v2/f", "v3/f"),
+    "{adding_top("v1/f", "v2/f")}\n{adding_top("v2/f", "v3/f")}",
+  )
   expect_unknown(accepted(joined).line_map(1), "f", 5)
   expect_both_ways(accepted(apart).line_map(1), ("f", 5), ("f", 7))
 }
@@ -113,7 +115,7 @@ test "two lines never land on one place, but one that's removed is still gone" {
 }
 
 test "nor does a line land where another file adds one" {
-  text = top("old/m", "other/n") + creating_n
+  text = adding_top("old/m", "other/n") + creating_n
   patch = accepted(text)
   lines = patch.line_map(1)
   expect lines.forward("m", 1) == :unknown and lines.back("n", 2) == :unknown
@@ -128,7 +130,7 @@ test "going back, lines can reach one path from two files" {
 }
 
 test "a copy doesn't share its source's path" {
-  text = top("x/f", "x/f") + moving("copy", "y/f", "y/g")
+  text = adding_top("x/f", "x/f") + copying("y/f", "y/g")
   patch = accepted(text)
   lines = patch.line_map(1)
   expect_both_ways(lines, ("f", 5), ("f", 6))

@@ -1,28 +1,7 @@
 // Follows lines forward and back through patches that are written by hand.
 
-import unidiff { LineMap }
-import ./helpers { accepted }
-
-pub fn moving(verb: Str, source: Str, target: Str) -> Text {
-  "diff --git a/{source} b/{target}\nsimilarity index 90%\n{verb} from {source}\n{verb} to {target}\n"
-}
-
-pub fn renaming(source: Str, target: Str) -> Text { moving("rename", source, target) }
-
-pub const top_hunk = "@@ -0,0 +1 @@\n+top\n"
-
-fn adding_top(old_path: Str, new_path: Str) -> Text {
-  "--- a/{old_path}\n+++ b/{new_path}\n{top_hunk}"
-}
-
-pub fn expect_both_ways(lines: LineMap, before: (Str, Int), after: (Str, Int)) {
-  expect lines.forward(before.0, before.1) == :place(after.0, after.1)
-  expect lines.back(after.0, after.1) == :place(before.0, before.1)
-}
-
-pub fn expect_unknown(lines: LineMap, path: Str, number: Int) {
-  expect lines.forward(path, number) == :unknown
-  expect lines.back(path, number) == :unknown
+import ./helpers {
+  accepted, adding_top, copying, expect_both_ways, expect_unknown, no_newline, renaming,
 }
 
 test "lines move in and around a file's hunks" {
@@ -55,7 +34,7 @@ test "a stretch that hunks were left out of is unknown" {
 }
 
 test "so is whatever lies below a line with no newline" {
-  text = "{hunk_left_out}\\ No newline at end of file\n"
+  text = "{hunk_left_out}{no_newline}"
   patch = accepted(text)
   lines = patch.line_map()
   expect lines.forward("f", 21) == :unknown and lines.back("f", 23) == :unknown
@@ -78,8 +57,7 @@ test "with commentary between them, the second undoes the first" {
 }
 
 test "a line only follows a copy back" {
-  copying = "diff --git a/x b/y\nsimilarity index 100%\ncopy from x\ncopy to y\n"
-  text = "diff --git a/x b/x\n{adding_top("x", "x")}{copying}"
+  text = "diff --git a/x b/x\n{adding_top("a/x", "b/x")}{copying("x", "y")}"
   patch = accepted(text)
   lines = patch.line_map()
   expect_both_ways(lines, ("x", 5), ("x", 6))
@@ -88,7 +66,7 @@ test "a line only follows a copy back" {
 }
 
 test "what a copy removes stays in its source" {
-  text = "{moving("copy", "x", "y")}--- a/x\n+++ b/y\n@@ -1 +0,0 @@\n-a\n"
+  text = "{copying("x", "y")}--- a/x\n+++ b/y\n@@ -1 +0,0 @@\n-a\n"
   patch = accepted(text)
   lines = patch.line_map()
   expect_both_ways(lines, ("x", 1), ("x", 1))
@@ -96,8 +74,8 @@ test "what a copy removes stays in its source" {
 }
 
 test "a line is followed through a series of commits" {
-  text = "Commit 1\ndiff --git a/x b/x\n{adding_top("x", "x")}\n"
-    + "Commit 2\n{renaming("x", "y")}{adding_top("x", "y")}\n"
+  text = "Commit 1\ndiff --git a/x b/x\n{adding_top("a/x", "b/x")}\n"
+    + "Commit 2\n{renaming("x", "y")}{adding_top("a/x", "b/y")}\n"
     + "Commit 3\ndiff --git a/y b/y\n--- a/y\n+++ b/y\n@@ -7 +6,0 @@\n-e\n"
   patch = accepted(text)
   lines = patch.line_map()
@@ -111,7 +89,7 @@ test "a line is followed through a series of commits" {
 }
 
 test "a file that appears twice is two steps, up to the largest number" {
-  text = adding_top("x", "x") + adding_top("x", "x")
+  text = adding_top("a/x", "b/x") + adding_top("a/x", "b/x")
   patch = accepted(text)
   lines = patch.line_map()
   expect_both_ways(lines, ("x", 1), ("x", 3))
@@ -121,7 +99,7 @@ test "a file that appears twice is two steps, up to the largest number" {
 }
 
 test "a line takes the new name of a plain diff" {
-  text = "--- x.orig\n+++ x\n{top_hunk}"
+  text = adding_top("x.orig", "x")
   patch = accepted(text)
   expect_both_ways(patch.line_map(), ("x.orig", 1), ("x", 2))
 }

@@ -1,20 +1,11 @@
-import unidiff { Error, File, FileChange }
-import ./helpers { accepted, error_of }
-
-const changing = "@@ -1 +1 @@\n-a\n+b\n"
-const adding = "@@ -0,0 +1 @@\n+a\n"
-const new_modes = "old mode 100644\nnew mode 100755\n"
-
-// Reads a patch that has one file and no commentary.
-fn file_of(text: Str) -> File {
-  patch = accepted(text)
-  expect patch.files.size == 1 and patch.files[0].commentary.is_empty() and patch.trailer.is_empty()
-  patch.files[0]
+import unidiff { Error, FileChange }
+import ./helpers {
+  accepted, change_of, changing_hunk, contradiction, error_of, file_of, new_modes, top_hunk,
 }
 
 test "git's lines belong to the file's header" {
   header = "diff --git a/x b/x\nindex 78981ab..61780cd 100644\n--- a/x\n+++ b/x\n"
-  text = header + changing
+  text = header + changing_hunk
   file = file_of(text)
   expect file.header == header and file.change == :modified("x", "x") and file.hunks.size == 1
   expect file.old_mode == 0o100644 and file.new_mode == 0o100644
@@ -36,7 +27,7 @@ test "the mode on the index line doesn't replace one that's stated" {
 
 test "a second target doesn't replace a rename's first" {
   text = "diff --git a/x b/y\nrename from x\nrename to y\nrename to something shorter\n"
-  expect error_of(text) == Error { line_number: 1, problem: :conflicting_header }
+  expect error_of(text) == contradiction
 }
 
 const fields: List<Text> = [
@@ -134,8 +125,7 @@ test "the names on the first line are told apart, whatever their prefixes" {
     (`"a/\t" b/x y`, "\t", "x y"),
   )
 
-  expect file_of("diff --git {names}\n{new_modes}").change
-    == :modified(old_path.bytes, new_path.bytes)
+  expect change_of("diff --git {names}\n{new_modes}") == :modified(old_path.bytes, new_path.bytes)
 }
 
 test "names that can't be told apart are reported" {
@@ -145,21 +135,22 @@ test "names that can't be told apart are reported" {
 }
 
 test "the labels decide between names" {
-  text = "diff --git {each("a/x b/y b/z", "a/stale b/stale")}\n--- a/x b/y\t\n+++ b/z\n{changing}"
-  expect file_of(text).change == :modified("x b/y", "z")
+  text =
+    "diff --git {each("a/x b/y b/z", "a/stale b/stale")}\n--- a/x b/y\t\n+++ b/z\n{changing_hunk}"
+  expect change_of(text) == :modified("x b/y", "z")
 }
 
 test "a created file loses its prefix, and nothing else" {
   (names, label) = each(("a/b/x b/b/x", "b/b/x"), ("b/x b/x", "b/x"), ("c/b/x i/b/x", "i/b/x"))
   text =
-    "diff --git {names}\n{each("", "new file mode 100644\n")}--- /dev/null\n+++ {label}\n{adding}"
-  expect file_of(text).change == :created("b/x")
+    "diff --git {names}\n{each("", "new file mode 100644\n")}--- /dev/null\n+++ {label}\n{top_hunk}"
+  expect change_of(text) == :created("b/x")
 }
 
 test "a name with a space loses prefixes of different sizes" {
   first_line = "diff --git original/x y new/x y\n"
-  expect file_of("{first_line}--- /dev/null\n+++ new/x y\t\n{adding}").change == :created("x y")
-  expect file_of(first_line + new_modes).change == :modified("x y", "x y")
+  expect change_of("{first_line}--- /dev/null\n+++ new/x y\t\n{top_hunk}") == :created("x y")
+  expect change_of(first_line + new_modes) == :modified("x y", "x y")
 }
 
 test "prose that mentions a git header is commentary" {
@@ -180,7 +171,7 @@ test "a broken git header is reported" {
       "new file mode 1\n--- a/x\n+++ b/x\n@@ -0,0 +7 @@\n+a\n",
       Error { line_number: 5, problem: :gap_in_whole_file },
     ),
-    ("index 1..2\n{changing}", Error { line_number: 3, problem: :hunk_without_file }),
+    ("index 1..2\n{changing_hunk}", Error { line_number: 3, problem: :hunk_without_file }),
   )
 
   expect error_of("diff --git a/x b/x\n{rest}") == error
@@ -201,29 +192,28 @@ test "a rename may be spelled the old way" {
 }
 
 test "a rename outside a repository may have absolute paths" {
-  text =
-    "diff --git a/p/x b/q/y\nrename from /p/x\nrename to /q/y\n--- a/p/x\n+++ b/q/y\n{changing}"
-  expect file_of(text).change == :renamed("/p/x", "/q/y")
+  text = "diff --git a/p/x b/q/y\nrename from /p/x\nrename to /q/y\n--- a/p/x\n+++ b/q/y\n{changing_hunk}"
+  expect change_of(text) == :renamed("/p/x", "/q/y")
 }
 
 test "a rename's absolute paths needn't have prefixes" {
-  text = "diff --git p/x q/y\nrename from /p/x\nrename to /q/y\n--- p/x\n+++ q/y\n{changing}"
-  expect file_of(text).change == :renamed("/p/x", "/q/y")
+  text = "diff --git p/x q/y\nrename from /p/x\nrename to /q/y\n--- p/x\n+++ q/y\n{changing_hunk}"
+  expect change_of(text) == :renamed("/p/x", "/q/y")
 }
 
 test "a rename in a submodule has the submodule's folder, as its other files do" {
-  rest = each("", "--- a/sub/x\n+++ b/sub/y\n{changing}")
-  expect file_of("diff --git a/sub/x b/sub/y\nrename from x\nrename to y\n{rest}").change
+  rest = each("", "--- a/sub/x\n+++ b/sub/y\n{changing_hunk}")
+  expect change_of("diff --git a/sub/x b/sub/y\nrename from x\nrename to y\n{rest}")
     == :renamed("sub/x", "sub/y")
 }
 
 test "a rename's prefixes aren't taken for a submodule" {
   names = each("src://x dst://y", "old/1/x new/2/y")
-  expect file_of("diff --git {names}\nrename from x\nrename to y\n").change == :renamed("x", "y")
+  expect change_of("diff --git {names}\nrename from x\nrename to y\n") == :renamed("x", "y")
 }
 
 test "a copy may change lines too" {
-  text = "diff --git a/x b/y\ncopy from x\ncopy to y\n--- a/x\n+++ b/y\n{changing}"
+  text = "diff --git a/x b/y\ncopy from x\ncopy to y\n--- a/x\n+++ b/y\n{changing_hunk}"
   file = file_of(text)
   expect file.change == :copied("x", "y") and file.hunks.size == 1
   expect file.old_path() == "x" and file.new_path() == "y" and file.path() == "y"
@@ -236,13 +226,12 @@ test "a rename that contradicts itself is reported" {
     "rename from x\ncopy to y\n",
     "copy from x\nrename to y\n",
     "rename from x\nrename to y\nnew file mode 100644\n",
-    "rename from x\nrename to y\n--- a/x\n+++ b/key\n{changing}",
-    "rename from x\nrename to y\n--- a/ax\n+++ b/ay\n{changing}",
-    "rename from x\nrename to y\n--- a/z\n+++ b/y\n{changing}",
+    "rename from x\nrename to y\n--- a/x\n+++ b/key\n{changing_hunk}",
+    "rename from x\nrename to y\n--- a/ax\n+++ b/ay\n{changing_hunk}",
+    "rename from x\nrename to y\n--- a/z\n+++ b/y\n{changing_hunk}",
   )
 
-  expect error_of("diff --git a/x b/y\n{rest}")
-    == Error { line_number: 1, problem: :conflicting_header }
+  expect error_of("diff --git a/x b/y\n{rest}") == contradiction
 }
 
 test "a binary file has no hunks, and its data isn't commentary" {
@@ -260,7 +249,7 @@ test "a binary file has no hunks, and its data isn't commentary" {
 test "a binary file doesn't swallow the next one" {
   rest =
     each("Binary files a/x and b/x differ\n", "GIT binary patch\nliteral 2\nJcmZQz0ssI600RI3\n")
-  text = "diff --git a/x b/x\n{rest}--- y\n+++ y\n{changing}"
+  text = "diff --git a/x b/x\n{rest}--- y\n+++ y\n{changing_hunk}"
   expect accepted(text).files.map(file => file.is_binary) == [true, false]
 }
 

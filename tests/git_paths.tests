@@ -1,7 +1,9 @@
 // Writes git's headers for generated paths. Whatever happens to a file, it's given its true path.
 
-import unidiff { Error, FileChange }
-import ./helpers { accepted, error_of }
+import unidiff { FileChange }
+import ./helpers {
+  accepted, change_of, changing_hunk, contradiction, error_of, new_modes, removing_hunk, top_hunk,
+}
 
 // These can make a path look like two, or like one with a prefix.
 table Piece | text: Str {
@@ -26,32 +28,26 @@ table Prefixes | before: Str | after: Str {
   long_second  | "b/"        | "a////"
 }
 
-const changing = "@@ -1 +1 @@\n-a\n+b\n"
-
-fn change_of(text: Str) -> FileChange { accepted(text).files[0].change }
-
 test "a file that stays in its place loses just its prefixes" (pieces: List<Piece>) {
   prefixes = each(Prefixes.all)
   path = path_of("x", pieces)
   (old_name, new_name) = ("{prefixes.before}{path}", "{prefixes.after}{path}")
   top = "diff --git {old_name} {new_name}\n"
   modified: FileChange = :modified(path.bytes, path.bytes)
-  expect change_of("{top}old mode 100644\nnew mode 100755\n") == modified
-  expect change_of("{top}--- {old_name}\t\n+++ {new_name}\t\n{changing}") == modified
-  expect change_of("{top}--- /dev/null\n+++ {new_name}\t\n@@ -0,0 +1 @@\n+a\n")
-    == :created(path.bytes)
-  expect change_of("{top}--- {old_name}\t\n+++ /dev/null\n@@ -1 +0,0 @@\n-a\n")
-    == :deleted(path.bytes)
+  expect change_of("{top}{new_modes}") == modified
+  expect change_of("{top}--- {old_name}\t\n+++ {new_name}\t\n{changing_hunk}") == modified
+  expect change_of("{top}--- /dev/null\n+++ {new_name}\t\n{top_hunk}") == :created(path.bytes)
+  expect change_of("{top}--- {old_name}\t\n+++ /dev/null\n{removing_hunk}") == :deleted(path.bytes)
 }
 
 test "so does a plain diff's, however many slashes they have" (pieces: List<Piece>) {
   path = path_of("x", pieces)
   old_name = "a{"/".repeat(each(1..4))}{path}"
   new_name = "b{"/".repeat(each(1..4))}{path}"
-  expect change_of("--- {old_name}\n+++ {new_name}\n{changing}")
+  expect change_of("--- {old_name}\n+++ {new_name}\n{changing_hunk}")
     == :modified(path.bytes, path.bytes)
-  expect change_of("--- /dev/null\n+++ {new_name}\n@@ -0,0 +1 @@\n+a\n") == :created(path.bytes)
-  expect change_of("--- {old_name}\n+++ /dev/null\n@@ -1 +0,0 @@\n-a\n") == :deleted(path.bytes)
+  expect change_of("--- /dev/null\n+++ {new_name}\n{top_hunk}") == :created(path.bytes)
+  expect change_of("--- {old_name}\n+++ /dev/null\n{removing_hunk}") == :deleted(path.bytes)
 }
 
 // In a submodule, git puts its folder in the names, but not in the lines that give the paths.
@@ -68,7 +64,7 @@ test "a file that's renamed or copied loses just its prefixes" (
   old_name = "{prefixes.before}{old_path}"
   new_name = "{quote}{prefixes.after}{new_path}{quote}"
   top = "diff --git {old_name} {new_name}\n"
-  for rest in ["", "--- {old_name}\t\n+++ {new_name}\t\n{changing}"] {
+  for rest in ["", "--- {old_name}\t\n+++ {new_name}\t\n{changing_hunk}"] {
     expect change_of("{top}rename from {source}\nrename to {target}\n{rest}")
       == :renamed(old_path.bytes, new_path.bytes)
     expect change_of("{top}copy from {source}\ncopy to {target}\n{rest}")
@@ -81,7 +77,7 @@ test "a rename keeps its absolute paths" (pieces: List<Piece>) {
   prefixes = each(Prefixes.all)
   (source, target) = (path_of("/p/x", pieces), path_of("/q/y", pieces))
   (old_name, new_name) = ("{prefixes.before}{source[1..]}", "{prefixes.after}{target[1..]}")
-  rest = each("", "--- {old_name}\t\n+++ {new_name}\t\n{changing}")
+  rest = each("", "--- {old_name}\t\n+++ {new_name}\t\n{changing_hunk}")
   text = "diff --git {old_name} {new_name}\nrename from {source}\nrename to {target}\n{rest}"
   expect change_of(text) == :renamed(source.bytes, target.bytes)
 }
@@ -104,13 +100,13 @@ test "a header with no hunks never lends its change to another file's diff" (
 
   header = "diff --git {prefixes.before}{path} {prefixes.after}{new_path}\n{fields}\n"
   for plain in [
-    "--- a/{other}\n+++ b/{other}\n{changing}",
-    "--- a/sub/{path}\n+++ b/sub/{new_path}\n{changing}",
-    "--- /dev/null\n+++ b/{other}\n@@ -0,0 +1 @@\n+a\n",
-    "--- a/{other}\n+++ /dev/null\n@@ -1 +0,0 @@\n-a\n",
-    "--- a/{other}\t(nonexistent)\n+++ b/{new_path}\n@@ -0,0 +1 @@\n+a\n",
+    "--- a/{other}\n+++ b/{other}\n{changing_hunk}",
+    "--- a/sub/{path}\n+++ b/sub/{new_path}\n{changing_hunk}",
+    "--- /dev/null\n+++ b/{other}\n{top_hunk}",
+    "--- a/{other}\n+++ /dev/null\n{removing_hunk}",
+    "--- a/{other}\t(nonexistent)\n+++ b/{new_path}\n{top_hunk}",
   ] {
-    expect error_of(header + plain) == Error { line_number: 1, problem: :conflicting_header }
+    expect error_of(header + plain) == contradiction
     expect accepted("{header}\n{plain}").files[0].path() == new_path
   }
 }
@@ -130,11 +126,11 @@ test "git's own names agree under any prefixes that end in a slash" (
   deletion = "{top}deleted file mode 100644\nindex 7898192..0000000\n"
   rename = "diff --git {before}{path} {after}{target}\nrename from {path}\nrename to {target}\n"
   for (text, new_path) in [
-    ("{top}old mode 100644\nnew mode 100755\n{old_label}{new_label}{changing}", path),
-    ("{creation}--- /dev/null\n{new_label}@@ -0,0 +1 @@\n+a\n", path),
-    ("{deletion}{old_label}+++ /dev/null\n@@ -1 +0,0 @@\n-a\n", path),
+    ("{top}{new_modes}{old_label}{new_label}{changing_hunk}", path),
+    ("{creation}--- /dev/null\n{new_label}{top_hunk}", path),
+    ("{deletion}{old_label}+++ /dev/null\n{removing_hunk}", path),
     (rename, target),
-    ("{rename}{old_label}+++ {after}{target}\t\n{changing}", target),
+    ("{rename}{old_label}+++ {after}{target}\t\n{changing_hunk}", target),
   ] {
     expect accepted(text).files[0].path().ends_with(new_path)
   }
@@ -143,7 +139,7 @@ test "git's own names agree under any prefixes that end in a slash" (
 // With no old prefix and the new prefix "b/x x/", the line also splits into "x b/x" and "x/x".
 test "they agree even if another split gives one path twice" {
   header = "diff --git x b/x x/x\ndeleted file mode 100644\nindex 7898192..0000000\n"
-  expect change_of("{header}--- x\n+++ /dev/null\n@@ -1 +0,0 @@\n-a\n") == :deleted("x")
+  expect change_of("{header}--- x\n+++ /dev/null\n{removing_hunk}") == :deleted("x")
 }
 
 // These can make a name's end look like a note.
@@ -168,15 +164,18 @@ test "a name is all that the first line has of it, whatever follows it below" (
     (old_label, new_label) = ("--- a/{path}{note}\n", "+++ b/{path}{note}\n")
     for mode in ["", "old mode 100644\n"] {
       top = "diff --git a/{path} b/{path}\n{mode}"
-      expect change_of("{top}{old_label}{new_label}{changing}") == :modified(path.bytes, path.bytes)
-      expect change_of("{top}--- /dev/null\n{new_label}@@ -0,0 +1 @@\n+a\n") == :created(path.bytes)
-      expect change_of("{top}{old_label}+++ /dev/null\n@@ -1 +0,0 @@\n-a\n") == :deleted(path.bytes)
+      expect change_of("{top}{old_label}{new_label}{changing_hunk}")
+        == :modified(path.bytes, path.bytes)
+      expect change_of("{top}--- /dev/null\n{new_label}{top_hunk}") == :created(path.bytes)
+      expect change_of("{top}{old_label}+++ /dev/null\n{removing_hunk}") == :deleted(path.bytes)
     }
 
     // That's how it writes a rename.
-    expect change_of("diff --git a/{path} b/{other}\n{old_label}+++ b/{other}{note}\n{changing}")
-      == :modified(path.bytes, other.bytes)
-    expect change_of("diff --git a/{path} b/{path}\n--- {path}{note}\n+++ {path}{note}\n{changing}")
-      == :modified(path.bytes, path.bytes)
+    expect change_of(
+      "diff --git a/{path} b/{other}\n{old_label}+++ b/{other}{note}\n{changing_hunk}"
+    ) == :modified(path.bytes, other.bytes)
+    expect change_of(
+      "diff --git a/{path} b/{path}\n--- {path}{note}\n+++ {path}{note}\n{changing_hunk}"
+    ) == :modified(path.bytes, path.bytes)
   }
 }

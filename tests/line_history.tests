@@ -27,12 +27,11 @@ test "it has to be whole if it has a new file's mode, or isn't from git" {
 }
 
 const timed = "run 2026-05-01 10:00:00 +0200"
-const changing = "@@ -2,1 +2,1 @@\n-2\n+b\n"
 
 test "a name may have a time or a tab in it" {
   name = each(timed, "p\tq")
   top = "diff --git a/{name} b/{name}\n"
-  text = "{top}--- a/{name}\n+++ b/{name}\n{changing}"
+  text = "{top}--- a/{name}\n+++ b/{name}\n@@ -2,1 +2,1 @@\n-2\n+b\n"
   patch = accepted(text)
   expect patch.files[0].change == :modified(name.bytes, name.bytes)
   expect patch.line_map().forward(name, 2) == :gone(0, 2)
@@ -42,6 +41,6 @@ test "a name may have a time or a tab in it" {
 
 test "a time that isn't on the first line is a date" {
   expect accepted(
-    "diff --git a/run b/run\n--- a/{timed}\n+++ b/{timed}\n{changing}"
+    "diff --git a/run b/run\n--- a/{timed}\n+++ b/{timed}\n@@ -2,1 +2,1 @@\n-2\n+b\n"
   ).files[0].change == :modified("run", "run")
 }

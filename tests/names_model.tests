@@ -2,8 +2,7 @@
 // space on the "diff --git" line, and shares no code with the reader.
 
 import random
-import unidiff { Error }
-import ./helpers { error_of }
+import ./helpers { contradiction, error_of }
 
 data Names { before: Text, after: Text }
 
@@ -129,8 +128,7 @@ fn labels_text(labels: Names) -> Text {
 }
 
 fn expect_verdict(text: Str, agrees: Bool) {
-  refusal = Error { line_number: 1, problem: :conflicting_header }
-  expect (text, error_of(text)) == (text, if agrees { none } else { some(refusal) })
+  expect (text, error_of(text)) == (text, if agrees { none } else { some(contradiction) })
 }
 
 test "a header with a mode is accepted just if a split that counts has its labels' paths" (

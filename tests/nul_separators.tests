@@ -1,8 +1,7 @@
 // With -z, git puts a NUL before a commit's first header, in place of an LF.
 
 import unidiff { Error }
-import ./following { expect_both_ways, top_hunk }
-import ./helpers { accepted, error_of }
+import ./helpers { accepted, error_of, expect_both_ways, top_hunk }
 
 const nul = "\u{0}"
 

@@ -1,5 +1,5 @@
 import unidiff { Error }
-import ./helpers { accepted, error_of }
+import ./helpers { accepted, error_of, no_newline }
 
 // A hunk that replaces old lines 10 and 11 with new lines 20 and 21. The next begins on line 8.
 const first_hunk = "--- x\n+++ x\n@@ -10,2 +20,2 @@\n-a\n-b\n+c\n+d\n"
@@ -28,7 +28,7 @@ test "hunks that go backward in either version are reported" {
 }
 
 test "no hunk follows the end of a file" {
-  text = first_hunk + "\\ No newline at end of file\n@@ -30 +40 @@\n-e\n+f\n"
+  text = first_hunk + "{no_newline}@@ -30 +40 @@\n-e\n+f\n"
   expect error_of(text) == Error { line_number: 9, problem: :hunk_after_end_of_file }
 }
 

@@ -1,30 +1,29 @@
 import unidiff { Error, FileChange }
-import ./helpers { accepted, error_of }
+import ./helpers {
+  accepted, change_of, changing_hunk, contradiction, error_of, removing_hunk, top_hunk,
+}
 
-const changing = "@@ -1 +1 @@\n-a\n+b\n"
-
-const adding = "@@ -0,0 +1 @@\n+a\n"
-const removing = "@@ -1 +0,0 @@\n-a\n"
 const today = "2027-01-07 09:30:00.000000000 +0100"
 
-fn change_of(old_label: Str, new_label: Str, hunk: Str) -> FileChange {
-  accepted("--- {old_label}\n+++ {new_label}\n{hunk}").files[0].change
+fn change_between(old_label: Str, new_label: Str, hunks: Str) -> FileChange {
+  change_of("--- {old_label}\n+++ {new_label}\n{hunks}")
 }
 
 test "quoted names are decoded" {
-  file = accepted("--- \"caf\\303\\251\"\t1\n+++ \"a\\tb\"\t2\n{changing}").files[0]
+  file = accepted("--- \"caf\\303\\251\"\t1\n+++ \"a\\tb\"\t2\n{changing_hunk}").files[0]
   expect file.old_path() == "café" and file.new_path() == "a\tb"
 }
 
 test "a malformed name is reported" {
-  expect error_of("--- x\n+++ \"x\n{changing}") == Error { line_number: 2, problem: :bad_file_name }
+  expect error_of("--- x\n+++ \"x\n{changing_hunk}")
+    == Error { line_number: 2, problem: :bad_file_name }
 }
 
 test "a/ and b/ are dropped only as a pair" {
-  expect change_of("a/x", "b/x", changing) == :modified("x", "x")
-  expect change_of("a/a/x", "b/a/x", changing) == :modified("a/x", "a/x")
-  expect change_of("a/x", "a/x", changing) == :modified("a/x", "a/x")
-  expect change_of("old/x", "b/x", changing) == :modified("old/x", "b/x")
+  expect change_between("a/x", "b/x", changing_hunk) == :modified("x", "x")
+  expect change_between("a/a/x", "b/a/x", changing_hunk) == :modified("a/x", "a/x")
+  expect change_between("a/x", "a/x", changing_hunk) == :modified("a/x", "a/x")
+  expect change_between("old/x", "b/x", changing_hunk) == :modified("old/x", "b/x")
 }
 
 test "a file that one version lacks is created or deleted" {
@@ -34,27 +33,28 @@ test "a file that one version lacks is created or deleted" {
     ("a/x\t1970-01-01 00:00:00.000000000 +0000", "b/x\t1969-12-31 19:00:00 -0500"),
   )
 
-  expect change_of(old_label, "b/x\t{today}", adding) == :created("x")
-  expect change_of("a/x\t{today}", new_label, removing) == :deleted("x")
+  expect change_between(old_label, "b/x\t{today}", top_hunk) == :created("x")
+  expect change_between("a/x\t{today}", new_label, removing_hunk) == :deleted("x")
 }
 
 test "a file that's only empty or only old still exists" {
   epoch = "x\t1970-01-01 00:00:00 +0000"
-  expect change_of("x", "x", each(adding, removing)) == :modified("x", "x")
-  expect change_of(epoch, "x\t{today}", changing) == :modified("x", "x")
-  expect change_of(epoch, epoch, adding) == :modified("x", "x")
-  expect change_of("x\t1970-01-01 00:00:00 +0100", "x", adding) == :modified("x", "x")
+  expect change_between("x", "x", each(top_hunk, removing_hunk)) == :modified("x", "x")
+  expect change_between(epoch, "x\t{today}", changing_hunk) == :modified("x", "x")
+  expect change_between(epoch, epoch, top_hunk) == :modified("x", "x")
+  expect change_between("x\t1970-01-01 00:00:00 +0100", "x", top_hunk) == :modified("x", "x")
 }
 
 test "an old file exists if the patch has a second hunk for it" {
   epoch = "x\t1970-01-01 00:00:00 +0000"
   second = each("@@ -5,0 +7 @@\n+b\n", "@@ -9 +9,0 @@\n-b\n")
-  expect change_of(epoch, "y\t{today}", adding + second) == :modified("x", "y")
-  expect change_of("y\t{today}", epoch, removing + "@@ -7 +5,0 @@\n-b\n") == :modified("y", "x")
+  expect change_between(epoch, "y\t{today}", top_hunk + second) == :modified("x", "y")
+  expect change_between("y\t{today}", epoch, removing_hunk + "@@ -7 +5,0 @@\n-b\n")
+    == :modified("y", "x")
 }
 
 test "a file has a path in each version that has the file" {
-  text = "--- /dev/null\n+++ c\n{adding}--- d\n+++ /dev/null\n{removing}--- e\n+++ f\n{changing}"
+  text = "--- /dev/null\n+++ c\n{top_hunk}--- d\n+++ /dev/null\n{removing_hunk}--- e\n+++ f\n{changing_hunk}"
   [created, deleted, modified] = accepted(text).files else panic("expected three files")
   expect created.old_path() is none and created.new_path() == "c" and created.path() == "c"
   expect deleted.old_path() == "d" and deleted.new_path() is none and deleted.path() == "d"
@@ -63,7 +63,7 @@ test "a file has a path in each version that has the file" {
 
 test "a version that doesn't exist has no lines" {
   names = each("--- /dev/null\n+++ x\n", "--- x\n+++ /dev/null\n")
-  expect error_of(names + changing) == Error { line_number: 3, problem: :lines_in_absent_file }
+  expect error_of(names + changing_hunk) == Error { line_number: 3, problem: :lines_in_absent_file }
 }
 
 test "a created file's hunks can't skip a line" {
@@ -75,7 +75,7 @@ test "a created file's hunks can't skip a line" {
 
   expect error_of("{names}@@ -0,0 +{each(2, 7)} @@\n+a\n")
     == Error { line_number: 3, problem: :gap_in_whole_file }
-  expect error_of("--- /dev/null\n+++ x\n{adding}@@ -0,0 +3 @@\n+b\n")
+  expect error_of("--- /dev/null\n+++ x\n{top_hunk}@@ -0,0 +3 @@\n+b\n")
     == Error { line_number: 5, problem: :gap_in_whole_file }
 }
 
@@ -83,7 +83,7 @@ test "a deleted file's hunks can't skip a line" {
   names = "--- x\n+++ /dev/null\n"
   expect error_of("{names}@@ -{each(2, 7)} +0,0 @@\n-a\n")
     == Error { line_number: 3, problem: :gap_in_whole_file }
-  expect error_of("{names}{removing}@@ -3 +0,0 @@\n-b\n")
+  expect error_of("{names}{removing_hunk}@@ -3 +0,0 @@\n-b\n")
     == Error { line_number: 5, problem: :gap_in_whole_file }
 }
 
@@ -96,6 +96,5 @@ test "a whole file may come in pieces, and its missing side may start at 1" {
 }
 
 test "one version has to exist" {
-  expect error_of("--- /dev/null\n+++ /dev/null\n{adding}")
-    == Error { line_number: 1, problem: :conflicting_header }
+  expect error_of("--- /dev/null\n+++ /dev/null\n{top_hunk}") == contradiction
 }

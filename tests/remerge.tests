@@ -1,7 +1,6 @@
 // `git show --remerge-diff` puts its notes on a file's conflicts in the file's header.
 
-import ./following { expect_both_ways, top_hunk }
-import ./helpers { accepted }
+import ./helpers { accepted, expect_both_ways, top_hunk }
 
 const merge = """
   diff --git a/d b/d

@@ -1,15 +1,9 @@
 // A prefix takes its whole run of slashes with it.
 
-import unidiff { FileChange }
-import ./following { top_hunk }
-import ./helpers { accepted }
-
-fn change_of(text: Str) -> FileChange { accepted(text).files[0].change }
-
-const renaming = "similarity index 100%\nrename from x\nrename to y\n"
+import ./helpers { accepted, change_of, rename_fields, top_hunk }
 
 test "src:// and dst:// don't make a path absolute" {
-  text = "diff --git src://x dst://y\n{renaming}Next\n"
+  text = "diff --git src://x dst://y\n{rename_fields("x", "y")}Next\n"
     + "diff --git src://d dst://d\ndeleted file mode 100644\nindex 4bcfe98..0000000\n"
     + "--- src://d\n+++ /dev/null\n@@ -1 +0,0 @@\n-d\n"
     + "diff --git src://y dst://y\nindex 0ff3bbb..a34cd8a 100644\n--- src://y\n+++ dst://y\n{top_hunk}"
@@ -24,7 +18,8 @@ test "src:// and dst:// don't make a path absolute" {
 }
 
 test "a rename under them keeps its submodule's folder" {
-  expect change_of("diff --git src://m/x dst://m/y\n{renaming}") == :renamed("m/x", "m/y")
+  expect change_of("diff --git src://m/x dst://m/y\n{rename_fields("x", "y")}")
+    == :renamed("m/x", "m/y")
 }
 
 test "a plain diff's a/ and b/ take their slashes too" {
