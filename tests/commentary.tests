@@ -1,3 +1,5 @@
+// Files are told from the text around them.
+
 import unidiff { Error }
 import ./helpers { accepted, error_of, no_newline }
 

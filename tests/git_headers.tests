@@ -1,6 +1,9 @@
+// What a git header's fields say of its file, and where the header ends. Its paths are tested in
+// git_names.tests.
+
 import unidiff { Error, FileChange }
 import ./helpers {
-  accepted, change_of, changing_hunk, contradiction, error_of, file_of, new_modes, top_hunk,
+  accepted, changing_hunk, contradiction, error_of, expect_both_ways, file_of, new_modes, top_hunk,
 }
 
 test "git's lines belong to the file's header" {
@@ -110,49 +113,6 @@ test "an empty file can be created or deleted" {
     and deleted.new_mode is none
 }
 
-test "the names on the first line are told apart, whatever their prefixes" {
-  (names, old_path, new_path) = each(
-    ("a/x y b/x y", "x y", "x y"),
-    ("a/x b/y b/x b/y", "x b/y", "x b/y"),
-    ("a/x y a/x y", "a/x y", "a/x y"),
-    ("i/x y w/x y", "x y", "x y"),
-    ("old/x newer/x", "x", "x"),
-    ("a/x b/y a bcd e", "x", "y a bcd e"),
-    ("a/x y b/z", "x y", "z"),
-    ("b/x y a/z", "x y", "z"),
-    (`"a/\303\251" "b/\303\251"`, "é", "é"),
-    (`a/x y "b/\t"`, "x y", "\t"),
-    (`"a/\t" b/x y`, "\t", "x y"),
-  )
-
-  expect change_of("diff --git {names}\n{new_modes}") == :modified(old_path.bytes, new_path.bytes)
-}
-
-test "names that can't be told apart are reported" {
-  names = each("a/x b/y b/z", "x", `"a/x"`, `a/x "b/x" y`)
-  expect error_of("diff --git {names}\n{new_modes}")
-    == Error { line_number: 1, problem: :bad_file_name }
-}
-
-test "the labels decide between names" {
-  text =
-    "diff --git {each("a/x b/y b/z", "a/stale b/stale")}\n--- a/x b/y\t\n+++ b/z\n{changing_hunk}"
-  expect change_of(text) == :modified("x b/y", "z")
-}
-
-test "a created file loses its prefix, and nothing else" {
-  (names, label) = each(("a/b/x b/b/x", "b/b/x"), ("b/x b/x", "b/x"), ("c/b/x i/b/x", "i/b/x"))
-  text =
-    "diff --git {names}\n{each("", "new file mode 100644\n")}--- /dev/null\n+++ {label}\n{top_hunk}"
-  expect change_of(text) == :created("b/x")
-}
-
-test "a name with a space loses prefixes of different sizes" {
-  first_line = "diff --git original/x y new/x y\n"
-  expect change_of("{first_line}--- /dev/null\n+++ new/x y\t\n{top_hunk}") == :created("x y")
-  expect change_of(first_line + new_modes) == :modified("x y", "x y")
-}
-
 test "prose that mentions a git header is commentary" {
   expect accepted("diff --git a/x b/x\nis how it begins.\n").files.is_empty()
 }
@@ -177,39 +137,10 @@ test "a broken git header is reported" {
   expect error_of("diff --git a/x b/x\n{rest}") == error
 }
 
-test "a rename needs no hunks, and its own lines give its paths" {
-  text =
-    "diff --git a/x b/y \"b/\\tz\"\nsimilarity index 100%\nrename from x b/y\nrename to \"\\tz\"\n"
-  file = file_of(text)
-  expect file.change == :renamed("x b/y", "\tz") and file.hunks.is_empty()
-  expect file.old_path() == "x b/y" and file.new_path() == "\tz" and file.path() == "\tz"
-}
-
 test "a rename may be spelled the old way" {
   similarity = each("", "similarity index 100%\n")
   file = file_of("diff --git a/x b/y\n{similarity}rename old x\nrename new y\n")
   expect file.change == :renamed("x", "y") and file.hunks.is_empty()
-}
-
-test "a rename outside a repository may have absolute paths" {
-  text = "diff --git a/p/x b/q/y\nrename from /p/x\nrename to /q/y\n--- a/p/x\n+++ b/q/y\n{changing_hunk}"
-  expect change_of(text) == :renamed("/p/x", "/q/y")
-}
-
-test "a rename's absolute paths needn't have prefixes" {
-  text = "diff --git p/x q/y\nrename from /p/x\nrename to /q/y\n--- p/x\n+++ q/y\n{changing_hunk}"
-  expect change_of(text) == :renamed("/p/x", "/q/y")
-}
-
-test "a rename in a submodule has the submodule's folder, as its other files do" {
-  rest = each("", "--- a/sub/x\n+++ b/sub/y\n{changing_hunk}")
-  expect change_of("diff --git a/sub/x b/sub/y\nrename from x\nrename to y\n{rest}")
-    == :renamed("sub/x", "sub/y")
-}
-
-test "a rename's prefixes aren't taken for a submodule" {
-  names = each("src://x dst://y", "old/1/x new/2/y")
-  expect change_of("diff --git {names}\nrename from x\nrename to y\n") == :renamed("x", "y")
 }
 
 test "a copy may change lines too" {
@@ -217,21 +148,6 @@ test "a copy may change lines too" {
   file = file_of(text)
   expect file.change == :copied("x", "y") and file.hunks.size == 1
   expect file.old_path() == "x" and file.new_path() == "y" and file.path() == "y"
-}
-
-test "a rename that contradicts itself is reported" {
-  rest = each(
-    "rename from x\n",
-    "rename to y\n",
-    "rename from x\ncopy to y\n",
-    "copy from x\nrename to y\n",
-    "rename from x\nrename to y\nnew file mode 100644\n",
-    "rename from x\nrename to y\n--- a/x\n+++ b/key\n{changing_hunk}",
-    "rename from x\nrename to y\n--- a/ax\n+++ b/ay\n{changing_hunk}",
-    "rename from x\nrename to y\n--- a/z\n+++ b/y\n{changing_hunk}",
-  )
-
-  expect error_of("diff --git a/x b/y\n{rest}") == contradiction
 }
 
 test "a binary file has no hunks, and its data isn't commentary" {
@@ -256,4 +172,78 @@ test "a binary file doesn't swallow the next one" {
 test "a binary file's header ends with its note" {
   prose = "new mode of work\n"
   expect accepted("diff --git a/x b/x\nBinary files a/x and b/x differ\n{prose}").trailer == prose
+}
+
+// `git log -L` follows a range of lines, so it gives only that part of a file that's created.
+
+const first_line = "diff --git a/f b/f\n"
+const excerpt = "--- /dev/null\n+++ b/f\n@@ -0,0 +7,3 @@\n+7\n+8\n+9\n"
+
+test "a created file may be given in part" {
+  text = first_line + excerpt
+  [file] = accepted(text).files else panic("expected one file")
+  expect file.change == :created("f") and file.added_lines() == [7, 8, 9]
+}
+
+test "its hunks may have gaps between them, but can't overlap" {
+  text = "{first_line}{excerpt}@@ -0,0 +49 @@\n+49\n"
+  expect accepted(text).files[0].added_lines() == [7, 8, 9, 49]
+  expect error_of("{first_line}{excerpt}@@ -0,0 +9 @@\n+9\n")
+    == Error { line_number: 8, problem: :overlapping_hunks }
+}
+
+test "it has to be whole if it has a new file's mode, or isn't from git" {
+  expect error_of("{first_line}new file mode 100644\n{excerpt}")
+    == Error { line_number: 5, problem: :gap_in_whole_file }
+  expect error_of(excerpt) == Error { line_number: 3, problem: :gap_in_whole_file }
+}
+
+// `git show --remerge-diff` puts its notes on a file's conflicts in the file's header.
+
+const merge = """
+  diff --git a/d b/d
+  deleted file mode 100644
+  remerge CONFLICT (modify/delete): d deleted in one and modified in two.
+  index f03f694..0000000
+  --- a/d
+  +++ /dev/null
+  @@ -1 +0,0 @@
+  -dd
+  diff --git a/k b/k
+  remerge CONFLICT (modify/delete): k deleted in one and modified in two.
+  diff --git a/pic b/pic
+  remerge warning: Cannot merge binary files: pic (one vs. two)
+  remerge CONFLICT (content): Merge conflict in pic
+  index 40f94cf..2bc11b0 100644
+  Binary files a/pic and b/pic differ
+  diff --git a/x b/y
+  similarity index 68%
+  rename from x
+  rename to y
+  remerge CONFLICT (content): Merge conflict in x
+  index 53ad60c..5ff079d 100644
+  --- a/x
+  +++ b/y
+  {top_hunk}
+  """
+
+test "each file of a merge is reported once" {
+  patch = accepted(merge)
+  expect patch.files.map(file => (file.change, file.hunks.size, file.is_binary)) == [
+    (:deleted("d"), 1, false),
+    (:modified("k", "k"), 0, false),
+    (:modified("pic", "pic"), 0, true),
+    (:renamed("x", "y"), 1, false),
+  ]
+
+  expect patch.files.all(file => file.commentary.is_empty()) and patch.trailer.is_empty()
+  expect patch.files[2].old_mode == 0o100644 and patch.files[2].new_mode == 0o100644
+}
+
+test "its lines can be followed" {
+  patch = accepted(merge)
+  lines = patch.line_map()
+  expect_both_ways(lines, ("x", 1), ("y", 2))
+  expect lines.forward("pic", 1) == :unknown
+  expect lines.forward("k", 1) == :place("k", 1)
 }

@@ -1,3 +1,5 @@
+// A file's hunks have to be in order.
+
 import unidiff { Error }
 import ./helpers { accepted, error_of, no_newline }
 

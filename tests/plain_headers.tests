@@ -1,3 +1,5 @@
+// What a "--- " and a "+++ " line say of a file, when there's no git header above them.
+
 import unidiff { Error, FileChange }
 import ./helpers {
   accepted, change_of, changing_hunk, contradiction, error_of, removing_hunk, top_hunk,
@@ -24,6 +26,14 @@ test "a/ and b/ are dropped only as a pair" {
   expect change_between("a/a/x", "b/a/x", changing_hunk) == :modified("a/x", "a/x")
   expect change_between("a/x", "a/x", changing_hunk) == :modified("a/x", "a/x")
   expect change_between("old/x", "b/x", changing_hunk) == :modified("old/x", "b/x")
+}
+
+test "a/ and b/ take their slashes with them" {
+  expect change_of("--- a//f\n+++ b//f\n{top_hunk}") == :modified("f", "f")
+}
+
+test "an absolute path with no prefix stays absolute" {
+  expect change_of("--- /srv/f\n+++ /srv/f\n{top_hunk}") == :modified("/srv/f", "/srv/f")
 }
 
 test "a file that one version lacks is created or deleted" {

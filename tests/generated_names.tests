@@ -1,4 +1,4 @@
-// Writes git's headers for generated paths. Whatever happens to a file, it's given its true path.
+// Writes headers for generated paths. Whatever happens to a file, it's given its true path.
 
 import unidiff { FileChange }
 import ./helpers {
@@ -134,12 +134,6 @@ test "git's own names agree under any prefixes that end in a slash" (
   ] {
     expect accepted(text).files[0].path().ends_with(new_path)
   }
-}
-
-// With no old prefix and the new prefix "b/x x/", the line also splits into "x b/x" and "x/x".
-test "they agree even if another split gives one path twice" {
-  header = "diff --git x b/x x/x\ndeleted file mode 100644\nindex 7898192..0000000\n"
-  expect change_of("{header}--- x\n+++ /dev/null\n{removing_hunk}") == :deleted("x")
 }
 
 // These can make a name's end look like a note.
