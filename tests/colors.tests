@@ -1,15 +1,8 @@
 // A diff that's colored, or saved as UTF-16, is refused and never taken for prose.
 
-import unidiff
-import ./helpers { accepted }
+import ./helpers { accepted, verdict }
 
 const esc = "\u{1b}"
-
-// What a user is told of the text.
-fn verdict(text: [u8]) -> Text {
-  patch = unidiff.parse(text) catch e { return "{e}" }
-  "{patch.files.size} files"
-}
 
 test "git's colored diff is refused on its first header" {
   text = "{esc}[33mMove it{esc}[m\n{esc}[1mdiff --git a/m b/n{esc}[m\n"

@@ -1,7 +1,9 @@
 // Follows lines under paths that have lost their leading folders.
 
 import unidiff { FolderCount }
-import ./helpers { accepted, adding_top, copying, expect_both_ways, expect_unknown, renaming }
+import ./helpers {
+  accepted, adding_top, copying, expect_both_ways, expect_unknown, file_of, renaming,
+}
 
 test "a line is followed under its path inside the project" {
   text = adding_top("old/src/f", "new/src/f")
@@ -67,6 +69,14 @@ test "and so do two that swap names" {
   expect_both_ways(lines, ("x", 5), ("y", 5))
   expect_both_ways(lines, ("y", 5), ("x", 5))
   expect_both_ways(lines, ("lib/x", 5), ("lib/x", 5))
+}
+
+test "a binary file's lines are unknown under its shortened path" {
+  text = "diff --git a/old/p b/new/p\nindex daa8f61..10f50c4 100644\n"
+    + "Binary files a/old/p and b/new/p differ\n"
+  file = file_of(text)
+  expect file.is_binary and file.change == :modified("old/p", "new/p")
+  expect_unknown(accepted(text).line_map(1), "p", 1)
 }
 
 test "a/ and b/ aren't counted" {

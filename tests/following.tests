@@ -56,6 +56,15 @@ test "with commentary between them, the second undoes the first" {
   expect_unknown(lines, "y", 5)
 }
 
+test "a byte order mark is enough commentary to begin a step" {
+  (first, second) = (adding_top("x", "y"), adding_top("y", "z"))
+  (marked, joined) = ("{first}\u{feff}{second}", first + second)
+  patch = accepted(marked)
+  expect patch.files[1].commentary == "\u{feff}"
+  expect patch.line_map().forward("x", 5) == :place("z", 7)
+  expect accepted(joined).line_map().forward("x", 5) == :place("y", 6)
+}
+
 test "a line only follows a copy back" {
   text = "diff --git a/x b/x\n{adding_top("a/x", "b/x")}{copying("x", "y")}"
   patch = accepted(text)

@@ -4,6 +4,7 @@
 import unidiff { Error, FileChange }
 import ./helpers {
   accepted, changing_hunk, contradiction, error_of, expect_both_ways, file_of, new_modes, top_hunk,
+  verdict,
 }
 
 test "git's lines belong to the file's header" {
@@ -135,6 +136,15 @@ test "a broken git header is reported" {
   )
 
   expect error_of("diff --git a/x b/x\n{rest}") == error
+}
+
+test "a header that's cut short is a file with no hunks, unless it has both labels" {
+  text = "diff --git a/f b/f\nindex 0ff3bbb..a34cd8a 100644\n--- a/f\n"
+  patch = accepted(text)
+  expect patch.files.map(file => (file.change, file.hunks.size)) == [(:modified("f", "f"), 0)]
+  expect patch.trailer == "--- a/f\n"
+  expect_both_ways(patch.line_map(), ("f", 5), ("f", 5))
+  expect verdict("{text}+++ b/f\n") == "line 5: expected a hunk header, such as @@ -1,3 +1,4 @@"
 }
 
 test "a rename may be spelled the old way" {

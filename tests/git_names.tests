@@ -3,18 +3,19 @@
 
 import unidiff { Error }
 import ./helpers {
-  accepted, change_of, changing_hunk, contradiction, error_of, file_of, new_modes, removing_hunk,
-  rename_fields, top_hunk,
+  accepted, adding_top, change_of, changing_hunk, contradiction, error_of, expect_both_ways,
+  file_of, new_modes, removing_hunk, rename_fields, top_hunk, verdict,
 }
 
 // Where a label's name ends. `git log -L` writes names with no quotes and no tab after them.
 
 const timed = "run 2026-05-01 10:00:00 +0200"
+const second_line_hunk = "@@ -2,1 +2,1 @@\n-2\n+b\n"
 
 test "a name may have a time or a tab in it" {
   name = each(timed, "p\tq")
   top = "diff --git a/{name} b/{name}\n"
-  text = "{top}--- a/{name}\n+++ b/{name}\n@@ -2,1 +2,1 @@\n-2\n+b\n"
+  text = "{top}--- a/{name}\n+++ b/{name}\n{second_line_hunk}"
   patch = accepted(text)
   expect patch.files[0].change == :modified(name.bytes, name.bytes)
   expect patch.line_map().forward(name, 2) == :gone(0, 2)
@@ -24,8 +25,25 @@ test "a name may have a time or a tab in it" {
 
 test "a time that isn't on the first line is a date" {
   expect accepted(
-    "diff --git a/run b/run\n--- a/{timed}\n+++ b/{timed}\n@@ -2,1 +2,1 @@\n-2\n+b\n"
+    "diff --git a/run b/run\n--- a/{timed}\n+++ b/{timed}\n{second_line_hunk}"
   ).files[0].change == :modified("run", "run")
+}
+
+test "no name keeps the CR of its line" {
+  cafe = `caf\303\251`
+  text = (
+    "Move it\u{0}diff --git a/my x \"b/{cafe}\"\nrename from my x\nrename to \"{cafe}\"\n"
+      + "remerge CONFLICT\n--- a/my x\t\n+++ \"b/{cafe}\"\n{top_hunk}"
+      + "diff --git a/{timed} b/{timed}\n--- a/{timed}\n+++ b/{timed}\n{top_hunk}"
+  ).replace("\n", "\r\n")
+  patch = accepted(text)
+  expect patch.files.map(file => file.change)
+    == [:renamed("my x", "café"), :modified(timed.bytes, timed.bytes)]
+  for file in patch.files {
+    expect file.hunks.size == 1 and file.hunks[0].lines.map(line => line.text) == ["top\r"]
+  }
+
+  expect patch.line_map().forward("my x", 5) == :place("café", 6)
 }
 
 // A rename's or a copy's paths.
@@ -151,6 +169,14 @@ test "a line that only seems to give one path twice is accepted if git could hav
     == contradiction
 }
 
+test "of two index lines, the last says whether git could have written it" {
+  top = "diff --git a/x b/x b/x b/x\ndeleted file mode 100644\n"
+  (empty, full) = ("index e69de29..0000000\n", "index 7898192..0000000\n")
+  rest = "--- a/x\n+++ /dev/null\n{removing_hunk}"
+  expect change_of("{top}{empty}{full}{rest}") == :deleted("x")
+  expect verdict("{top}{full}{empty}{rest}") == "line 1: the file's header contradicts itself"
+}
+
 // With no old prefix and the new prefix "b/x x/", the line also splits into "x b/x" and "x/x".
 test "git's own names agree even if another split gives one path twice" {
   header = "diff --git x b/x x/x\ndeleted file mode 100644\nindex 7898192..0000000\n"
@@ -214,6 +240,13 @@ test "names that can't be told apart are reported" {
     == Error { line_number: 1, problem: :bad_file_name }
 }
 
+test "under prefixes of two folders, names are only told apart if they have no spaces" {
+  expect change_of("diff --git v1/old/run.sh v2/new/run.sh\n{new_modes}")
+    == :modified("v1/old/run.sh", "v2/new/run.sh")
+  expect verdict("diff --git v1/old/my run.sh v2/new/my run.sh\n{new_modes}")
+    == "line 1: the file's name can't be read"
+}
+
 // The prefixes that they lose.
 
 test "a created file loses its prefix, and nothing else" {
@@ -242,4 +275,11 @@ test "src:// and dst:// don't make a path absolute" {
   expect lines.forward("x", 5) == :place("y", 6)
   expect lines.forward("d", 1) == :gone(1, 1)
   expect lines.back("y", 1) == :gone(2, 1)
+}
+
+test "names that keep their prefixes stay as they were written" {
+  text = "diff --git src://old/f dst://new/f\nindex 0ff3bbb..a34cd8a 100644\n"
+    + adding_top("src://old/f", "dst://new/f")
+  expect change_of(text) == :modified("src://old/f", "dst://new/f")
+  expect_both_ways(accepted(text).line_map(2), ("f", 5), ("f", 6))
 }

@@ -53,6 +53,12 @@ pub fn error_of(text: Str) -> Error? {
   none
 }
 
+// What a user is told of the text.
+pub fn verdict(text: [u8]) -> Text {
+  patch = unidiff.parse(text) catch e { return "{e}" }
+  "{patch.files.size} files"
+}
+
 pub fn expect_both_ways(lines: LineMap, before: (Str, Int), after: (Str, Int)) {
   expect lines.forward(before.0, before.1) == :place(after.0, after.1)
   expect lines.back(after.0, after.1) == :place(before.0, before.1)

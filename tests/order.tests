@@ -1,7 +1,7 @@
 // A file's hunks have to be in order.
 
 import unidiff { Error }
-import ./helpers { accepted, error_of, no_newline }
+import ./helpers { accepted, changing_hunk, error_of, no_newline, verdict }
 
 // A hunk that replaces old lines 10 and 11 with new lines 20 and 21. The next begins on line 8.
 const first_hunk = "--- x\n+++ x\n@@ -10,2 +20,2 @@\n-a\n-b\n+c\n+d\n"
@@ -22,6 +22,12 @@ test "hunks that overlap in either version are reported" {
   )
 
   expect error_of(first_hunk + second) == Error { line_number: 8, problem: :overlapping_hunks }
+}
+
+test "a hunk that's repeated is told from one that runs on" {
+  text = "--- f\n+++ f\n{changing_hunk}"
+  expect verdict("{text}@@ -1 +1 @@\n-c\n+d\n") == "line 6: the hunk overlaps the one before it"
+  expect verdict("{text}+c\n") == "line 6: the hunk has more lines than it declares"
 }
 
 test "hunks that go backward in either version are reported" {

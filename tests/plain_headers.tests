@@ -63,6 +63,14 @@ test "an old file exists if the patch has a second hunk for it" {
     == :modified("y", "x")
 }
 
+test "its first hunk still has to suit a file that's missing" {
+  epoch = "x\t1970-01-01 00:00:00 +0000"
+  text = each("--- {epoch}\n+++ x\n@@ -0,0 +2 @@\n+a\n", "--- x\n+++ {epoch}\n@@ -2 +0,0 @@\n-a\n")
+
+  expect error_of("{text}@@ -7 +7 @@\n-b\n+c\n")
+    == Error { line_number: 3, problem: :gap_in_whole_file }
+}
+
 test "a file has a path in each version that has the file" {
   text = "--- /dev/null\n+++ c\n{top_hunk}--- d\n+++ /dev/null\n{removing_hunk}--- e\n+++ f\n{changing_hunk}"
   [created, deleted, modified] = accepted(text).files else panic("expected three files")
