@@ -5,7 +5,6 @@ import itertools
 import os
 import random
 import re
-import shutil
 import subprocess
 import sys
 import tempfile
@@ -327,30 +326,28 @@ def check_old_file(demo, folder):
     assert apply(demo, diff(folder, "-rN -U0"), before) == after
 
 
+# Each check gets an empty folder of its own.
+def run_check(check, program, *inputs):
+    with tempfile.TemporaryDirectory() as folder:
+        check(program, Path(folder), *inputs)
+
+
 def main(rounds):
     with tempfile.TemporaryDirectory() as scratch:
-        demo, folder = Path(scratch, "demo"), Path(scratch, "work")
+        demo, follow = Path(scratch, "demo"), Path(scratch, "follow")
         subprocess.run(["stet", "build", "demo/main.stet", "-o", demo], check=True)
-        follow = Path(scratch, "follow")
         subprocess.run(["stet", "build", "demo/follow.stet", "-o", follow], check=True)
-        check_old_file(demo, Path(scratch))
+        run_check(check_old_file, demo)
         for seed in range(rounds):
             print("seed", seed, flush=True)
+            trees = random_trees(random.Random(seed))
             for check in check_git, check_submodule, check_diff:
-                folder.mkdir()
-                check(demo, folder, *random_trees(random.Random(seed)))
-                shutil.rmtree(folder)
+                run_check(check, demo, *trees)
             for check in check_line_history, check_remerge:
-                folder.mkdir()
-                check(demo, folder, random.Random(seed))
-                shutil.rmtree(folder)
+                run_check(check, demo, random.Random(seed))
             for check in check_following, check_following_folders:
-                folder.mkdir()
-                check(follow, folder, random.Random(seed))
-                shutil.rmtree(folder)
-            folder.mkdir()
-            check_kept_lines(follow, folder, *random_trees(random.Random(seed)))
-            shutil.rmtree(folder)
+                run_check(check, follow, random.Random(seed))
+            run_check(check_kept_lines, follow, *trees)
 
 
 main(int(sys.argv[1]) if len(sys.argv) > 1 else 60)
