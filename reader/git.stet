@@ -7,7 +7,7 @@ import ./landmarks {
   continues_git_header, has_passed, is_between_lines, is_first_column, lacks_new_file_mode,
   pass_line, pass_without_spaces,
 }
-import ./names { parse_name }
+import ./quoting { parse_name }
 
 pub data GitHeader {
   // The two names on the "diff --git" line, which can't always be told apart.

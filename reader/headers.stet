@@ -3,14 +3,15 @@
 import ./cursor { Cursor, line_after }
 import ./errors { Error, Problem }
 import ./git { GitHeader, git_mark, read_git_header, starts_git_field }
+import ./git_line {
+  lists_labels, lists_labels_as_git, lists_rename, split_git_names, split_renamed_names,
+}
+import ./labels { Label, label_readings, parse_label }
 import ./landmarks {
   continues_git_header, has_passed, is_between_lines, is_first_column, lacks_new_file_mode,
   pass_line,
 }
-import ./names {
-  Label, Paths, label_readings, lists_labels, lists_labels_as_git, lists_rename, parse_label,
-  rename_folder, split_git_names, split_renamed_names, without_git_prefixes, without_usual_prefixes,
-}
+import ./prefixes { Paths, rename_folder, without_git_prefixes, without_usual_prefixes }
 import ./ranges { HunkHeader, Range, parse_hunk_header }
 
 // What the patch does with a file. Paths are unquoted, and have lost prefixes such as a/ and b/.
