@@ -10,8 +10,8 @@ import ./landmarks {
 import ./quoting { parse_name }
 
 pub data GitHeader {
-  // The two names on the "diff --git" line, which can't always be told apart.
-  names: [u8],
+  // The rest of the "diff --git" line, whose two names can't always be told apart.
+  line: [u8],
   old_mode: Int? = none,
   new_mode: Int? = none,
   // A mode that doesn't change follows the two hashes on the "index" line.
@@ -27,6 +27,9 @@ pub data GitHeader {
   source: List<u8>? = none,
   target: List<u8>? = none,
 }
+
+// Whether it has a mode line, and not just the mode on its "index" line.
+pub fn GitHeader.has_own_mode(self) -> Bool { @old_mode is not none or @new_mode is not none }
 
 // An empty file's hash, by SHA-1 and by SHA-256.
 const empty_hashes: List<Text> = [
@@ -87,7 +90,7 @@ pub fn read_git_header(edit input: Cursor) -> GitHeader fails Error {
 
   start = input
   input.skip_prefix(git_mark)
-  var header = GitHeader { names: input.peek() }
+  var header = GitHeader { line: input.peek() }
   input.skip_line()
   proof pass_line(input, old input)
   while next_field(input) is some(field) {

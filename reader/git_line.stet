@@ -1,9 +1,6 @@
 // Splits the two names on a "diff --git" line.
 
-import ./labels { Label, null_device }
-import ./prefixes {
-  Paths, after_prefix, as_named, rename_folder, shared_path, without_git_prefixes,
-}
+import ./prefixes { Paths, after_prefix, shared_path }
 import ./quoting { cut_quoted, parse_name }
 
 // Separates the two names on a "diff --git" line. Git doesn't quote a name for having spaces, so
@@ -35,55 +32,8 @@ pub fn split_renamed_names(text: [u8], source: [u8], target: [u8]) -> (List<u8>,
   (copy text[..space], copy text[space + 1..])
 }
 
-// Whether a "diff --git" line can be split so that it has the labels' names, or their paths under
-// other prefixes. Only /dev/null stands for any name.
-pub fn lists_labels(text: [u8], old_label: Label, new_label: Label) -> Bool {
-  (is_any_old, is_any_new) = (old_label.name == null_device, new_label.name == null_device)
-  paths = without_git_prefixes(old_label.name, new_label.name)
-
-  // With only one label to match, a piece of a path that has a space could fit.
-  twins = if is_any_old or is_any_new { twin_names(text) } else { [] }
-  if twins.is_empty() {
-    return has_split(text, paths, (old_name, new_name) => {
-      fits_labels(old_name, new_name, old_label, new_label, paths)
-    })
-  }
-
-  twins.any(((old_name, new_name)) => fits_labels(old_name, new_name, old_label, new_label, paths))
-}
-
-// Whether the line can be split into the labels' own names, as git writes one path under two
-// prefixes that end in a slash. A prefix such as "b/x x/" can give another split one path twice.
-pub fn lists_labels_as_git(text: [u8], old_label: Label, new_label: Label) -> Bool {
-  has_split(text, without_git_prefixes(old_label.name, new_label.name), (old_name, new_name) => {
-    has_label_names(old_name, new_name, old_label, new_label)
-      and base_name(old_name) == base_name(new_name)
-  })
-}
-
-// The paths are the labels' own, without their prefixes.
-fn fits_labels(
-  old_name: [u8],
-  new_name: [u8],
-  old_label: Label,
-  new_label: Label,
-  paths: Paths,
-) -> Bool {
-  if has_label_names(old_name, new_name, old_label, new_label) { return true }
-  listed = without_git_prefixes(old_name, new_name)
-  (old_label.name == null_device or listed.old_path == paths.old_path)
-    and (new_label.name == null_device or listed.new_path == paths.new_path)
-}
-
-fn has_label_names(old_name: [u8], new_name: [u8], old_label: Label, new_label: Label) -> Bool {
-  (old_label.name == null_device or old_label.name == old_name)
-    and (new_label.name == null_device or new_label.name == new_name)
-}
-
-fn base_name(name: [u8]) -> [u8] { name.cut_last('/').1 else name }
-
 // The names from each split of a "diff --git" line that gives one path twice.
-fn twin_names(text: [u8]) -> List<(List<u8>, List<u8>)> {
+pub fn twin_names(text: [u8]) -> List<(List<u8>, List<u8>)> {
   spaces: [Int?; 3] = [
     space_between_twins(text),
     space_after_quoted(text),
@@ -95,23 +45,9 @@ fn twin_names(text: [u8]) -> List<(List<u8>, List<u8>)> {
   })
 }
 
-// Whether a "diff --git" line can be split so that it names a rename's or a copy's files. If a
-// folder is given, the names have to put them in that one.
-pub fn lists_rename(text: [u8], source: [u8], target: [u8], folder: [u8]?) -> Bool {
-  paths = Paths {
-    old_path: concat([folder else "", as_named(source)]),
-    new_path: concat([folder else "", as_named(target)]),
-  }
-
-  has_split(text, paths, (old_name, new_name) => {
-    rename_folder(old_name, new_name, source, target) is some(listed)
-      and (folder is none or folder == listed)
-  })
-}
-
 // Whether a space divides the text into two names that fit, which have to end in these paths.
 // Trying every space would take quadratic time, so this tries one for each way that names can fit.
-fn has_split(text: [u8], paths: Paths, fits: fn([u8], [u8]) -> Bool) -> Bool {
+pub fn has_split(text: [u8], paths: Paths, fits: fn([u8], [u8]) -> Bool) -> Bool {
   Paths { old_path, new_path } = paths
   spaces: [Int?; 6] = [
     space_between_twins(text),

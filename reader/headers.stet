@@ -3,15 +3,13 @@
 import ./cursor { Cursor, line_after }
 import ./errors { Error, Problem }
 import ./git { GitHeader, git_mark, read_git_header, starts_git_field }
-import ./git_line {
-  lists_labels, lists_labels_as_git, lists_rename, split_git_names, split_renamed_names,
-}
-import ./labels { Label, label_readings, parse_label }
+import ./git_paths { git_paths, with_whole_names }
+import ./labels { Label, Labels, parse_label }
 import ./landmarks {
   continues_git_header, has_passed, is_between_lines, is_first_column, lacks_new_file_mode,
   pass_line,
 }
-import ./prefixes { Paths, rename_folder, without_git_prefixes, without_usual_prefixes }
+import ./prefixes { Paths, without_usual_prefixes }
 import ./ranges { HunkHeader, Range, parse_hunk_header }
 
 // What the patch does with a file. Paths are unquoted, and have lost prefixes such as a/ and b/.
@@ -42,8 +40,6 @@ pub data FileHeader {
 pub fn FileHeader.note_another_hunk(edit self) {
   if @paths_if_guessed.take() is some(paths) { @change = :modified(paths.old_path, paths.new_path) }
 }
-
-data Labels { old_label: Label, new_label: Label }
 
 // Whether a file's header comes next. Prose can begin like one, so the lines after the first have
 // to fit too. A text that stops right after the names is a patch that was cut short.
@@ -106,7 +102,7 @@ pub fn read_header(edit input: Cursor) -> FileHeader fails Error {
 
   git = read_git_header(edit input)
   labels = if not git.is_binary and starts_labels(input) {
-    with_whole_names(read_labels(edit input), git.names)
+    with_whole_names(read_labels(edit input), git.line)
   } else {
     none
   }
@@ -151,22 +147,6 @@ fn read_label(edit input: Cursor, mark: [u8]) -> Label fails Error {
   label
 }
 
-// `git log -L` doesn't mark where a name ends, so what looks like a note may be part of it. The
-// names on the "diff --git" line decide.
-fn with_whole_names(take labels: Labels, names: [u8]) -> Labels {
-  if not labels.old_label.may_go_on(names) and not labels.new_label.may_go_on(names) {
-    return labels
-  }
-
-  for old_label in label_readings(labels.old_label.text) {
-    for new_label in label_readings(labels.new_label.text) {
-      if lists_labels(names, old_label, new_label) { return Labels { old_label, new_label } }
-    }
-  }
-
-  labels
-}
-
 // Returns none if neither version of the file exists.
 fn change_of(take paths: Paths, is_created: Bool, is_deleted: Bool) -> FileChange? {
   match (is_created, is_deleted) {
@@ -183,7 +163,7 @@ fn plain_header(labels: Labels, first_hunk: HunkHeader?) -> FileHeader? {
   is_created = is_absent(old_label, new_label, is_empty: first_hunk?.old_range == nothing)
   is_deleted = is_absent(new_label, old_label, is_empty: first_hunk?.new_range == nothing)
   is_guessed =
-    (is_created and not old_label.names_no_file()) or (is_deleted and not new_label.names_no_file())
+    (is_created and not old_label.is_missing()) or (is_deleted and not new_label.is_missing())
   paths = without_usual_prefixes(old_label.name, new_label.name)
   paths_if_guessed: Paths? = if is_guessed { paths } else { none }
   FileHeader { change: try change_of(paths, is_created, is_deleted), paths_if_guessed }
@@ -192,64 +172,24 @@ fn plain_header(labels: Labels, first_hunk: HunkHeader?) -> FileHeader? {
 // `diff -N` dates a missing file at the epoch. A real file can have that date too, so it only
 // counts if this version has no lines and the other has a different date.
 fn is_absent(label: Label, other: Label, is_empty: Bool) -> Bool {
-  label.names_no_file() or (is_empty and label.is_at_epoch() and not other.is_at_epoch())
+  label.is_missing() or (is_empty and label.is_at_epoch() and not other.is_at_epoch())
 }
 
 fn git_change(git: GitHeader, labels: Labels?) -> FileChange fails Problem {
-  is_created = git.is_created or labels?.old_label.names_no_file() == true
-  is_deleted = git.is_deleted or labels?.new_label.names_no_file() == true
-  if git.is_renamed or git.is_copied {
-    if is_created or is_deleted { fail Problem.conflicting_header }
-    return rename_or_copy(git, labels) else fail Problem.conflicting_header
+  paths = git_paths(git, labels)
+  is_created = git.is_created or labels?.old_label.is_missing() == true
+  is_deleted = git.is_deleted or labels?.new_label.is_missing() == true
+  if not git.is_renamed and not git.is_copied {
+    return change_of(paths, is_created, is_deleted) else fail Problem.conflicting_header
   }
 
-  // The labels may be another file's, if its diff comes straight after a header that has no hunks.
-  // But git writes labels of its own for a file that isn't empty, and those mustn't be refused.
-  has_own_mode = git.old_mode is not none or git.new_mode is not none
-  if has_own_mode
-      and labels is some(Labels { old_label, new_label })
-      and not lists_labels(git.names, old_label, new_label)
-      and not (git.has_contents() and lists_labels_as_git(git.names, old_label, new_label)) {
+  if is_created or is_deleted or (git.is_renamed and git.is_copied) {
     fail Problem.conflicting_header
   }
 
-  paths = git_paths(git, labels) else fail Problem.bad_file_name
-  change_of(paths, is_created, is_deleted) else fail Problem.conflicting_header
-}
-
-// Returns none if a path is missing, or if the header says two things. A reviewer could otherwise
-// be shown one file while another is changed.
-fn rename_or_copy(git: GitHeader, labels: Labels?) -> FileChange? {
-  source = try git.source
-  target = try git.target
-  if git.is_renamed and git.is_copied { return none }
-  folder: List<u8> = if labels is some(Labels { old_label, new_label }) {
-    try rename_folder(old_label.name, new_label.name, source, target)
-  } else if split_renamed_names(git.names, source, target) is some((old_name, new_name)) {
-    rename_folder(old_name, new_name, source, target) else []
+  if git.is_renamed {
+    :renamed(paths.old_path, paths.new_path)
   } else {
-    []
+    :copied(paths.old_path, paths.new_path)
   }
-
-  labeled_folder: [u8]? = if labels is none { none } else { folder }
-  if not lists_rename(git.names, source, target, labeled_folder) { return none }
-
-  (old_path, new_path) = (folder + source, folder + target)
-  if git.is_renamed { :renamed(old_path, new_path) } else { :copied(old_path, new_path) }
-}
-
-// The labels decide, as they do when a patch is applied. But if one is /dev/null, only the
-// "diff --git" line has the two names that show what the prefixes are.
-fn git_paths(git: GitHeader, labels: Labels?) -> Paths? {
-  listed = split_git_names(git.names)
-  Labels { old_label, new_label } = labels
-    else return listed.map(((old_name, new_name)) => without_git_prefixes(old_name, new_name))
-
-  if listed is some((old_name, new_name))
-      and old_label.fits(old_name)
-      and new_label.fits(new_name) {
-    return without_git_prefixes(old_name, new_name)
-  }
-
-  without_git_prefixes(old_label.name, new_label.name)
 }

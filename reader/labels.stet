@@ -7,13 +7,15 @@ import ./quoting { cut_quoted }
 // name and the note as they were written.
 pub data Label { name: List<u8>, note: [u8], text: [u8] }
 
+pub data Labels { old_label: Label, new_label: Label }
+
 pub const null_device = "/dev/null"
 
-// Subversion keeps the name of a missing file, and says so in the note.
-pub fn Label.names_no_file(self) -> Bool { @name == null_device or @note == "(nonexistent)" }
+pub fn Label.is_null(self) -> Bool { @name == null_device }
 
-// Whether the label is consistent with the file's having this name.
-pub fn Label.fits(self, name: [u8]) -> Bool { @names_no_file() or @name == name }
+// Whether this version of the file doesn't exist. Subversion keeps the name of a missing file, and
+// says so in the note.
+pub fn Label.is_missing(self) -> Bool { @is_null() or @note == "(nonexistent)" }
 
 pub fn Label.is_at_epoch(self) -> Bool { parse_time(@note) == Moment.epoch() }
 
@@ -35,23 +37,22 @@ fn cut_label(text: [u8], end: Size) -> Label {
 }
 
 // Whether the name was cut at a tab or a time that this "diff --git" line has too.
-pub fn Label.may_go_on(self, names: [u8]) -> Bool {
+pub fn Label.may_go_on(self, line: [u8]) -> Bool {
   if @text.starts_with("\"") { return false }
   next = @text.get(@name.size) else return false
-  if next == '\t' { names.has('\t') } else { names.contains(@note) }
+  if next == '\t' { line.has('\t') } else { line.contains(@note) }
 }
 
-// Each way to read a label's text, from the longest name down to the usual one.
-pub fn label_readings(text: [u8]) -> List<Label> {
-  usual = parse_label(text) else return []
-  if text.starts_with("\"") { return [usual] }
-  ends: [Int?; 3] = [text.size, time_start(text), text.find_last('\t')]
+// Each way to read the label's text, from the longest name down to this one.
+pub fn Label.readings(take self) -> List<Label> {
+  if @text.starts_with("\"") { return [self] }
+  ends: [Int?; 3] = [@text.size, time_start(@text), @text.find_last('\t')]
   var readings = List<Label>()
   for end in ends {
-    if end is some(at) and usual.name.size < at { readings.push(cut_label(text, at)) }
+    if end is some(at) and @name.size < at { readings.push(cut_label(@text, at)) }
   }
 
-  readings + [usual]
+  readings + [self]
 }
 
 // Where the spaces before a closing time begin. Pasting a patch often turns its tabs into spaces.

@@ -48,23 +48,3 @@ fn without_prefix(name: [u8], prefix: [u8]) -> [u8]? {
 fn without_slashes(rest: [u8]) -> [u8] {
   if rest.starts_with("/") { rest.trim_start_chars("/") } else { rest }
 }
-
-// The folder that a rename's source and target are relative to, which is empty unless they're in a
-// submodule. Returns none if the names are of other files.
-pub fn rename_folder(old_name: [u8], new_name: [u8], source: [u8], target: [u8]) -> List<u8>? {
-  old_folders = try folders_before(old_name, source)
-  new_folders = try folders_before(new_name, target)
-  folder = shared_path(old_folders, new_folders) else return []
-
-  // A submodule's folder is never absolute, so that's a prefix which both names have.
-  if folder.starts_with("/") { [] } else { copy folder }
-}
-
-// What the name has in front of the path.
-fn folders_before(name: [u8], path: [u8]) -> [u8]? {
-  folders = try name.strip_suffix(as_named(path))
-  if folders.is_empty() or folders.ends_with("/") { folders } else { none }
-}
-
-// Git drops an absolute path's first slash from its name.
-pub fn as_named(path: [u8]) -> [u8] { path.strip_prefix("/") else path }
