@@ -1,114 +1,135 @@
-// Splits the two names on a "diff --git" line.
+// Splits a "diff --git" line into its two names. Git doesn't quote a name for having spaces, so any
+// of them could be the one between the names. Trying each would take quadratic time, so a split is
+// only tried where a clue points.
 
-import ./prefixes { Paths, after_prefix, shared_path }
+import ./prefixes { after_prefix, shared_path }
 import ./quoting { cut_quoted, parse_name }
 
-// Separates the two names on a "diff --git" line. Git doesn't quote a name for having spaces, so
-// this returns none if they could be split in several ways.
-pub fn split_git_names(text: [u8]) -> (List<u8>, List<u8>)? {
-  if text.starts_with("\"") {
-    (old_name, rest) = try cut_quoted(text)
-    return (old_name, try parse_name(try rest.strip_prefix(" ")))
-  }
+// The names are unquoted, and still have their prefixes.
+pub data Split { old_name: List<u8>, new_name: List<u8> }
 
-  new_prefix = if text.starts_with("b/") { " a/" } else { " b/" }
-  space = try (text.find_bytes(" \"")
-    else space_between_twins(text)
-    else find_only(text, new_prefix)
-    else find_only(text, " "))
-  (copy text[..space], try parse_name(text[space + 1..]))
+// Something that the line may look like, and that shows which space divides it. In the pictures,
+// OLD and NEW are any names.
+type Clue =
+  // a/PATH b/PATH, for any path and any two first folders, or PATH PATH
+  | twins
+  // "OLD" NEW
+  | quoted_old
+  // OLD "NEW", at the first space that has a quote after it, or at the last
+  | first_quote
+  | last_quote
+  // OLD NEW, if the line has just one of this text, which begins with the space
+  | only(text: [u8])
+  // a/FOLDER/SOURCE b/FOLDER/TARGET, which would be twins but for the rename
+  | renamed(source: [u8], target: [u8])
+  // PATH NEW
+  | bare_old(path: [u8])
+  // OLD PATH
+  | bare_new(path: [u8])
+  // OLD b/PATH, for any prefix of one letter and its slashes
+  | lettered_new(path: [u8])
+  // PREFIX/PATH NEW, at the first such path, or at the last one before the new path
+  | first_old(path: [u8])
+  | last_old(path: [u8], new_path: [u8])
+
+// The split to take when there's only the line to go by, or none if there could be several.
+pub fn likeliest_split(line: [u8]) -> Split? {
+  if line.starts_with("\"") { return split(line, :quoted_old) }
+  if line.contains(" \"") { return split(line, :first_quote) }
+  new_prefix = if line.starts_with("b/") { " a/" } else { " b/" }
+  split(line, :twins) else split(line, :only(new_prefix)) else split(line, :only(" "))
 }
 
 // The same for a rename or a copy, whose paths show where the names end.
-pub fn split_renamed_names(text: [u8], source: [u8], target: [u8]) -> (List<u8>, List<u8>)? {
-  if text.has('"') { return split_git_names(text) }
-
-  // With the source in place of the target, both names have the same path, unless just one is
-  // absolute.
-  if source.starts_with("/") != target.starts_with("/") { return none }
-  before_target = try text.strip_suffix(target)
-  space = try space_between_twins(concat([before_target, source]))
-  if space >= before_target.size { return none }
-  (copy text[..space], copy text[space + 1..])
+pub fn likeliest_rename_split(line: [u8], source: [u8], target: [u8]) -> Split? {
+  if line.has('"') { likeliest_split(line) } else { split(line, :renamed(source, target)) }
 }
 
-// The names from each split of a "diff --git" line that gives one path twice.
-pub fn twin_names(text: [u8]) -> List<(List<u8>, List<u8>)> {
-  spaces: [Int?; 3] = [
-    space_between_twins(text),
-    space_after_quoted(text),
-    space_before_quoted(text),
-  ]
-  spaces.filter_map(space => {
-    names = try split_at(text, try space)
-    if shared_path(names.0, names.1) is none { none } else { some(names) }
+// Each split that gives one path twice.
+pub fn twin_splits(line: [u8]) -> List<Split> {
+  clues: [Clue; 3] = [:twins, :quoted_old, :last_quote]
+  clues.filter_map(clue => {
+    names = try split(line, clue)
+    if shared_path(names.old_name, names.new_name) is none { none } else { some(names) }
   })
 }
 
-// Whether a space divides the text into two names that fit, which have to end in these paths.
-// Trying every space would take quadratic time, so this tries one for each way that names can fit.
-pub fn has_split(text: [u8], paths: Paths, fits: fn([u8], [u8]) -> Bool) -> Bool {
-  Paths { old_path, new_path } = paths
-  spaces: [Int?; 6] = [
-    space_between_twins(text),
-    space_after_quoted(text),
-    space_before_quoted(text),
-    // The old name has no prefix, or the new one has none, or a or b and its slashes.
-    old_path.size,
-    text.size - new_path.size - 1,
-    text.strip_suffix(new_path).map(before => before.trim_end_chars("/").size - 2),
+// Whether the line has a split that fits. The names of one that does have to end in these paths, so
+// there's a clue for each way that they can.
+pub fn any_split(line: [u8], old_path: [u8], new_path: [u8], fits: fn(Split) -> Bool) -> Bool {
+  clues: [Clue; 8] = [
+    :twins,
+    :quoted_old,
+    :last_quote,
+    :bare_old(old_path),
+    :bare_new(new_path),
+    :lettered_new(new_path),
+    // At most one split shows a submodule, so two are enough to try.
+    :first_old(old_path),
+    :last_old(old_path, new_path),
   ]
 
-  if any_fits(text, spaces, fits) { return true }
-
-  // The old name has a prefix. At most one split shows a submodule, so two are enough to try.
-  old_ending = concat(["/", old_path, " "])
-  after_old_path: [Int?; 2] = [
-    text.find_bytes(old_ending).map(at => at + old_ending.size - 1),
-    text.strip_suffix(new_path)?.find_last_bytes(old_ending).map(at => at + old_ending.size - 1),
-  ]
-
-  any_fits(text, after_old_path, fits)
+  clues.any(clue => split(line, clue) is some(names) and fits(names))
 }
 
-fn any_fits(text: [u8], spaces: [Int?], fits: fn([u8], [u8]) -> Bool) -> Bool {
-  spaces.any(space => {
-    space is some(at)
-      and split_at(text, at) is some((old_name, new_name))
-      and fits(old_name, new_name)
-  })
+// Returns none unless the clue points at a space that has a well-formed name on each side. It's
+// inline so that a clue which is written out costs nothing to look up.
+inline fn split(line: [u8], clue: Clue) -> Split? {
+  space: Int = match clue {
+    :twins => try space_between_twins(line)
+    :quoted_old => return split_after_quoted(line)
+    :first_quote => try line.find_bytes(" \"")
+    :last_quote => try line.strip_suffix("\"")?.find_last_bytes(" \"")
+    :only(text) => try find_only(line, text)
+    :renamed(source, target) => try space_in_rename(line, source, target)
+    :bare_old(path) => path.size
+    :bare_new(path) => line.size - path.size - " ".size
+    :lettered_new(path) => (try line.strip_suffix(path)).trim_end_chars("/").size - " b".size
+    :first_old(path) => try first_space_after(line, path)
+    :last_old(path, new_path) => try last_space_after(try line.strip_suffix(new_path), path)
+  }
+
+  if line.get(space) != ' ' { return none }
+  Split { old_name: try parse_name(line[..space]), new_name: try parse_name(line[space + 1..]) }
 }
 
-// The names on the two sides of this position, or none if it isn't a space between two names.
-fn split_at(text: [u8], at: Int) -> (List<u8>, List<u8>)? {
-  if text.get(at) != ' ' { return none }
-  (try parse_name(text[..at]), try parse_name(text[at + 1..]))
+// Finding a quoted name's end decodes it, so it needn't be parsed again.
+fn split_after_quoted(line: [u8]) -> Split? {
+  (old_name, rest) = try cut_quoted(line)
+  Split { old_name, new_name: try parse_name(try rest.strip_prefix(" ")) }
 }
 
-// Where the space has to be if the first name is quoted.
-fn space_after_quoted(text: [u8]) -> Int? {
-  cut_quoted(text).map(((_, rest)) => text.size - rest.size)
-}
-
-// Where it has to be if the second is.
-fn space_before_quoted(text: [u8]) -> Int? { text.strip_suffix("\"")?.find_last_bytes(" \"") }
-
-// The position of the space that has the same path on both sides of it, bare or after a prefix.
-fn space_between_twins(text: [u8]) -> Int? {
-  if separates_twins(text, text.size / 2) { return text.size / 2 }
+fn space_between_twins(line: [u8]) -> Int? {
+  if separates_twins(line, line.size / 2) { return line.size / 2 }
 
   // What follows the first prefix is "PATH PREFIX/PATH", whose middle lies between the two paths.
-  rest = try after_prefix(text)
+  rest = try after_prefix(line)
   path = try after_prefix(rest[rest.size / 2..])
-  space = text.size - rest.size + path.size
-  if separates_twins(text, space) { space } else { none }
+  space = line.size - rest.size + path.size
+  if separates_twins(line, space) { space } else { none }
 }
 
-fn separates_twins(text: [u8], at: Size) -> Bool {
-  text.get(at) == ' ' and shared_path(text[..at], text[at + 1..]) is not none
+fn separates_twins(line: [u8], at: Size) -> Bool {
+  line.get(at) == ' ' and shared_path(line[..at], line[at + 1..]) is not none
 }
 
-fn find_only(text: [u8], part: [u8]) -> Int? {
-  at = try text.find_bytes(part)
-  if text.find_last_bytes(part) == at { at } else { none }
+// With the source in place of the target, the names are twins, unless just one is absolute.
+fn space_in_rename(line: [u8], source: [u8], target: [u8]) -> Int? {
+  if source.starts_with("/") != target.starts_with("/") { return none }
+  before_target = try line.strip_suffix(target)
+  space = try space_between_twins(concat([before_target, source]))
+  if space < before_target.size { space } else { none }
+}
+
+fn first_space_after(line: [u8], path: [u8]) -> Int? {
+  line.find_bytes(concat(["/", path, " "])).map(slash => slash + "/".size + path.size)
+}
+
+fn last_space_after(line: [u8], path: [u8]) -> Int? {
+  line.find_last_bytes(concat(["/", path, " "])).map(slash => slash + "/".size + path.size)
+}
+
+fn find_only(line: [u8], text: [u8]) -> Int? {
+  at = try line.find_bytes(text)
+  if line.find_last_bytes(text) == at { at } else { none }
 }

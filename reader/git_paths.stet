@@ -11,7 +11,7 @@
 
 import ./errors { Problem }
 import ./git { GitHeader }
-import ./git_line { has_split, split_git_names, twin_names }
+import ./git_line { Split, any_split, likeliest_split, twin_splits }
 import ./labels { Labels }
 import ./prefixes { Paths, without_git_prefixes }
 import ./renames { Rename }
@@ -49,73 +49,71 @@ pub fn git_paths(git: GitHeader, labels: Labels?) -> Paths fails Problem {
 }
 
 fn paths_from_fields(git: GitHeader, labels: Labels?) -> Paths? {
-  Rename { source: try git.source, target: try git.target }.paths(git.line, labels)
+  source = try git.source
+  target = try git.target
+  Rename { source, target }.paths(git.line, labels)
 }
 
-fn paths_from_line(line: [u8]) -> Paths? {
-  (old_name, new_name) = try split_git_names(line)
-  without_git_prefixes(old_name, new_name)
-}
+fn paths_from_line(line: [u8]) -> Paths? { split_paths(try likeliest_split(line)) }
 
 // The labels decide, as they do when a patch is applied. But if one version is missing, only the
 // line has the two names that show what the prefixes are.
 fn paths_from_labels(line: [u8], labels: Labels) -> Paths {
   Labels { old_label, new_label } = labels
-  if split_git_names(line) is some((old_name, new_name))
-      and (old_label.is_missing() or old_label.name == old_name)
-      and (new_label.is_missing() or new_label.name == new_name) {
-    return without_git_prefixes(old_name, new_name)
+  if (old_label.is_missing() or new_label.is_missing())
+      and likeliest_split(line) is some(split)
+      and (old_label.is_missing() or old_label.name == split.old_name)
+      and (new_label.is_missing() or new_label.name == split.new_name) {
+    return split_paths(split)
   }
 
-  without_prefixes(labels)
-}
-
-fn without_prefixes(labels: Labels) -> Paths {
-  without_git_prefixes(labels.old_label.name, labels.new_label.name)
+  label_paths(labels)
 }
 
 // Whether the line can be split into the labels' names, or their paths under other prefixes.
 fn line_agrees(line: [u8], labels: Labels) -> Bool {
-  paths = without_prefixes(labels)
+  paths = label_paths(labels)
 
-  // With only one label to match, a piece of a path that has a space could fit.
-  twins = if labels.old_label.is_null() or labels.new_label.is_null() {
-    twin_names(line)
-  } else {
-    []
+  // With only one label to match, a piece of a path that has a space could fit. So if the line
+  // gives one path twice, no other split counts.
+  has_null = labels.old_label.is_null() or labels.new_label.is_null()
+  twins = if has_null { twin_splits(line) } else { [] }
+  if not twins.is_empty() {
+    return twins.any(split => has_same_names(split, labels) or has_same_paths(split, labels, paths))
   }
 
-  if twins.is_empty() {
-    return has_split(line, paths, (old_name, new_name) => {
-      has_same_names(old_name, new_name, labels)
-        or has_same_paths(old_name, new_name, labels, paths)
-    })
-  }
-
-  twins.any(((old_name, new_name)) => {
-    has_same_names(old_name, new_name, labels) or has_same_paths(old_name, new_name, labels, paths)
+  any_split(line, paths.old_path, paths.new_path, split => {
+    has_same_names(split, labels) or has_same_paths(split, labels, paths)
   })
 }
 
 // Whether this is how git writes a file that isn't empty, under two prefixes that end in a slash. A
 // prefix such as "b/x x/" can give another split one path twice, and then line_agrees says no.
 fn git_could_write(git: GitHeader, labels: Labels) -> Bool {
-  git.has_contents() and has_split(git.line, without_prefixes(labels), (old_name, new_name) => {
-    has_same_names(old_name, new_name, labels) and base_name(old_name) == base_name(new_name)
+  if not git.has_contents() { return false }
+  paths = label_paths(labels)
+  any_split(git.line, paths.old_path, paths.new_path, split => {
+    has_same_names(split, labels) and base_name(split.old_name) == base_name(split.new_name)
   })
 }
 
-// In these two, /dev/null matches anything, but a name that's only marked as missing doesn't.
-
-fn has_same_names(old_name: [u8], new_name: [u8], labels: Labels) -> Bool {
-  (labels.old_label.is_null() or labels.old_label.name == old_name)
-    and (labels.new_label.is_null() or labels.new_label.name == new_name)
+// /dev/null matches any name, but a label that's only marked as missing doesn't.
+fn has_same_names(split: Split, labels: Labels) -> Bool {
+  (labels.old_label.is_null() or labels.old_label.name == split.old_name)
+    and (labels.new_label.is_null() or labels.new_label.name == split.new_name)
 }
 
-fn has_same_paths(old_name: [u8], new_name: [u8], labels: Labels, label_paths: Paths) -> Bool {
-  paths = without_git_prefixes(old_name, new_name)
-  (labels.old_label.is_null() or label_paths.old_path == paths.old_path)
-    and (labels.new_label.is_null() or label_paths.new_path == paths.new_path)
+// The same without prefixes. The caller gives the labels' paths, as it tries several splits.
+fn has_same_paths(split: Split, labels: Labels, paths: Paths) -> Bool {
+  Paths { old_path, new_path } = split_paths(split)
+  (labels.old_label.is_null() or paths.old_path == old_path)
+    and (labels.new_label.is_null() or paths.new_path == new_path)
+}
+
+fn split_paths(split: Split) -> Paths { without_git_prefixes(split.old_name, split.new_name) }
+
+fn label_paths(labels: Labels) -> Paths {
+  without_git_prefixes(labels.old_label.name, labels.new_label.name)
 }
 
 fn base_name(name: [u8]) -> [u8] { name.cut_last('/').1 else name }

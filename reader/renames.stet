@@ -1,7 +1,7 @@
 // The paths of a rename or a copy. Its fields give them without prefixes, but in a submodule they
 // lack the submodule's folder, which only the header's names have.
 
-import ./git_line { has_split, split_renamed_names }
+import ./git_line { any_split, likeliest_rename_split }
 import ./labels { Labels }
 import ./prefixes { Paths, shared_path }
 
@@ -11,20 +11,22 @@ pub data Rename { source: [u8], target: [u8] }
 // Returns none if the "diff --git" line or the labels name other files. A reviewer could otherwise
 // be shown one file while another is changed.
 pub fn Rename.paths(self, line: [u8], labels: Labels?) -> Paths? {
-  folder = try if labels is some(both) {
-    @folder_by_labels(line, both)
+  folder = if labels is some(both) {
+    try @folder_by_labels(line, both)
   } else {
-    @folder_by_line(line)
+    try @folder_by_line(line)
   }
 
-  Paths { old_path: folder + @source, new_path: folder + @target }
+  Paths { old_path: concat([folder, @source]), new_path: concat([folder, @target]) }
 }
 
 // The labels give the folder, and some split of the line has to give the same one.
 fn Rename.folder_by_labels(self, line: [u8], labels: Labels) -> List<u8>? {
   folder = try @folder_in(labels.old_label.name, labels.new_label.name)
-  agrees = has_split(line, @endings(folder), (old_name, new_name) => {
-    @folder_in(old_name, new_name) == folder
+  old_path = concat([folder, as_named(@source)])
+  new_path = concat([folder, as_named(@target)])
+  agrees = any_split(line, old_path, new_path, split => {
+    @folder_in(split.old_name, split.new_name) == folder
   })
 
   if agrees { folder } else { none }
@@ -32,21 +34,13 @@ fn Rename.folder_by_labels(self, line: [u8], labels: Labels) -> List<u8>? {
 
 // Any split of the line can show that it names these files, but only the likeliest gives a folder.
 fn Rename.folder_by_line(self, line: [u8]) -> List<u8>? {
-  agrees = has_split(line, @endings(""), (old_name, new_name) => {
-    @folder_in(old_name, new_name) is not none
+  agrees = any_split(line, as_named(@source), as_named(@target), split => {
+    @folder_in(split.old_name, split.new_name) is not none
   })
 
   if not agrees { return none }
-  (old_name, new_name) = split_renamed_names(line, @source, @target) else return []
-  @folder_in(old_name, new_name) else []
-}
-
-// What the names end with, if the files are in this folder.
-fn Rename.endings(self, folder: [u8]) -> Paths {
-  Paths {
-    old_path: concat([folder, as_named(@source)]),
-    new_path: concat([folder, as_named(@target)]),
-  }
+  split = likeliest_rename_split(line, @source, @target) else return []
+  @folder_in(split.old_name, split.new_name) else []
 }
 
 // The folder that these names put the files in, which is empty unless it's a submodule's. Returns
