@@ -16,7 +16,7 @@ pub data GitHeader {
   new_mode: Int? = none,
   // A mode that doesn't change follows the two hashes on the "index" line.
   index_mode: Int? = none,
-  // The rest of the "index" line, such as "e69de29..0000000".
+  // The rest of the last "index" line, such as "e69de29..0000000".
   index: [u8]? = none,
   is_created: Bool = false,
   is_deleted: Bool = false,
@@ -100,7 +100,6 @@ pub fn read_git_header(edit input: Cursor) -> GitHeader fails Error {
     spec line_start = input
     input.skip_prefix(field.prefix)
     header.set_field(field, input, start)
-    if field == :index { header.index = input.peek() }
     input.skip_line()
     proof pass_line(input, line_start)
     if field == :binary_patch { skip_binary_data(edit input) }
@@ -137,7 +136,9 @@ fn skip_binary_data(edit input: Cursor) {
 
 // The field's value is the rest of the line, and start is where the header begins.
 fn GitHeader.set_field(edit self, field: Field, value: Cursor, start: Cursor) fails Error {
-  // No line takes back what an earlier one said.
+  from value
+
+  // No line takes back a mode or a path that an earlier one gave.
   claim old @old_mode is none or @old_mode == old @old_mode
   claim old @new_mode is none or @new_mode == old @new_mode
   claim old @index_mode is none or @index_mode == old @index_mode
@@ -155,18 +156,33 @@ fn GitHeader.set_field(edit self, field: Field, value: Cursor, start: Cursor) fa
       @is_deleted = true
       settle(edit @old_mode, mode_at(value), start)
     }
-    :rename_from | :rename_old | :copy_from => settle(edit @source, name_at(value), start)
-    :rename_to | :rename_new | :copy_to => settle(edit @target, name_at(value), start)
-    :index => if value.peek().trim_end().cut(' ') is (_, some(digits)) {
-      mode = parse_mode(digits) else fail value.error(:bad_file_mode)
-      settle(edit @index_mode, mode, start)
+    :rename_from | :rename_old => {
+      @is_renamed = true
+      settle(edit @source, name_at(value), start)
+    }
+    :rename_to | :rename_new => {
+      @is_renamed = true
+      settle(edit @target, name_at(value), start)
+    }
+    :copy_from => {
+      @is_copied = true
+      settle(edit @source, name_at(value), start)
+    }
+    :copy_to => {
+      @is_copied = true
+      settle(edit @target, name_at(value), start)
+    }
+    :index => {
+      index = value.peek()
+      @index = index
+      if index.trim_end().cut(' ') is (_, some(digits)) {
+        mode = parse_mode(digits) else fail value.error(:bad_file_mode)
+        settle(edit @index_mode, mode, start)
+      }
     }
     :binary_note | :binary_patch => @is_binary = true
     :dissimilarity | :similarity | :remerge => {}
   }
-
-  if field is :rename_from | :rename_to | :rename_old | :rename_new { @is_renamed = true }
-  if field is :copy_from | :copy_to { @is_copied = true }
 }
 
 // A header that gives two values for one thing is refused, since either could be the false one.
