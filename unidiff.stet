@@ -13,19 +13,19 @@ must not panic
 
 import ./follow/line_map { dropped_folders, map_lines, patch_files }
 import ./follow/paths
+import ./reader/changes
 import ./reader/commentary { read_commentary }
 import ./reader/cursor { Cursor }
 import ./reader/errors
 import ./reader/files {
   commentaries_hide_nothing, file_bytes, is_git_in_first_column, read_file, write_file,
 }
-import ./reader/headers
 import ./reader/hunks
 import ./reader/landmarks { count_before, hides_nothing, is_between_lines }
 import ./reader/ranges
 
 pub type File = files.File
-pub type FileChange = headers.FileChange
+pub type FileChange = changes.FileChange
 pub type Hunk = hunks.Hunk
 pub type Range = ranges.Range
 pub type Line = hunks.Line

@@ -1,9 +1,10 @@
 // One file's part of a patch: the commentary before it, its header and its hunks.
 
+import ./changes { ChangeKind, FileChange, file_change }
 import ./commentary { check_after_hunk }
 import ./cursor { Cursor }
 import ./errors { Error, Problem }
-import ./headers { FileChange, FileHeader, read_header, starts_file }
+import ./headers { FileHeader, read_header, starts_file }
 import ./hunks { Hunk, Line, hunk_bytes, read_hunk, starts_hunk, write_hunk }
 import ./landmarks {
   has_passed, hides_nothing, is_between_lines, is_first_column, lacks_new_file_mode,
@@ -105,13 +106,13 @@ pub fn read_file(edit input: Cursor, commentary: [u8]) -> File fails Error {
   claim if succeeds and not (old input).is_done() { input.at > old input.at }
 
   start = input.at
-  var parsed = read_header(edit input)
+  parsed = read_header(edit input)
   header = input.since(start)
-  hunks = if parsed.has_hunks { read_hunks(edit input, edit parsed) } else { [] }
+  hunks = if parsed.has_hunks { read_hunks(edit input, parsed) } else { [] }
   File {
     commentary,
     header,
-    change: parsed.change,
+    change: file_change(parsed.kind.with_hunks(hunks.size), parsed.paths),
     old_mode: parsed.old_mode,
     new_mode: parsed.new_mode,
     is_binary: parsed.is_binary,
@@ -120,7 +121,7 @@ pub fn read_file(edit input: Cursor, commentary: [u8]) -> File fails Error {
 }
 
 // Reads one hunk or more.
-fn read_hunks(edit input: Cursor, edit header: FileHeader) -> List<Hunk> fails Error {
+fn read_hunks(edit input: Cursor, header: FileHeader) -> List<Hunk> fails Error {
   from input
   proved require is_between_lines(input)
   claim if succeeds {
@@ -129,7 +130,8 @@ fn read_hunks(edit input: Cursor, edit header: FileHeader) -> List<Hunk> fails E
 
   claim if succeeds { result.size > 0 and are_in_order(result) }
   claim if succeeds {
-    is_whole_if_needed(header.change, result, old header.may_create_in_part)
+    change = file_change(header.kind.with_hunks(result.size), header.paths)
+    is_whole_if_needed(change, result, may_create_in_part: header.kind == :created_in_part)
   }
 
   claim if succeeds { only_last_ends_file(result) }
@@ -143,38 +145,38 @@ fn read_hunks(edit input: Cursor, edit header: FileHeader) -> List<Hunk> fails E
     var start = copy input
     start.skip_empty_lines()
     hunk = read_hunk(edit input)
-    if not can_have(header.change, hunk) { fail start.error(:lines_in_absent_file) }
+    kind = header.kind.with_hunks(hunks.size + 1)
+    if not can_have(kind, hunk) { fail start.error(:lines_in_absent_file) }
     if hunks.last() is some(previous) and order_problem(previous, hunk) is some(problem) {
       fail start.error(problem)
     }
 
-    if leaves_gap(header, hunks, hunk) { fail start.error(:gap_in_whole_file) }
+    if leaves_gap(kind, hunks, hunk) { fail start.error(:gap_in_whole_file) }
     hunks.push(hunk)
     if not starts_hunk(input) {
       check_after_hunk(input)
       return hunks
     }
-
-    header.note_another_hunk()
   }
 }
 
-fn can_have(change: FileChange, hunk: Hunk) -> Bool {
-  match change {
-    :created(_) => hunk.old_range.count == 0
-    :deleted(_) => hunk.new_range.count == 0
-    :modified(_, _) | :renamed(_, _) | :copied(_, _) => true
+fn can_have(kind: ChangeKind, hunk: Hunk) -> Bool {
+  match kind {
+    :created | :created_in_part | :created_by_date => hunk.old_range.count == 0
+    :deleted | :deleted_by_date => hunk.new_range.count == 0
+    :modified | :renamed | :copied => true
   }
 }
 
 // A file that's given whole has no lines but those in its hunks, so the numbers after a gap would
 // be false. The start on the missing side numbers no line, and tools differ on it.
-fn leaves_gap(header: FileHeader, earlier: [Hunk], hunk: Hunk) -> Bool {
-  match header.change {
-    :created(_) if header.may_create_in_part => false
-    :created(_) => hunk.new_range.first() != (earlier.last()?.new_range.end() else 1)
-    :deleted(_) => hunk.old_range.first() != (earlier.last()?.old_range.end() else 1)
-    :modified(_, _) | :renamed(_, _) | :copied(_, _) => false
+fn leaves_gap(kind: ChangeKind, earlier: [Hunk], hunk: Hunk) -> Bool {
+  match kind {
+    :created | :created_by_date =>
+      hunk.new_range.first() != (earlier.last()?.new_range.end() else 1)
+    :deleted | :deleted_by_date =>
+      hunk.old_range.first() != (earlier.last()?.old_range.end() else 1)
+    :created_in_part | :modified | :renamed | :copied => false
   }
 }
 

@@ -1,5 +1,6 @@
 // The lines that name a file and say what happens to it.
 
+import ./changes { ChangeKind }
 import ./cursor { Cursor, line_after }
 import ./errors { Error, Problem }
 import ./git { GitHeader, git_mark, read_git_header, starts_git_field }
@@ -12,33 +13,14 @@ import ./landmarks {
 import ./prefixes { Paths, without_usual_prefixes }
 import ./ranges { HunkHeader, Range, parse_hunk_header }
 
-// What the patch does with a file. Paths are unquoted, and have lost prefixes such as a/ and b/.
-// They're whatever the patch says, so they may be absolute or contain "..".
-pub type FileChange =
-  | created(path: List<u8>)
-  | deleted(path: List<u8>)
-  // The paths differ if the patch compares two names, such as x.orig and x.
-  | modified(old_path: List<u8>, new_path: List<u8>)
-  // A file that's renamed or copied may have hunks too.
-  | renamed(old_path: List<u8>, new_path: List<u8>)
-  | copied(old_path: List<u8>, new_path: List<u8>)
-
 pub data FileHeader {
-  change: FileChange,
+  kind: ChangeKind,
+  paths: Paths,
   // Git leaves out the "--- " and "+++ " lines, and the hunks, if no line changes.
   has_hunks: Bool = true,
   old_mode: Int? = none,
   new_mode: Int? = none,
   is_binary: Bool = false,
-  // `git log -L` gives just some lines of a file that's created, and has no "new file mode" line.
-  may_create_in_part: Bool = false,
-  // The file's paths, if only a date says that it's created or deleted.
-  paths_if_guessed: Paths? = none,
-}
-
-// `diff -N` writes a missing file as one hunk, so a second shows that the date was a real file's.
-pub fn FileHeader.note_another_hunk(edit self) {
-  if @paths_if_guessed.take() is some(paths) { @change = :modified(paths.old_path, paths.new_path) }
 }
 
 // Whether a file's header comes next. Prose can begin like one, so the lines after the first have
@@ -87,7 +69,7 @@ pub fn read_header(edit input: Cursor) -> FileHeader fails Error {
     }
   }
 
-  claim if succeeds and result.has_hunks and result.may_create_in_part {
+  claim if succeeds and result.kind == :created_in_part {
     is_git and lacks_new_file_mode(input.text, old input.at, input.at)
   }
 
@@ -96,7 +78,7 @@ pub fn read_header(edit input: Cursor) -> FileHeader fails Error {
   start = input
   if not input.starts_with(git_mark) {
     labels = read_labels(edit input)
-    return plain_header(labels, parse_hunk_header(input.peek()))
+    return plain_file_header(labels, parse_hunk_header(input.peek()))
       else fail start.error(:conflicting_header)
   }
 
@@ -107,15 +89,7 @@ pub fn read_header(edit input: Cursor) -> FileHeader fails Error {
     none
   }
 
-  change = git_change(git, labels) catch problem { fail start.error(problem) }
-  FileHeader {
-    old_mode: git.old_mode else if change is :created(_) { none } else { git.index_mode },
-    new_mode: git.new_mode else if change is :deleted(_) { none } else { git.index_mode },
-    change,
-    has_hunks: labels is not none,
-    is_binary: git.is_binary,
-    may_create_in_part: not git.is_created,
-  }
+  git_file_header(git, labels) catch problem { fail start.error(problem) }
 }
 
 fn read_labels(edit input: Cursor) -> Labels fails Error {
@@ -148,25 +122,19 @@ fn read_label(edit input: Cursor, mark: [u8]) -> Label fails Error {
 }
 
 // Returns none if neither version of the file exists.
-fn change_of(take paths: Paths, is_created: Bool, is_deleted: Bool) -> FileChange? {
-  match (is_created, is_deleted) {
-    (true, true) => none
-    (true, false) => :created(paths.new_path)
-    (false, true) => :deleted(paths.old_path)
-    (false, false) => :modified(paths.old_path, paths.new_path)
-  }
-}
-
-fn plain_header(labels: Labels, first_hunk: HunkHeader?) -> FileHeader? {
+fn plain_file_header(labels: Labels, first_hunk: HunkHeader?) -> FileHeader? {
   Labels { old_label, new_label } = labels
   nothing = Range { start: 0, count: 0 }
   is_created = is_absent(old_label, new_label, is_empty: first_hunk?.old_range == nothing)
   is_deleted = is_absent(new_label, old_label, is_empty: first_hunk?.new_range == nothing)
-  is_guessed =
-    (is_created and not old_label.is_missing()) or (is_deleted and not new_label.is_missing())
-  paths = without_usual_prefixes(old_label.name, new_label.name)
-  paths_if_guessed: Paths? = if is_guessed { paths } else { none }
-  FileHeader { change: try change_of(paths, is_created, is_deleted), paths_if_guessed }
+  kind: ChangeKind = match (is_created, is_deleted) {
+    (false, false) => :modified
+    (true, false) => if old_label.is_missing() { :created } else { :created_by_date }
+    (false, true) => if new_label.is_missing() { :deleted } else { :deleted_by_date }
+    (true, true) => return none
+  }
+
+  FileHeader { kind, paths: without_usual_prefixes(old_label.name, new_label.name) }
 }
 
 // `diff -N` dates a missing file at the epoch. A real file can have that date too, so it only
@@ -175,21 +143,30 @@ fn is_absent(label: Label, other: Label, is_empty: Bool) -> Bool {
   label.is_missing() or (is_empty and label.is_at_epoch() and not other.is_at_epoch())
 }
 
-fn git_change(git: GitHeader, labels: Labels?) -> FileChange fails Problem {
+fn git_file_header(git: GitHeader, labels: Labels?) -> FileHeader fails Problem {
   paths = git_paths(git, labels)
+  kind = git_kind(git, labels) else fail Problem.conflicting_header
+  FileHeader {
+    kind,
+    paths,
+    has_hunks: labels is not none,
+    old_mode: git.old_mode
+      else if kind is :created | :created_in_part { none } else { git.index_mode },
+    new_mode: git.new_mode else if kind is :deleted { none } else { git.index_mode },
+    is_binary: git.is_binary,
+  }
+}
+
+// Returns none if the header gives two kinds.
+fn git_kind(git: GitHeader, labels: Labels?) -> ChangeKind? {
   is_created = git.is_created or labels?.old_label.is_missing() == true
   is_deleted = git.is_deleted or labels?.new_label.is_missing() == true
-  if not git.is_renamed and not git.is_copied {
-    return change_of(paths, is_created, is_deleted) else fail Problem.conflicting_header
-  }
-
-  if is_created or is_deleted or (git.is_renamed and git.is_copied) {
-    fail Problem.conflicting_header
-  }
-
-  if git.is_renamed {
-    :renamed(paths.old_path, paths.new_path)
-  } else {
-    :copied(paths.old_path, paths.new_path)
+  match (is_created, is_deleted, git.is_renamed, git.is_copied) {
+    (false, false, false, false) => :modified
+    (true, false, false, false) => if git.is_created { :created } else { :created_in_part }
+    (false, true, false, false) => :deleted
+    (false, false, true, false) => :renamed
+    (false, false, false, true) => :copied
+    else => none
   }
 }
