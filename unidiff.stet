@@ -20,8 +20,9 @@ import ./reader/errors
 import ./reader/files {
   commentaries_hide_nothing, file_bytes, is_git_in_first_column, read_file, write_file,
 }
+import ./reader/hidden { hides_nothing }
 import ./reader/hunks
-import ./reader/landmarks { count_before, hides_nothing, is_between_lines }
+import ./reader/landmarks { count_before, is_between_lines }
 import ./reader/ranges
 
 pub type File = files.File

@@ -2,28 +2,26 @@
 // diff is refused and not read.
 
 import ./cursor { Cursor }
-import ./landmarks { are_color_codes, is_colored }
+import ./git_line { git_mark }
+import ./hidden { are_color_codes, is_colored }
 
 const code_start = "\u{1b}["
 const code_numbers = ascii_set("0123456789;")
 
-// Whether color codes come next, and then a git header or a hunk.
-pub fn starts_colored_diff(input: Cursor) -> Bool {
-  claim if not result {
-    not is_colored(input.text, "diff --git ", input.at)
-      and not is_colored(input.text, "@@", input.at)
-  }
+pub type ColoredStart = git_header | hunk
 
-  rest = after_colors(input.text, input.at) else return false
-  rest.starts_with("diff --git ") or rest.starts_with("@@")
+// What begins behind the color codes that come next. Returns none if there are no codes, or if
+// they color anything else. It's inline because every line of commentary asks.
+pub inline fn colored_start(input: Cursor) -> ColoredStart? {
+  claim if is_colored(input.text, "diff --git ", input.at) { result == :git_header }
+  claim if is_colored(input.text, "@@", input.at) { result is not none }
+
+  rest = try after_colors(input.text, input.at)
+  if rest.starts_with(git_mark) { return :git_header }
+  if rest.starts_with("@@") { :hunk } else { none }
 }
 
-// The same for just a git header, which can also follow a NUL.
-pub fn starts_colored_git_header(input: Cursor) -> Bool {
-  claim result or not is_colored(input.text, "diff --git ", input.at)
-
-  after_colors(input.text, input.at)?.starts_with("diff --git ") == true
-}
+pub fn starts_colored_diff(input: Cursor) -> Bool { colored_start(input) is not none }
 
 // What follows the color codes at this position, or none if there aren't any.
 inline fn after_colors(text: [u8], start: Size) -> [u8]? {

@@ -1,16 +1,14 @@
 // The text around a patch's files. It can say anything, as long as it isn't a piece of a hunk that
 // the caller would otherwise never hear of.
 
-import ./colors { starts_colored_diff, starts_colored_git_header }
+import ./colors { colored_start, starts_colored_diff }
 import ./cursor { Cursor, line_after }
 import ./errors { Error }
-import ./git { git_mark }
+import ./git_line { git_mark }
 import ./headers { starts_file }
+import ./hidden { hides_nothing, is_colored, is_hidden_after_nul, puts_header_after_nul }
 import ./hunks { no_newline_mark, starts_combined_hunk }
-import ./landmarks {
-  has_passed, hides_nothing, is_colored, is_between_lines, is_first_column, is_hidden_after_nul,
-  pass_line,
-}
+import ./landmarks { has_passed, is_between_lines, is_first_column, pass_line }
 
 const byte_order_mark = "\u{feff}"
 
@@ -22,12 +20,14 @@ pub fn read_commentary(edit input: Cursor) -> [u8] fails Error {
   claim if succeeds { hides_nothing(input.text, old input.at, input.at) }
   claim if succeeds {
     input.is_done()
-      or (starts_file(input) and is_first_column(input.text, input.at) == (result.last() != 0))
+      or (starts_file(input)
+        and is_first_column(input.text, input.at) == not puts_header_after_nul(result))
   }
 
   start = input.at
   while not input.is_done() {
-    invariant has_passed(input, old input, git_files: 0, hunks: 0) and is_between_lines(input)
+    invariant has_passed(input, old input, git_files: 0, hunks: 0)
+    invariant is_between_lines(input) or (input.at > start and is_at_header_after_nul(input))
 
     spec line_start = input
     input.skip_prefix(byte_order_mark)
@@ -40,17 +40,16 @@ pub fn read_commentary(edit input: Cursor) -> [u8] fails Error {
     if starts_combined_hunk(input) { fail input.error(:combined_diff) }
     if starts_colored_diff(input) { fail input.error(:colored_diff) }
     spec prose_start = input
-    has_header = skip_prose(edit input)
+    skip_prose(edit input)
     proof pass_line(input, prose_start)
-    if has_header { break }
   }
 
   input.since(start)
 }
 
-// Moves past a line, unless a git header follows one of its NULs. Then it stops there and returns
-// true. The last such header is the real one, since `git diff --raw -z` lists paths between NULs.
-fn skip_prose(edit input: Cursor) -> Bool fails Error {
+// Moves past a line, or just up to a git header that follows one of its NULs. The last such header
+// is the real one, since `git diff --raw -z` lists paths between NULs.
+fn skip_prose(edit input: Cursor) fails Error {
   spec text = old input.text
   spec start = old input.at
 
@@ -59,11 +58,10 @@ fn skip_prose(edit input: Cursor) -> Bool fails Error {
     every at in start + 1..input.at { not is_hidden_after_nul(text, at) }
   }
 
-  claim if succeeds and result {
-    starts_file(input) and start < input.at < line_after(text, start) and text[input.at - 1] == 0
+  claim if succeeds {
+    input.at == line_after(text, start)
+      or (start < input.at < line_after(text, start) and is_at_header_after_nul(input))
   }
-
-  claim if succeeds and not result { input.at == line_after(text, start) }
 
   var header: Cursor? = none
   while input.skip_through_nuls() {
@@ -84,14 +82,15 @@ fn skip_prose(edit input: Cursor) -> Bool fails Error {
 
     decreases text.size - input.at
 
-    if starts_colored_git_header(input) { fail input.error(:colored_diff) }
+    if colored_start(input) == :git_header { fail input.error(:colored_diff) }
     if input.starts_with(git_mark) { header = input }
   }
 
-  last = header else return false
-  if not starts_file(last) { return false }
-  input = last
-  true
+  if header is some(last) and starts_file(last) { input = last }
+}
+
+spec fn is_at_header_after_nul(input: Cursor) -> Bool {
+  input.text.get(input.at - 1) == 0 and input.starts_with("diff --git ") and starts_file(input)
 }
 
 // Fails if the line after a file's last hunk looks like more of that hunk.

@@ -5,10 +5,9 @@ import ./commentary { check_after_hunk }
 import ./cursor { Cursor }
 import ./errors { Error, Problem }
 import ./headers { FileHeader, read_header, starts_file }
+import ./hidden { hides_nothing, puts_header_after_nul }
 import ./hunks { Hunk, Line, hunk_bytes, read_hunk, starts_hunk, write_hunk }
-import ./landmarks {
-  has_passed, hides_nothing, is_between_lines, is_first_column, lacks_new_file_mode,
-}
+import ./landmarks { has_passed, is_between_lines, is_first_column, lacks_new_file_mode }
 
 pub type File {
   // The text between the previous file and this one, such as a commit message.
@@ -88,7 +87,7 @@ pub fn File.removed_lines(self) -> List<Int> {
 // Reads the file whose header comes next.
 pub fn read_file(edit input: Cursor, commentary: [u8]) -> File fails Error {
   proved require starts_file(input)
-  proved require is_first_column(input.text, input.at) == (commentary.last() != 0)
+  proved require is_first_column(input.text, input.at) == not puts_header_after_nul(commentary)
   claim if succeeds {
     has_passed(
       input,
@@ -228,7 +227,7 @@ pub spec fn removed_number(line: Line) -> Int? {
 }
 
 pub spec fn is_git_in_first_column(file: File) -> Bool {
-  file.header.starts_with("diff --git ") and file.commentary.last() != 0
+  file.header.starts_with("diff --git ") and not puts_header_after_nul(file.commentary)
 }
 
 spec fn are_in_order(hunks: [Hunk]) -> Bool {

@@ -3,6 +3,7 @@
 import ./colors { starts_colored_diff }
 import ./cursor { Cursor, line_after }
 import ./errors { Error }
+import ./git_line { git_mark }
 import ./landmarks {
   continues_git_header, has_passed, is_between_lines, is_first_column, lacks_new_file_mode,
   pass_line, pass_without_spaces,
@@ -43,8 +44,6 @@ pub fn GitHeader.has_contents(self) -> Bool {
   hash = if @is_created { new_hash else return false } else { old_hash }
   not empty_hashes.any(empty => empty.starts_with(hash))
 }
-
-pub const git_mark = "diff --git "
 
 // Git no longer writes "rename old" and "rename new", but `git apply` still obeys them.
 table Field     | prefix: Str {
@@ -110,7 +109,8 @@ pub fn read_git_header(edit input: Cursor) -> GitHeader fails Error {
 }
 
 // The data is a block for each direction. A block ends at an empty line, and the lines below its
-// first have no spaces.
+// first have no spaces. Nor has a colored "@@" on its own, so the block ends there too, or that
+// hunk would pass for data and not be refused.
 fn skip_binary_data(edit input: Cursor) {
   proved require is_between_lines(input)
   claim has_passed(input, old input, git_files: 0, hunks: 0) and is_between_lines(input)

@@ -5,6 +5,9 @@
 import ./prefixes { after_prefix, shared_path }
 import ./quoting { cut_quoted, parse_name }
 
+// What the line begins with. The functions here take the rest of it.
+pub const git_mark = "diff --git "
+
 // The names are unquoted, and still have their prefixes.
 pub data Split { old_name: List<u8>, new_name: List<u8> }
 
@@ -35,7 +38,9 @@ type Clue =
 // The split to take when there's only the line to go by, or none if there could be several.
 pub fn likeliest_split(line: [u8]) -> Split? {
   if line.starts_with("\"") { return split(line, :quoted_old) }
-  if line.contains(" \"") { return split(line, :first_quote) }
+
+  // There's seldom a quote, and looking for one byte is quicker than looking for two.
+  if line.has('"') and line.contains(" \"") { return split(line, :first_quote) }
   new_prefix = if line.starts_with("b/") { " a/" } else { " b/" }
   split(line, :twins) else split(line, :only(new_prefix)) else split(line, :only(" "))
 }

@@ -3,7 +3,8 @@
 import ./changes { ChangeKind }
 import ./cursor { Cursor, line_after }
 import ./errors { Error, Problem }
-import ./git { GitHeader, git_mark, read_git_header, starts_git_field }
+import ./git { GitHeader, read_git_header, starts_git_field }
+import ./git_line { git_mark }
 import ./git_paths { git_paths, with_whole_names }
 import ./labels { Label, Labels, parse_label }
 import ./landmarks {

@@ -1,8 +1,12 @@
-// Where a text's hunks and git headers begin, found by looking at every position and not by reading
-// the patch. Claims count these to say that the reader misses none. Nothing here is compiled.
+// Finds lines of a patch by looking at every position of its text, and not by reading it. Nothing
+// here is compiled.
 //
-// A hunk's own lines can't be taken for one, since each is empty or begins with a mark. They can be
-// for a plain diff's header, so that's no landmark, but such a file always has a hunk.
+// A landmark is a hunk's header or a git header in the first column. Claims count those to say that
+// the reader misses none, and the lemmas at the end keep the count as a cursor moves. Claims also
+// look for git's "new file mode" line this way. hidden.stet has the diffs outside the first column.
+//
+// A hunk's own lines can't be taken for a landmark, since each is empty or begins with a mark. They
+// can be for a plain diff's header, so that isn't counted, but such a file always has a hunk.
 
 import ./cursor { Cursor, line_after }
 
@@ -20,7 +24,7 @@ spec fn is_at(text: [u8], landmark: Landmark, at: Int) -> Bool {
   }
 }
 
-spec fn begins_git_header(text: [u8], at: Int) -> Bool {
+pub spec fn begins_git_header(text: [u8], at: Int) -> Bool {
   appears_at(text, "diff --git ", at) and continues_git_header(text, line_after(text, at))
 }
 
@@ -49,55 +53,6 @@ pub spec fn continues_git_header(text: [u8], at: Int) -> Bool {
     or rest.starts_with("Binary file")
     or rest.starts_with("GIT binary patch")
     or (rest.starts_with("--- ") and text[line_after(text, at)..].starts_with("+++ "))
-}
-
-// Whether this stretch of the text can be commentary without hiding a change.
-pub spec fn hides_nothing(text: [u8], start: Int, end: Int) -> Bool {
-  opaque
-  every at in start..end { not is_hidden_at(text, at) }
-}
-
-spec fn is_hidden_at(text: [u8], at: Int) -> Bool {
-  is_hidden_after_nul(text, at)
-    or (is_first_column(text, at)
-      and (is_colored(text, "diff --git ", at) or is_colored(text, "@@", at)))
-}
-
-// Of several git headers after the NULs of one line, only the last counts.
-pub spec fn is_hidden_after_nul(text: [u8], at: Int) -> Bool {
-  text.get(at - 1) == 0
-    and (is_colored(text, "diff --git ", at)
-      or (begins_git_header(text, at) and not has_later_mark(text, at)))
-}
-
-// Whether the rest of this line has another NUL and "diff --git ".
-spec fn has_later_mark(text: [u8], at: Int) -> Bool {
-  require 0 <= at <= text.size
-
-  any later in at + 1..line_after(text, at) {
-    text[later - 1] == 0 and appears_at(text, "diff --git ", later)
-  }
-}
-
-// Whether the text has color codes at this position, and then the mark.
-pub spec fn is_colored(text: [u8], mark: [u8], at: Int) -> Bool {
-  any end in 0..text.size {
-    are_color_codes(text, at, end) and appears_at(text, mark, end)
-  }
-}
-
-// Whether these bytes are one code or more, each of ESC, "[", any digits and semicolons, and "m".
-pub spec fn are_color_codes(text: [u8], start: Int, end: Int) -> Bool {
-  0 <= start < end <= text.size
-    and text[start] == 0x1b
-    and text[end - 1] == 'm'
-    and every at in start + 1..end {
-      match text[at - 1] {
-        0x1b => text[at] == '['
-        'm' => text[at] == 0x1b
-        else => text[at] is '0'..='9' | ';' | 'm'
-      }
-    }
 }
 
 // Whether no line that begins between these positions is git's "new file mode" line.
