@@ -2,9 +2,9 @@
 
 import ../reader/files { File }
 import ./numbering { Direction, Numbering, carries, drops }
-import ./paths { FolderCount, ShortPaths }
+import ./paths { FolderCount, FilePaths }
 import ./routes { Hop, Route, is_shared, merges, next_hop, next_step, shares_nothing, step_hop }
-import ./steps { Step, are_steps, entry_path, is_step, split_into_steps }
+import ./steps { Step, are_steps, is_step, split_into_steps }
 
 // Where a line ends up.
 pub type Destination =
@@ -21,14 +21,14 @@ pub type LineMap {
   files: [File],
   folders: ProofOnly<FolderCount>,
   steps: ProofOnly<List<Step>>,
-  paths: List<ShortPaths>,
+  paths: List<FilePaths>,
   numberings: List<Numbering>,
   forward_route: Route,
   back_route: Route,
 }
   claim are_steps(@files, @steps)
   claim @paths.size == @files.size and @numberings.size == @files.size
-  claim every at, file in @files { @paths[at] == ShortPaths(file, @folders) }
+  claim every at, file in @files { @paths[at] == FilePaths(file, @folders) }
   claim every at, file in @files { identical(@numberings[at].file, file) }
   claim @forward_route.is_for(@paths, @steps, :forward)
   claim @back_route.is_for(@paths, @steps.reversed(), :back)
@@ -37,7 +37,7 @@ pub fn map_lines(files: [File], folders: FolderCount) -> LineMap {
   claim identical(patch_files(result), files) and dropped_folders(result) == folders
 
   steps = split_into_steps(files)
-  paths = files.map(file => ShortPaths(file, folders))
+  paths = files.map(file => FilePaths(file, folders))
   LineMap {
     files,
     folders: proof_only(folders),
@@ -169,8 +169,13 @@ pub proof fn whole_paths_are_followed(lines: LineMap, direction: Direction) {
   require dropped_folders(lines) == 0
 
   claim every at, file in lines.files {
-    far_path = if direction == :forward { file.new_path() } else { file.old_path() }
-    lines.paths[at].entry(direction) == entry_path(file, direction)
+    (near_path, far_path) = match direction {
+      :forward =>
+        (if file.change is :copied(_, _) { none } else { file.old_path() }, file.new_path())
+      :back => (file.new_path(), file.old_path())
+    }
+
+    lines.paths[at].entry(direction) == near_path
       and (far_path is none or far_path == lines.paths[at].exit(direction))
   }
 
@@ -252,7 +257,7 @@ pub proof fn file_decides(
 
   require position < steps.size and steps[position].first <= file < steps[position].end
   require file < patch_files(lines).size and number >= 1
-  require ShortPaths(patch_files(lines)[file], dropped_folders(lines)).entry(direction) == path
+  require FilePaths(patch_files(lines)[file], dropped_folders(lines)).entry(direction) == path
 
   spec end = after_steps(lines, steps, position, direction, :place(path, number))
   spec followed = patch_files(lines)[file]

@@ -1,54 +1,59 @@
-// Shortens a patch's paths to those that lines are followed under.
+// The paths that a file's lines are followed under, which may have lost some leading folders.
 
 import ../reader/files { File }
 import ./numbering { Direction }
-import ./steps { entry_path }
 
 // How many leading folders to drop from a path.
 pub type FolderCount = Int where it >= 0
 
-// A file's entry and exit paths, shortened once so that no question has to.
-pub data ShortPaths { forward_entry: [u8]?, back_entry: [u8]?, forward_exit: [u8], back_exit: [u8] }
+// A file's two paths, shortened once so that no question has to. One that's created or deleted has
+// its only path as both.
+pub data FilePaths {
+  old_path: [u8],
+  new_path: [u8],
+  // No line follows a file from a side that it lacks, and none follows a copy forward.
+  leads_forward: Bool,
+  leads_back: Bool,
+}
 
-pub fn ShortPaths.new(file: File, folders: FolderCount) -> ShortPaths {
+// This is inline so that whole_paths does no shortening.
+pub inline fn FilePaths.new(file: File, folders: FolderCount) -> FilePaths {
   claim if file.old_path() is some(path) {
     short = without_folders(path, folders)
-    result.back_exit == short
-      and result.forward_entry == if file.change is :copied(_, _) { none } else { some(short) }
+    result.exit(:back) == short
+      and result.entry(:forward) == if file.change is :copied(_, _) { none } else { some(short) }
   } else {
-    result.forward_entry is none
+    result.entry(:forward) is none
   }
 
   claim if file.new_path() is some(path) {
     short = without_folders(path, folders)
-    result.forward_exit == short and result.back_entry == short
+    result.exit(:forward) == short and result.entry(:back) == short
   } else {
-    result.back_entry is none
+    result.entry(:back) is none
   }
 
-  ShortPaths {
-    forward_entry: entry_path(file, :forward).map(path => without_folders(path, folders)),
-    back_entry: entry_path(file, :back).map(path => without_folders(path, folders)),
-    forward_exit: without_folders(exit_path(file, :forward), folders),
-    back_exit: without_folders(exit_path(file, :back), folders),
+  FilePaths {
+    old_path: without_folders(file.old_path() else file.path(), folders),
+    new_path: without_folders(file.path(), folders),
+    leads_forward: file.change is not (:created(_) | :copied(_, _)),
+    leads_back: file.change is not :deleted(_),
   }
 }
 
-pub fn ShortPaths.entry(self, direction: Direction) -> [u8]? {
-  if direction == :forward { @forward_entry } else { @back_entry }
+pub fn whole_paths(file: File) -> FilePaths { FilePaths(file, folders: 0) }
+
+// The path of the lines that follow the file, or none if no line does.
+pub fn FilePaths.entry(self, direction: Direction) -> [u8]? {
+  match direction {
+    :forward => if @leads_forward { @old_path } else { none }
+    :back => if @leads_back { @new_path } else { none }
+  }
 }
 
-pub fn ShortPaths.exit(self, direction: Direction) -> [u8] {
-  if direction == :forward { @forward_exit } else { @back_exit }
-}
-
-// The path that a file gives to the lines that it keeps. One that's only on the near side keeps
-// none.
-fn exit_path(file: File, direction: Direction) -> [u8] {
-  claim if direction == :forward and file.new_path() is some(path) { result == path }
-  claim if direction == :back and file.old_path() is some(path) { result == path }
-
-  if direction == :back and file.old_path() is some(path) { path } else { file.path() }
+// The path that the file gives to the lines that it keeps.
+pub fn FilePaths.exit(self, direction: Direction) -> [u8] {
+  if direction == :forward { @new_path } else { @old_path }
 }
 
 // A folder ends with a run of slashes. A path that has too few loses all that it has.
@@ -59,7 +64,7 @@ pub fn without_folders(path: [u8], count: FolderCount) -> [u8] {
 
   var rest = path
   for dropped in 0..count {
-    invariant folders_before(path, path.size - rest.size) == dropped
+    invariant count_folders_before(path, path.size - rest.size) == dropped
 
     slash = rest.find('/') else break
     spec start = path.size - rest.size
@@ -78,8 +83,8 @@ spec fn is_cut(path: [u8], at: Int, count: Int) -> Bool {
   require 0 <= at <= path.size
 
   (at == 0 or ends_folder(path, at))
-    and folders_before(path, at) <= count
-    and (folders_before(path, at) == count or not path[at..].has('/'))
+    and count_folders_before(path, at) <= count
+    and (count_folders_before(path, at) == count or not path[at..].has('/'))
 }
 
 // Whether a run of slashes ends just before this position.
@@ -87,10 +92,14 @@ spec fn ends_folder(path: [u8], at: Int) -> Bool {
   0 < at <= path.size and path[at - 1] == '/' and (at == path.size or path[at] != '/')
 }
 
-spec fn folders_before(path: [u8], at: Int) -> Int {
+spec fn count_folders_before(path: [u8], at: Int) -> Int {
   decreases at
 
-  if at <= 0 { 0 } else { folders_before(path, at - 1) + Int(ends_folder(path, at)) }
+  if at <= 0 {
+    0
+  } else {
+    count_folders_before(path, at - 1) + Int(ends_folder(path, at))
+  }
 }
 
 // A name and the slashes after it are one folder, which ends with the last of them.
@@ -98,8 +107,8 @@ proof fn one_folder(path: [u8], start: Int, slash: Int, end: Int) {
   require 0 <= start <= end <= path.size
   require every at in start..end { (path[at] == '/') == (at >= slash) }
 
-  claim folders_before(path, end)
-    == folders_before(path, start) + Int(start < end and ends_folder(path, end))
+  claim count_folders_before(path, end)
+    == count_folders_before(path, start) + Int(start < end and ends_folder(path, end))
 
   decreases end - start
 

@@ -2,7 +2,7 @@
 // steps that don't name its path.
 
 import ./numbering { Direction }
-import ./paths { ShortPaths }
+import ./paths { FilePaths }
 import ./steps { Step }
 
 // What happens next to the lines at some path.
@@ -24,7 +24,7 @@ pub type Route {
 // The steps are in the order that a line takes them. Whole paths are never shared, so may_share
 // saves looking for those that are.
 pub fn Route.new(
-  files: [ShortPaths],
+  files: [FilePaths],
   steps: [Step],
   direction: Direction,
   may_share: Bool,
@@ -62,7 +62,7 @@ pub fn Route.new(
 // Puts a step ahead of those that the hops already cover.
 fn put_first(
   edit hops: Map<[u8], Hop>,
-  files: [ShortPaths],
+  files: [FilePaths],
   step: Step,
   direction: Direction,
   shared: Set<[u8]>,
@@ -106,7 +106,7 @@ fn put_first(
 
 // The paths at which a line would have several of the step's files to follow. Steps are found from
 // whole paths, so dropping folders can leave some.
-fn shared_paths(files: [ShortPaths], step: Step, direction: Direction) -> Set<[u8]> {
+fn shared_paths(files: [FilePaths], step: Step, direction: Direction) -> Set<[u8]> {
   proved require step.first <= step.end <= files.size
   claim every path: [u8] { result.has(path) == is_shared(files, step, direction, path) }
 
@@ -131,7 +131,7 @@ pub fn Route.first_hop(self, path: [u8]) -> Hop { @first_hops.get(path) else :st
 // The claims above are written in terms of these definitions.
 
 // What one step does with the lines at a path.
-pub spec fn step_hop(files: [ShortPaths], step: Step, direction: Direction, path: [u8]) -> Hop {
+pub spec fn step_hop(files: [FilePaths], step: Step, direction: Direction, path: [u8]) -> Hop {
   claim if result is :through(at) {
     step.first <= at < step.end and at < files.size and files[at].entry(direction) == path
   }
@@ -146,21 +146,21 @@ pub spec fn step_hop(files: [ShortPaths], step: Step, direction: Direction, path
   if own.any(file => file.entry(direction.reversed()) == path) { :lost } else { :stays }
 }
 
-pub spec fn is_shared(files: [ShortPaths], step: Step, direction: Direction, path: [u8]) -> Bool {
+pub spec fn is_shared(files: [FilePaths], step: Step, direction: Direction, path: [u8]) -> Bool {
   step.end <= files.size and any at in step.first..step.end {
     files[at].entry(direction) == path
       and any earlier in step.first..at { files[earlier].entry(direction) == path }
   }
 }
 
-pub spec fn shares_nothing(files: [ShortPaths], step: Step) -> Bool {
+pub spec fn shares_nothing(files: [FilePaths], step: Step) -> Bool {
   every path: [u8] {
     not is_shared(files, step, :forward, path) and not is_shared(files, step, :back, path)
   }
 }
 
 // Whether this file takes its lines forward to a path that another file in the step has too.
-pub spec fn merges(files: [ShortPaths], step: Step, direction: Direction, at: Size) -> Bool {
+pub spec fn merges(files: [FilePaths], step: Step, direction: Direction, at: Size) -> Bool {
   require at < files.size
 
   direction == :forward and is_shared(files, step, :back, files[at].exit(:forward))
@@ -169,7 +169,7 @@ pub spec fn merges(files: [ShortPaths], step: Step, direction: Direction, at: Si
 // The position of the first step, from this one on, that names the path. It's steps.size if none
 // does.
 pub spec fn next_step(
-  files: [ShortPaths],
+  files: [FilePaths],
   steps: [Step],
   position: Int,
   direction: Direction,
@@ -187,7 +187,7 @@ pub spec fn next_step(
 }
 
 pub spec fn next_hop(
-  files: [ShortPaths],
+  files: [FilePaths],
   steps: [Step],
   position: Int,
   direction: Direction,
@@ -201,7 +201,7 @@ pub spec fn next_hop(
 
 // The hop that comes after a file of the step at this position.
 spec fn hop_after(
-  files: [ShortPaths],
+  files: [FilePaths],
   steps: [Step],
   position: Int,
   direction: Direction,
@@ -213,14 +213,14 @@ spec fn hop_after(
   next_hop(files, steps, position + 1, direction, files[at].exit(direction))
 }
 
-pub spec fn Route.is_for(self, files: [ShortPaths], steps: [Step], direction: Direction) -> Bool {
+pub spec fn Route.is_for(self, files: [FilePaths], steps: [Step], direction: Direction) -> Bool {
   are_first_hops(@first_hops, files, steps, 0, direction)
     and are_next_hops(@next_hops, files, steps, 0, direction)
 }
 
 spec fn are_first_hops(
   hops: Map<[u8], Hop>,
-  files: [ShortPaths],
+  files: [FilePaths],
   steps: [Step],
   position: Int,
   direction: Direction,
@@ -234,7 +234,7 @@ spec fn are_first_hops(
 
 spec fn are_next_hops(
   hops: [Hop],
-  files: [ShortPaths],
+  files: [FilePaths],
   steps: [Step],
   position: Int,
   direction: Direction,
@@ -249,7 +249,7 @@ spec fn are_next_hops(
 }
 
 // No file is in two of the steps.
-spec fn are_apart(files: [ShortPaths], steps: [Step]) -> Bool {
+spec fn are_apart(files: [FilePaths], steps: [Step]) -> Bool {
   every i, step in steps {
     step.first <= step.end <= files.size
       and every j in 0..i { steps[j].end <= step.first or step.end <= steps[j].first }

@@ -1,18 +1,10 @@
 // Divides a patch into steps, such as commits. A step's files all change at once.
 
 import ../reader/files { File }
-import ./numbering { Direction }
+import ./paths { whole_paths }
 
 // The step has the patch's files from first up to end.
 pub data Step { first: Size, end: Size }
-
-// The path of the lines that follow this file, or none if no line does.
-pub fn entry_path(file: File, direction: Direction) -> [u8]? {
-  match direction {
-    :forward => if file.change is :copied(_, _) { none } else { file.old_path() }
-    :back => file.new_path()
-  }
-}
 
 // The text can't always settle where a commit ends. So a step goes on until there's commentary, or
 // until a line would have two files to follow.
@@ -40,17 +32,18 @@ fn step_end(files: [File], first: Size) -> Size {
   for at in first..files.size {
     invariant every later in first + 1..at { joins(files, first, later) }
     invariant every path: [u8] {
-      old_paths.has(path) == any i in first..at { entry_path(files[i], :forward) == path }
+      old_paths.has(path) == any i in first..at { whole_paths(files[i]).entry(:forward) == path }
     }
 
     invariant every path: [u8] {
-      new_paths.has(path) == any i in first..at { entry_path(files[i], :back) == path }
+      new_paths.has(path) == any i in first..at { whole_paths(files[i]).entry(:back) == path }
     }
 
     file = files[at]
     if at > first and not file.commentary.is_empty() { return at }
-    if entry_path(file, :forward) is some(path) and not old_paths.add(path) { return at }
-    if entry_path(file, :back) is some(path) and not new_paths.add(path) { return at }
+    paths = whole_paths(file)
+    if paths.entry(:forward) is some(path) and not old_paths.add(path) { return at }
+    if paths.entry(:back) is some(path) and not new_paths.add(path) { return at }
   }
 
   files.size
