@@ -21,39 +21,36 @@ pub type Route {
   pub readonly next_hops: List<Hop>,
 }
 
-// The steps are in the order that a line takes them. Whole paths are never shared, so may_share
-// saves looking for those that are.
+// There's an item in paths for each of the patch's files, and the steps are in the order that a
+// line takes them. If may_share is false, it saves looking for shared paths.
 pub fn Route.new(
-  files: [FilePaths],
+  paths: [FilePaths],
   steps: [Step],
   direction: Direction,
   may_share: Bool,
 ) -> Route {
-  proved require are_apart(files, steps)
-  proved require may_share or every step in steps { shares_nothing(files, step) }
-  claim result.is_for(files, steps, direction)
+  proved require are_apart(paths, steps)
+  proved require may_share or every step in steps { shares_nothing(paths, step) }
+  claim result.is_for(paths, steps, direction)
 
-  var first_hops = Map<[u8], Hop>(), next_hops = List.filled(files.size, Hop.stays)
+  var first_hops = Map<[u8], Hop>(), next_hops = List.filled(paths.size, Hop.stays)
   for position, step in reverse steps {
-    invariant are_first_hops(first_hops, files, steps, position, direction)
+    invariant are_first_hops(first_hops, paths, steps, position, direction)
 
-    // Lines that went forward to a shared path couldn't come back.
-    may_merge = may_share and direction == :forward
-    merged: Set<[u8]> = if may_merge { shared_paths(files, step, :back) } else { Set() }
-    shared: Set<[u8]> = if may_share { shared_paths(files, step, direction) } else { Set() }
+    shared = if may_share { SharedPaths(paths, step, direction) } else { SharedPaths {} }
 
     // So far, first_hops only covers the steps after this one.
     for at in step.first..step.end {
-      invariant are_next_hops(next_hops, files, steps, position + 1, direction)
+      invariant are_next_hops(next_hops, paths, steps, position + 1, direction)
       invariant every done in step.first..at {
-        next_hops[done] == hop_after(files, steps, position, direction, done)
+        next_hops[done] == hop_after(paths, steps, position, direction, done)
       }
 
-      path = files[at].exit(direction)
-      next_hops[at] = if merged.has(path) { :lost } else { first_hops.get(path) else :stays }
+      path = paths[at].exit(direction)
+      next_hops[at] = if shared.exits.has(path) { :lost } else { first_hops.get(path) else :stays }
     }
 
-    put_first(edit first_hops, files, step, direction, shared)
+    put_first(edit first_hops, paths, step, direction, shared.entries)
   }
 
   Route { first_hops, next_hops }
@@ -62,65 +59,81 @@ pub fn Route.new(
 // Puts a step ahead of those that the hops already cover.
 fn put_first(
   edit hops: Map<[u8], Hop>,
-  files: [FilePaths],
+  paths: [FilePaths],
   step: Step,
   direction: Direction,
   shared: Set<[u8]>,
 ) {
-  from files
+  from paths
 
-  proved require step.first <= step.end <= files.size
-  proved require every path: [u8] { shared.has(path) == is_shared(files, step, direction, path) }
+  proved require step.first <= step.end <= paths.size
+  proved require every path: [u8] { shared.has(path) == is_shared(paths, step, direction, path) }
   claim every path: [u8] {
-    hop = step_hop(files, step, direction, path)
+    hop = step_hop(paths, step, direction, path)
     hops.get(path) == if hop is :stays { (old hops).get(path) } else { some(hop) }
   }
 
   for at in step.first..step.end {
     invariant every path: [u8] {
-      is_named = any i in step.first..at { files[i].entry(direction.reversed()) == path }
+      is_named = any i in step.first..at { paths[i].entry(direction.reversed()) == path }
       hops.get(path) == if is_named { some(Hop.lost) } else { (old hops).get(path) }
     }
 
-    if files[at].entry(direction.reversed()) is some(path) { hops[path] = :lost }
+    if paths[at].entry(direction.reversed()) is some(path) { hops[path] = :lost }
   }
 
   spec marked = hops
   for at in step.first..step.end {
     invariant every i in step.first..at {
-      if files[i].entry(direction) is some(path) {
+      if paths[i].entry(direction) is some(path) {
         hops.get(path) == if shared.has(path) { Hop.lost } else { :through(i) }
       }
     }
 
     invariant every path: [u8] {
       hops.get(path) == marked.get(path)
-        or any i in step.first..at { files[i].entry(direction) == path }
+        or any i in step.first..at { paths[i].entry(direction) == path }
     }
 
-    if files[at].entry(direction) is some(path) {
+    if paths[at].entry(direction) is some(path) {
       hops[path] = if shared.has(path) { :lost } else { :through(at) }
     }
   }
 }
 
-// The paths at which a line would have several of the step's files to follow. Steps are found from
-// whole paths, so dropping folders can leave some.
-fn shared_paths(files: [FilePaths], step: Step, direction: Direction) -> Set<[u8]> {
-  proved require step.first <= step.end <= files.size
-  claim every path: [u8] { result.has(path) == is_shared(files, step, direction, path) }
+// The paths that several of a step's files have. Steps are found from whole paths, so there are
+// only any once folders are dropped.
+data SharedPaths {
+  // A line at one of these would have several files to follow.
+  entries: Set<[u8]> = Set(),
+  // A line that went forward to one of these couldn't come back.
+  exits: Set<[u8]> = Set(),
+}
+
+fn SharedPaths.new(paths: [FilePaths], step: Step, direction: Direction) -> SharedPaths {
+  proved require step.first <= step.end <= paths.size
+
+  SharedPaths {
+    entries: shared_entries(paths, step, direction),
+    exits: if direction == :forward { shared_entries(paths, step, :back) } else { Set() },
+  }
+}
+
+fn shared_entries(paths: [FilePaths], step: Step, direction: Direction) -> Set<[u8]> {
+  proved require step.first <= step.end <= paths.size
+  claim every path: [u8] { result.has(path) == is_shared(paths, step, direction, path) }
 
   var seen = Set<[u8]>(), shared = Set<[u8]>()
   for at in step.first..step.end {
     invariant every path: [u8] {
-      seen.has(path) == any i in step.first..at { files[i].entry(direction) == path }
+      seen.has(path) == any i in step.first..at { paths[i].entry(direction) == path }
     }
 
     invariant every path: [u8] {
-      shared.has(path) == is_shared(files, Step { first: step.first, end: at }, direction, path)
+      shared.has(path) == is_shared(paths, Step { first: step.first, end: at }, direction, path)
     }
 
-    if files[at].entry(direction) is some(path) and not seen.add(path) { shared.add(path) }
+    if paths[at].entry(direction) is some(path) and not seen.add(path) { shared.add(path) }
   }
 
   shared
@@ -131,45 +144,45 @@ pub fn Route.first_hop(self, path: [u8]) -> Hop { @first_hops.get(path) else :st
 // The claims above are written in terms of these definitions.
 
 // What one step does with the lines at a path.
-pub spec fn step_hop(files: [FilePaths], step: Step, direction: Direction, path: [u8]) -> Hop {
+pub spec fn step_hop(paths: [FilePaths], step: Step, direction: Direction, path: [u8]) -> Hop {
   claim if result is :through(at) {
-    step.first <= at < step.end and at < files.size and files[at].entry(direction) == path
+    step.first <= at < step.end and at < paths.size and paths[at].entry(direction) == path
   }
 
-  if not step.first <= step.end <= files.size { return :stays }
-  if is_shared(files, step, direction, path) { return :lost }
-  own = files[step.first..step.end]
-  if own.find_where(file => file.entry(direction) == path) is some(at) {
+  if not step.first <= step.end <= paths.size { return :stays }
+  if is_shared(paths, step, direction, path) { return :lost }
+  own = paths[step.first..step.end]
+  if own.find_where(file_paths => file_paths.entry(direction) == path) is some(at) {
     return :through(step.first + at)
   }
 
-  if own.any(file => file.entry(direction.reversed()) == path) { :lost } else { :stays }
+  if own.any(file_paths => file_paths.entry(direction.reversed()) == path) { :lost } else { :stays }
 }
 
-pub spec fn is_shared(files: [FilePaths], step: Step, direction: Direction, path: [u8]) -> Bool {
-  step.end <= files.size and any at in step.first..step.end {
-    files[at].entry(direction) == path
-      and any earlier in step.first..at { files[earlier].entry(direction) == path }
+pub spec fn is_shared(paths: [FilePaths], step: Step, direction: Direction, path: [u8]) -> Bool {
+  step.end <= paths.size and any at in step.first..step.end {
+    paths[at].entry(direction) == path
+      and any earlier in step.first..at { paths[earlier].entry(direction) == path }
   }
 }
 
-pub spec fn shares_nothing(files: [FilePaths], step: Step) -> Bool {
+pub spec fn shares_nothing(paths: [FilePaths], step: Step) -> Bool {
   every path: [u8] {
-    not is_shared(files, step, :forward, path) and not is_shared(files, step, :back, path)
+    not is_shared(paths, step, :forward, path) and not is_shared(paths, step, :back, path)
   }
 }
 
 // Whether this file takes its lines forward to a path that another file in the step has too.
-pub spec fn merges(files: [FilePaths], step: Step, direction: Direction, at: Size) -> Bool {
-  require at < files.size
+pub spec fn merges(paths: [FilePaths], step: Step, direction: Direction, at: Size) -> Bool {
+  require at < paths.size
 
-  direction == :forward and is_shared(files, step, :back, files[at].exit(:forward))
+  direction == :forward and is_shared(paths, step, :back, paths[at].exit(:forward))
 }
 
 // The position of the first step, from this one on, that names the path. It's steps.size if none
 // does.
 pub spec fn next_step(
-  files: [FilePaths],
+  paths: [FilePaths],
   steps: [Step],
   position: Int,
   direction: Direction,
@@ -179,15 +192,15 @@ pub spec fn next_step(
   claim position <= result <= steps.size
   decreases steps.size - position
 
-  if position == steps.size or step_hop(files, steps[position], direction, path) is not :stays {
+  if position == steps.size or step_hop(paths, steps[position], direction, path) is not :stays {
     return position
   }
 
-  next_step(files, steps, position + 1, direction, path)
+  next_step(paths, steps, position + 1, direction, path)
 }
 
 pub spec fn next_hop(
-  files: [FilePaths],
+  paths: [FilePaths],
   steps: [Step],
   position: Int,
   direction: Direction,
@@ -195,32 +208,32 @@ pub spec fn next_hop(
 ) -> Hop {
   require 0 <= position <= steps.size
 
-  found = next_step(files, steps, position, direction, path)
-  if found == steps.size { :stays } else { step_hop(files, steps[found], direction, path) }
+  found = next_step(paths, steps, position, direction, path)
+  if found == steps.size { :stays } else { step_hop(paths, steps[found], direction, path) }
 }
 
 // The hop that comes after a file of the step at this position.
 spec fn hop_after(
-  files: [FilePaths],
+  paths: [FilePaths],
   steps: [Step],
   position: Int,
   direction: Direction,
   at: Size,
 ) -> Hop {
-  require 0 <= position < steps.size and at < files.size
+  require 0 <= position < steps.size and at < paths.size
 
-  if merges(files, steps[position], direction, at) { return :lost }
-  next_hop(files, steps, position + 1, direction, files[at].exit(direction))
+  if merges(paths, steps[position], direction, at) { return :lost }
+  next_hop(paths, steps, position + 1, direction, paths[at].exit(direction))
 }
 
-pub spec fn Route.is_for(self, files: [FilePaths], steps: [Step], direction: Direction) -> Bool {
-  are_first_hops(@first_hops, files, steps, 0, direction)
-    and are_next_hops(@next_hops, files, steps, 0, direction)
+pub spec fn Route.is_for(self, paths: [FilePaths], steps: [Step], direction: Direction) -> Bool {
+  are_first_hops(@first_hops, paths, steps, 0, direction)
+    and are_next_hops(@next_hops, paths, steps, 0, direction)
 }
 
 spec fn are_first_hops(
   hops: Map<[u8], Hop>,
-  files: [FilePaths],
+  paths: [FilePaths],
   steps: [Step],
   position: Int,
   direction: Direction,
@@ -228,30 +241,30 @@ spec fn are_first_hops(
   require 0 <= position <= steps.size
 
   every path: [u8] {
-    (hops.get(path) else :stays) == next_hop(files, steps, position, direction, path)
+    (hops.get(path) else :stays) == next_hop(paths, steps, position, direction, path)
   }
 }
 
 spec fn are_next_hops(
   hops: [Hop],
-  files: [FilePaths],
+  paths: [FilePaths],
   steps: [Step],
   position: Int,
   direction: Direction,
 ) -> Bool {
   require 0 <= position <= steps.size
 
-  hops.size == files.size and every i in position..steps.size {
-    steps[i].end <= files.size and every at in steps[i].first..steps[i].end {
-      hops[at] == hop_after(files, steps, i, direction, at)
+  hops.size == paths.size and every i in position..steps.size {
+    steps[i].end <= paths.size and every at in steps[i].first..steps[i].end {
+      hops[at] == hop_after(paths, steps, i, direction, at)
     }
   }
 }
 
 // No file is in two of the steps.
-spec fn are_apart(files: [FilePaths], steps: [Step]) -> Bool {
+spec fn are_apart(paths: [FilePaths], steps: [Step]) -> Bool {
   every i, step in steps {
-    step.first <= step.end <= files.size
+    step.first <= step.end <= paths.size
       and every j in 0..i { steps[j].end <= step.first or step.end <= steps[j].first }
   }
 }
