@@ -1,10 +1,16 @@
 # unidiff
-A Stet package that reads unified diffs into files, hunks and numbered lines. It finds them among
-prose, such as a mail or a commit log, checks each hunk against its declared counts, and prints an
-accepted patch back exactly. It can also follow any line through a patch, from old to new or back.
+This Stet package tells a program, such as a review tool or a coverage reporter, which lines a patch
+touches. It reads the unified diffs that git and `diff -u` write into files, hunks and numbered lines,
+even if they're inside a mail or a commit log. A hunk is one run of kept, added and removed lines under
+an `@@` header. The package can also follow a line through a patch, to say where it went or came from.
 
-Add it to a program with `stet add PATH_TO_THIS_FOLDER patches/unidiff`. This one prints the lines
-that a patch adds:
+It's proved that no input crashes the reader, that each hunk has just the lines that its header
+declares, and that an accepted patch prints back exactly. Reading file names, and accepting every valid
+patch, are only tested. The last two sections have the details.
+
+## Reading a patch
+Add the package to your program with `stet add PATH_TO_THIS_FOLDER patches/unidiff`. This program reads
+a patch from standard input, and prints the numbers of the lines that it adds to each file:
 
 ```stet
 import io
@@ -25,12 +31,12 @@ Given demo/sample.patch, it prints:
     README.txt: []
     schema.sql: [8]
 
-demo/main.stet goes further, into each hunk's lines:
+demo/main.stet also prints the text of each changed line. To try it, run these in this folder:
 
     stet build demo/main.stet -o tmp/demo
     tmp/demo < demo/sample.patch
 
-## What you get
+### What you get
 `parse(text)` takes a Str or bytes, and returns a Patch that borrows them. Paths and lines are bytes,
 since a patch needn't be UTF-8.
 
@@ -46,13 +52,14 @@ since a patch needn't be UTF-8.
 Paths are unquoted, and lose prefixes such as `a/` and `b/`, or git's `src://` and `dst://`. Otherwise
 they're what the patch says, so check one before you open it: it may be absolute or contain `..`.
 
-`parse` fails at the first thing that's wrong, with an `Error` that has a `line_number` and a
-`problem`, and prints as in `line 12: the hunk overlaps the one before it`. The problems are listed in
-reader/errors.stet. A text with no diff in it is accepted, and has no files. NOTES.md says how
-doubtful input is read.
-
 Git's output with `-z` is read too, where a commit's first header follows a NUL. So is
-`git show --remerge-diff`, whose notes on conflicts stay in each file's `header`.
+`git show --remerge-diff`, whose notes on conflicts stay in each file's `header`. A text with no diff
+in it is accepted, and has no files.
+
+### When a patch is refused
+`parse` fails at the first thing that's wrong. Its `Error` has a `line_number` and a `problem`, and
+prints as in `line 12: the hunk overlaps the one before it`. reader/errors.stet lists the problems, and
+NOTES.md says how doubtful input is read.
 
 A colored diff is refused, so ask for one with `--color=never`. So is a text that begins with UTF-16's
 byte order mark, which you can convert to UTF-8 first.
@@ -125,38 +132,56 @@ Given demo/folders.patch, it prints:
     src/menu.txt:2 is now src/menu.txt:3
 
 - The count is a `FolderCount`, which is any Int from 0 up, and is 0 by default. Check one that comes
-  from outside with `unidiff.FolderCount.of(number)`. It makes no question slower.
+  from outside with `unidiff.FolderCount.of(number)`.
 - **`patch -p` counts `a/` and `b/`, and this doesn't,** since the reader has already taken them off.
   So where `patch` needs `-p1`, use 0 for `git diff` or `diff -ruN a b`, and 1 for `diff -ruN old new`.
 - A folder is everything through the first run of slashes, so with 1, `./f`, `/f` and `new//f` all
   become `f`. A path with too few folders loses all that it has.
 - Answers give the shortened paths. The path in a question is never shortened, and the patch's `files`
   keep their whole paths.
+- Paths are shortened once, when the map is prepared. But if the count gives one path to the files of
+  many steps, a question about that path goes through all of them, and is that much slower.
 
 ## Limits
+### Changes that can be missed with no error
+- A diff has to start in the first column, so one that's indented or quoted with `>` is commentary.
+  That's why `git log -p --graph` has no files.
 - If the counts of a file's last hunk stop just before an empty line, the rest of that hunk is taken
-  for prose, and its lines are lost with no error.
+  for prose, and its lines are lost.
+- A git header that's cut short before its `+++` line is a file with no hunks.
+- `git diff --word-diff` of indented lines can be accepted with no changed lines, and so can a merge's
+  combined diff that has only binary files.
+- UTF-16 with no byte order mark isn't noticed, and has no files.
+
+### Files that can be misreported
+- A prefix can't always be told from a folder, so the reader doesn't vouch for what another tool will
+  do with a forged patch.
+- If a patch was pasted and its tabs became spaces, a name can gain spaces at its end. Empty names give
+  an empty path.
 - A real file that's dated at the epoch is reported as created or deleted, if its only hunk just adds
   or just removes lines at its top, with no kept lines.
-- Prose and diffstats need an empty line above them. Straight after a hunk, a line that begins with a
-  space, `+` or `-` is refused. Straight after a git header with no hunks, one that begins like a
-  field, such as "index the orders" or "Binary files are skipped", is read as that field or refused.
 - Only a line that begins with `remerge ` is read as a merge's note. If a note runs over several lines,
   as it does for a name that has an LF, the header ends there. That file can then be reported twice,
   or not as binary.
-- UTF-16 with no byte order mark isn't noticed, and has no files.
-- A prefix can't always be told from a folder, so the reader doesn't vouch for what another tool will
-  do with a forged patch.
 - A header that git could have written is read, even if two joined diffs have the same bytes. That can
   hide a file's deletion or creation. `git diff -D` writes no hunks when it deletes the file `x b/x`,
   so with a plain diff that deletes `x` straight after it, only `x` is reported. It takes a path that
   has a space and repeats the other file's name, and an empty line between the diffs prevents it.
 
-When you follow a line:
-- Joined diffs need a line between them, and an empty one will do. Without it, the second one's first
-  files may be taken as part of the first one's last step.
+### Sound patches that can be refused
+- Prose and diffstats need an empty line above them. Straight after a hunk, a line that begins with a
+  space, `+` or `-` is refused. Straight after a git header with no hunks, one that begins like a
+  field, such as "index the orders" or "Binary files are skipped", is read as that field or refused.
+- Prose that begins with `@@` is refused after a hunk, even below an empty line.
+- A file that has no hunks and a space in its name can be refused under unusual prefixes, such as
+  `v1/old/` and `v2/new/`.
+
+### Lines that can be followed wrongly
 - `git log -p` needs `--reverse`, since steps are taken in the text's order. They have to be one line
   of history, with each commit on top of the one before.
+- Joined diffs need a line between them, and an empty one will do. Without it, the second one's first
+  files may be taken as part of the first one's last step.
+- A cover letter's interdiff is taken as a step, and a `Submodule` line splits a commit into two.
 - Changes that a patch leaves out can't always be noticed. Missing hunks only show if they change the
   length of a stretch above another hunk. A file that's left out seems unchanged, and so does a binary
   one in plain diff's output.
@@ -165,9 +190,11 @@ When you follow a line:
 - Dropping too many folders can give different files one path, as 1 does to `x/f` and `y/f`. In one
   step, their lines are then unknown, and so are lines that would go forward to such a path. In
   different steps they're taken for one file, with no warning, and `diff -r` gives each file a step.
+- No count of folders suits `git diff --no-index` with absolute folders and a rename, or under
+  `diff.noprefix` or `diff.mnemonicPrefix`. Nor does one suit a series that mixes `pkg.orig/` with `a/`.
 
 ## What's proved
-For every patch that `parse` accepts:
+These hold for every patch that `parse` accepts:
 - **Printing it gives back its text.** Each hunk line is printed from its change and its text, so
   those are what the patch says. Each is one whole line of the patch.
 - **A hunk is what its header declares.** Its ranges are the decimal numbers in its `@@` line. It has
@@ -191,7 +218,7 @@ For every patch that `parse` accepts:
 - **A line with no newline** is in its file's last hunk, and is that hunk's last old line or its last
   new one.
 
-For every line that's followed through such a patch, with any count of folders to drop:
+These hold for every line that's followed through such a patch, with any count of folders to drop:
 - **If it goes forward to a place, it comes back from there to where it began,** so no two lines land
   on one place.
 - **Once a step removes it, it gets no place.** Going back, the same holds once a step adds it.
@@ -218,22 +245,27 @@ panic, and always end. That doesn't cover running out of memory.
   a git header straight after a NUL.
 
 The claims are on `parse` in unidiff.stet, on the types `File`, `Hunk` and `Line` and their functions
-in reader/, in follow/, and in proved.stet. reader/landmarks.stet defines what's counted.
+in reader/, in follow/, and in proved.stet. reader/landmarks.stet defines what's counted, and
+reader/hidden.stet defines what commentary can't hide.
 
 ## What's only tested
-- That valid patches are accepted, and that a refusal has the right line and problem.
-- Reading names, modes and kinds of change in a file's header, and a hunk's heading. So a git file is
-  proved to be counted, but it's only tested that its change of mode, creation, deletion, rename or
-  copy is reported under its own path or refused.
-- That a header which follows a NUL is read as it is in the first column, and that `src://` and `dst://`
-  give what `src/` and `dst/` do.
-- Reporting a line that's left over after a hunk's counts, and telling it from prose.
-- That the steps are a real history's commits, so that a line which is followed reaches its own text.
-- That with a count of 1, each line that `diff -ruN old new` keeps reaches that line in the new folder.
-- That a large patch doesn't take quadratic time, and that questions about one are quick.
+- Valid patches are accepted, and a refusal has the right line and problem.
+- A file gets the names, modes and kind of change that its header gives, and a hunk gets its heading.
+  So a git file is proved to be counted, but it's only tested that its change of mode, creation,
+  deletion, rename or copy is reported under its own path or refused.
+- A header that follows a NUL is read as it is in the first column.
+- The prefixes `src://` and `dst://` give what `src/` and `dst/` do, wherever they're taken off.
+- A line that's left over after a hunk's counts is told from prose, and is reported.
+- The steps are a real history's commits, so a line that's followed reaches its own text.
+- With a count of 1, each line that `diff -ruN old new` keeps reaches that line in the new folder.
+- A large patch doesn't take quadratic time, and questions about one are quick.
 
-The tests include generated diffs and paths, a plain reader that has to agree on about 150,000 short
-texts (tests/model.tests), a plain rule for when a git header's names agree (tests/names_model.tests),
-a plain way to follow a line (tests/following_model.tests), the output of real git and GNU diff on
-random folders and histories (test/real_tools.py), patches of a million lines, hunks or files
-(test/large.py), and a million questions on large patches (test/large_questions.py).
+`stet prove` checks the proofs, and `stet test --scripts` runs the tests. Besides examples and
+generated diffs, the tests make these checks:
+- tests/model.tests compares the reader with a plain one on about 150,000 short texts.
+- tests/names_model.tests has a plain rule for when a git header's names agree, and
+  tests/following_model.tests has a plain way to follow a line.
+- test/real_tools.py reads what real git and GNU diff write for random folders and histories.
+- test/large.py reads patches of a million lines, hunks or files, and test/large_questions.py asks a
+  million questions about large patches.
+- test/readme.py runs the three programs on this page.
