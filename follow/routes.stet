@@ -41,6 +41,7 @@ pub fn Route.new(
 
     // So far, first_hops only covers the steps after this one.
     for at in step.first..step.end {
+      // The later steps' files are already linked, and so are this one's up to here.
       invariant are_next_hops(next_hops, paths, steps, position + 1, direction)
       invariant every done in step.first..at {
         next_hops[done] == hop_after(paths, steps, position, direction, done)
