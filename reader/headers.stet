@@ -37,17 +37,19 @@ pub fn starts_file(input: Cursor) -> Bool {
     return starts_git_field(ahead) or starts_labels(ahead)
   }
 
-  if not starts_labels(input) { return false }
-  ahead.skip_line()
+  ahead = at_new_label(input) else return false
   ahead.skip_line()
   ahead.starts_with("@@") or ahead.is_done()
 }
 
-fn starts_labels(input: Cursor) -> Bool {
-  if not input.starts_with("--- ") { return false }
+fn starts_labels(input: Cursor) -> Bool { at_new_label(input) is not none }
+
+// If a file's two labels come next, returns a cursor at the second.
+inline fn at_new_label(input: Cursor) -> Cursor? {
+  if not input.starts_with("--- ") { return none }
   var ahead = input
   ahead.skip_line()
-  ahead.starts_with("+++ ")
+  if ahead.starts_with("+++ ") { ahead } else { none }
 }
 
 // Reads the header that starts_file found, up to the file's first hunk.

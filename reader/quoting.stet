@@ -1,7 +1,7 @@
 // Names in double quotes, as diff and git write one that has unusual bytes.
 
 // Reads a name that takes up the whole text, and may be quoted.
-pub fn parse_name(text: [u8]) -> List<u8>? {
+pub inline fn parse_name(text: [u8]) -> List<u8>? {
   if not text.starts_with("\"") { return copy text }
   (name, rest) = try cut_quoted(text)
   if rest.is_empty() { name } else { none }
